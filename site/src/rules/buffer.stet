@@ -1,0 +1,99 @@
+// A text with its caret and selection, and what each keystroke does to them.
+import ./keys { Keyboard, Keystroke, Motion }
+import ./places
+
+// Several times the longest job. It stops a held key or a repeated paste from flooding the page.
+pub const max_letters = 1000
+
+// The selection lies between `anchor` and `caret`, so there's none when they're equal.
+pub type Buffer {
+  pub readonly keyboard: Keyboard,
+  pub readonly caret: Int,
+  pub readonly anchor: Int,
+  // The column that Up and Down aim for, while the caret is on a line that's too short for it.
+  wanted_column: Int? = none,
+  pub readonly text: List<Char>,
+}
+  claim @text.size <= max_letters
+  claim 0 <= @caret <= @text.size and 0 <= @anchor <= @text.size
+  claim if @wanted_column is some(column) { 0 <= column <= max_letters }
+
+pub fn Buffer.new(take text: List<Char>, caret: Int, keyboard: Keyboard) -> Buffer {
+  require 0 <= caret <= text.size <= max_letters
+
+  Buffer { keyboard, caret, anchor: caret, text }
+}
+
+pub fn Buffer.from(self) -> Int { min(@anchor, @caret) }
+pub fn Buffer.to(self) -> Int { max(@anchor, @caret) }
+pub fn Buffer.has_selection(self) -> Bool { @anchor != @caret }
+
+// The clipboard and Undo belong to the Editor, so their keys do nothing here.
+pub fn Buffer.after(self, key: Keystroke) -> Buffer {
+  claim if key is :move(_) | :select(_) | :select_all { result.text == @text }
+
+  match key {
+    :move(motion) => @moved(motion)
+    :select(motion) => @extended(motion)
+    :erase(motion) => if @has_selection() { @replaced([]) } else { @extended(motion).replaced([]) }
+    :select_all => Buffer { ..self, anchor: 0, caret: @text.size, wanted_column: none }
+    :letter(letter) => @replaced([letter])
+    :cut_text | :copy_text | :paste | :undo | :redo => self
+  }
+}
+
+// Puts these letters in place of the selection, unless there's no room for them.
+pub fn Buffer.replaced(self, letters: [Char]) -> Buffer {
+  if letters.size > max_letters - @text.size + (@to() - @from()) { return self }
+  caret = @from() + letters.size
+  text = @text[..@from()] + letters + @text[@to()..]
+  Buffer { keyboard: @keyboard, caret, anchor: caret, text }
+}
+
+fn Buffer.moved(self, motion: Motion) -> Buffer {
+  // Left and Right leave a selection by its edge, and go no further.
+  (caret, wanted_column) = match motion {
+    :left if @has_selection() => (@from(), none)
+    :right if @has_selection() => (@to(), none)
+    else => @destination(motion)
+  }
+
+  Buffer { ..self, caret, anchor: caret, wanted_column }
+}
+
+fn Buffer.extended(self, motion: Motion) -> Buffer {
+  (caret, wanted_column) = @destination(motion)
+  Buffer { ..self, caret, wanted_column }
+}
+
+// Where a motion takes the caret, and the column that it still wants when it gets there.
+fn Buffer.destination(self, motion: Motion) -> (Int, Int?) {
+  claim 0 <= result.0 <= @text.size
+  claim if result.1 is some(column) { 0 <= column <= max_letters }
+
+  caret = match motion {
+    :up | :down => return @on_next_line(is_up: motion == :up)
+    :left => max(@caret - 1, 0)
+    :right => min(@caret + 1, @text.size)
+    :word_left => places.word_start(@text, @caret)
+    :word_right if @keyboard == :mac => places.word_end(@text, @caret)
+    :word_right => places.next_word_start(@text, @caret)
+    :line_start => places.line_start(@text, @caret)
+    :line_end => places.line_end(@text, @caret)
+    :top => 0
+    :bottom => @text.size
+  }
+
+  (caret, none)
+}
+
+fn Buffer.on_next_line(self, is_up: Bool) -> (Int, Int?) {
+  (start, end) = (places.line_start(@text, @caret), places.line_end(@text, @caret))
+  neighbor = if is_up { start - 1 } else { end + 1 }
+  if not 0 <= neighbor <= @text.size { return (@caret, @wanted_column) }
+
+  column = @wanted_column else (@caret - start)
+  wanted = places.line_start(@text, neighbor) + column
+  limit = places.line_end(@text, neighbor)
+  if wanted <= limit { (wanted, none) } else { (limit, column) }
+}
