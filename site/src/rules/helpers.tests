@@ -1,5 +1,6 @@
 // Tests write a buffer as text, with | for the caret and ^ for the other end of a selection.
 import ./buffer { Buffer }
+import ./job { Attempt, Job }
 import ./keys { Keyboard, Keystroke }
 import ./places { letters_of, text_of }
 
@@ -23,3 +24,13 @@ pub fn marked(buffer: Buffer) -> Text {
 }
 
 pub fn held(key: Keystroke, times: Size) -> List<Keystroke> { List.filled(times, key) }
+
+pub fn job_of(start: Str, target: Str, keyboard: Keyboard = :windows) -> Job {
+  Job { instruction: "", start: buffer_of(start, keyboard), target: letters_of(target) }
+}
+
+pub fn attempted(job: Job, route: [Keystroke]) -> Attempt {
+  var attempt = Attempt(job)
+  for key in route { attempt.press(key) }
+  attempt
+}

@@ -1,0 +1,77 @@
+// The practice editor, which is a buffer with a clipboard and Undo.
+import ./buffer { Buffer }
+import ./keys { Keystroke }
+
+const max_undo_steps = 500
+
+pub type Editor {
+  pub readonly buffer: Buffer,
+  clipboard: List<Char> = [],
+  earlier: List<Buffer> = [],
+  undone: List<Buffer> = [],
+}
+  claim @earlier.size + @undone.size <= max_undo_steps
+
+pub fn Editor.new(take buffer: Buffer) -> Editor { Editor { buffer } }
+
+pub fn Editor.after(take self, key: Keystroke) -> Editor {
+  claim never panics
+  claim terminates
+  claim if key is not :cut_text | :paste | :undo | :redo {
+    result.buffer == (old @buffer).after(key)
+  }
+
+  var editor = self
+  match key {
+    :copy_text => editor.copy_selection()
+    :cut_text => {
+      editor.copy_selection()
+      editor.change_to(editor.buffer.replaced([]))
+    }
+    :paste => if not editor.clipboard.is_empty() {
+      editor.change_to(editor.buffer.replaced(editor.clipboard))
+    }
+    :undo => if editor.earlier.pop() is some(buffer) {
+      editor.undone.push(replace(edit editor.buffer, buffer))
+    }
+    :redo => if editor.undone.pop() is some(buffer) {
+      editor.earlier.push(replace(edit editor.buffer, buffer))
+    }
+    else => editor.change_to(editor.buffer.after(key))
+  }
+
+  editor
+}
+
+fn Editor.copy_selection(edit self) {
+  if @buffer.has_selection() {
+    @clipboard = @buffer.text[@buffer.from()..@buffer.to()].list()
+  }
+}
+
+fn Editor.change_to(edit self, take next: Buffer) {
+  previous = replace(edit @buffer, next)
+  if previous.text == @buffer.text { return }
+  @undone.clear()
+  if @earlier.size == max_undo_steps { _ = @earlier.remove(0) }
+  @earlier.push(previous)
+}
+
+// The editor as these keys leave it. Every claim about what a route produces rests on this.
+pub spec fn played(start: Buffer, keys: [Keystroke]) -> Editor {
+  last = keys.last() else return Editor(start)
+  played(start, keys[..keys.size - 1]).after(last)
+}
+
+pub fn replay(start: Buffer, keys: [Keystroke]) -> Buffer {
+  claim result == played(start, keys).buffer
+
+  var editor = Editor(start)
+  for at, key in keys {
+    invariant editor == played(start, keys[..at])
+
+    editor = editor.after(key)
+  }
+
+  editor.buffer
+}

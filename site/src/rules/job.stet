@@ -1,0 +1,40 @@
+// An editing job, and someone's attempt at it.
+import ./buffer { Buffer }
+import ./editor { Editor, played }
+import ./keys { Keystroke }
+
+pub data Job { instruction: Text, start: Buffer, target: List<Char> }
+
+// Whether these keys produce exactly the target text.
+pub spec fn Job.is_done_by(self, route: [Keystroke]) -> Bool {
+  played(@start, route).buffer.text == @target
+}
+
+pub type Attempt {
+  pub readonly job: Job,
+  pub readonly keys: List<Keystroke>,
+  pub readonly editor: Editor,
+}
+  // The record is faithful, so replaying it gives just what she has in front of her.
+  claim @editor == played(@job.start, @keys)
+
+pub fn Attempt.new(take job: Job) -> Attempt {
+  Attempt { editor: Editor(job.start), job, keys: [] }
+}
+
+pub fn Attempt.is_done(self) -> Bool {
+  // Any keys that produce exactly the target text complete the job, and no others do.
+  claim result == @job.is_done_by(@keys)
+
+  @editor.buffer.text == @job.target
+}
+
+// A finished attempt takes no more keys, so one that's still held down can't spoil it.
+pub fn Attempt.press(edit self, key: Keystroke) {
+  claim @job == old @job
+  claim if old @is_done() { @keys == old @keys } else { @keys == old @keys + [key] }
+
+  if @is_done() { return }
+  @editor = @editor.after(key)
+  @keys.push(key)
+}
