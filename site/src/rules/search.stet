@@ -1,0 +1,81 @@
+// A breadth-first search for the shortest direct route through a job.
+import ./buffer { Buffer }
+import ./direct { direct_keys, is_direct }
+import ./editor { played }
+import ./job { Job }
+import ./keys { Keystroke }
+import ./shortcut { Shortcut }
+
+part search_proof
+
+// A route, and the buffer that it leads to.
+type Trail { route: List<Keystroke>, end: Buffer }
+
+// Whether every direct route that does the job with this toolkit has at least `count` keystrokes.
+pub spec fn needs_at_least(job: Job, toolkit: [Shortcut], count: Int) -> Bool {
+  every route: List<Keystroke> {
+    if is_direct(job, toolkit, route) and job.is_done_by(route) { route.size >= count }
+  }
+}
+
+// Returns none unless there's a route of fewer than `limit` keystrokes.
+pub fn shortest_route(job: Job, toolkit: [Shortcut], limit: Size) -> List<Keystroke>? {
+  claim if result is some(route) { job.is_done_by(route) and route.size < limit }
+  claim needs_at_least(job, toolkit, result?.size else limit)
+
+  var seen = Set<Buffer>()
+  seen.add(job.start)
+  var frontier: List<Trail> = [Trail { route: [], end: job.start }]
+  for length in 0..limit {
+    invariant are_trails(job, frontier, length)
+    invariant is_explored(job, toolkit, seen, frontier)
+    invariant has_every_end(job, toolkit, seen, length)
+    invariant needs_at_least(job, toolkit, length)
+
+    if frontier.first_where(trail => trail.end.text == job.target) is some(trail) {
+      return trail.route
+    }
+
+    prove every buffer in seen { buffer.text != job.target }
+    frontier = extend(job, toolkit, frontier, edit seen)
+  }
+
+  none
+}
+
+// Adds one keystroke to these trails in every way that leads somewhere new.
+fn extend(job: Job, toolkit: [Shortcut], trails: [Trail], edit seen: Set<Buffer>) -> List<Trail> {
+  claim every length: Size {
+    if are_trails(job, trails, length) { are_trails(job, result, length + 1) }
+  }
+
+  claim every buffer in old seen { seen.has(buffer) }
+  claim every buffer in seen { (old seen).has(buffer) or ends_at(result, buffer) }
+  claim every trail in trails { is_expanded(job, toolkit, seen, trail.end) }
+
+  var longer = List<Trail>()
+  for trail in trails { longer.append(branches(job, toolkit, trail, edit seen)) }
+
+  longer
+}
+
+fn branches(job: Job, toolkit: [Shortcut], trail: Trail, edit seen: Set<Buffer>) -> List<Trail> {
+  claim if played(job.start, trail.route).buffer == trail.end {
+    are_trails(job, result, trail.route.size + 1)
+  }
+
+  claim every buffer in old seen { seen.has(buffer) }
+  claim every buffer in seen { (old seen).has(buffer) or ends_at(result, buffer) }
+  claim is_expanded(job, toolkit, seen, trail.end)
+
+  var found = List<Trail>()
+  choices = direct_keys(job, toolkit, trail.end)
+  for at, key in choices {
+    invariant every tried in choices[..at] { seen.has(trail.end.after(tried)) }
+
+    end = trail.end.after(key)
+    if seen.add(end) { found.push(Trail { route: trail.route + [key], end }) }
+  }
+
+  found
+}
