@@ -1,0 +1,56 @@
+import ./helpers { attempted, held, job_of }
+import ./keys { typing }
+
+fn reviewed(start: Str, target: Str, route: [Keystroke]) -> Review {
+  Review.of(attempted(job_of(start, target), route)) else panic("those keys don't do the job")
+}
+
+test "an unfinished job has no review" {
+  expect Review.of(attempted(job_of("|a", "abc"), typing("b"))) is none
+}
+
+test "a held arrow key is answered with End" {
+  review = reviewed("|see you soon", "see you soon.", held(:move(:right), 12) + typing("."))
+  expect review.advice?.route == [:move(:line_end), :letter('.')]
+  expect review.lessons() == [Lesson { shortcut: :line_end, saving: 11 }]
+}
+
+test "nothing is suggested for a route that's as short as any, even if it's a different one" {
+  review = reviewed("|see you soon", "see you soon.", [:move(:bottom), :letter('.')])
+  expect review.advice is none and review.fewest_keystrokes() == 2
+}
+
+test "a shortcut that only ties with a plain key isn't overlooked" {
+  review = reviewed("soo|n", "soon.", [:move(:left), :move(:right), :move(:right), :letter('.')])
+  expect review.advice?.route == [:move(:right), :letter('.')]
+  expect review.lessons().is_empty()
+}
+
+test "nor is one that only ties with a shortcut that she used" {
+  fumble: List<Keystroke> = [:move(:bottom), :letter(','), :erase(:left), :letter('.')]
+  review = reviewed("|see you soon", "see you soon.", fumble)
+  expect review.advice?.route == [:move(:bottom), :letter('.')]
+  expect review.lessons().is_empty()
+}
+
+test "a shortcut gets no credit for her typing mistakes" {
+  route = held(:move(:right), 12) + typing(",,,") + held(:erase(:left), 3) + typing(".")
+  expect reviewed("|see you soon", "see you soon.", route).lessons()
+    == [Lesson { shortcut: :line_end, saving: 11 }]
+}
+
+test "each of two shortcuts is valued with the other's help, and the better comes first" {
+  review =
+    reviewed("|a b c d e please", "a b c d e ", held(:move(:right), 16) + held(:erase(:left), 6))
+  expect review.advice?.route == [:move(:line_end), :erase(:word_left)]
+  expect review.lessons() == [
+    Lesson { shortcut: :line_end, saving: 14 },
+    Lesson { shortcut: :erase_word_left, saving: 5 },
+  ]
+}
+
+test "she can beat the search with the clipboard, and is then told of nothing longer" {
+  review =
+    reviewed("hear hear, |", "hear hear, hear hear, ", [:select_all, :copy_text, :paste, :paste])
+  expect review.advice is none
+}
