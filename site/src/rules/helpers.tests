@@ -26,7 +26,12 @@ pub fn marked(buffer: Buffer) -> Text {
 pub fn held(key: Keystroke, times: Size) -> List<Keystroke> { List.filled(times, key) }
 
 pub fn job_of(start: Str, target: Str, keyboard: Keyboard = :windows) -> Job {
-  Job { instruction: "", start: buffer_of(start, keyboard), target: letters_of(target) }
+  Job {
+    instruction: "",
+    subject: "",
+    start: buffer_of(start, keyboard),
+    target: letters_of(target),
+  }
 }
 
 pub fn attempted(job: Job, route: [Keystroke]) -> Attempt {

@@ -3,7 +3,7 @@ import ./buffer { Buffer }
 import ./editor { Editor, played }
 import ./keys { Keystroke }
 
-pub data Job { instruction: Text, start: Buffer, target: List<Char> }
+pub data Job { instruction: Text, subject: Text, start: Buffer, target: List<Char> }
 
 // Whether these keys produce exactly the target text.
 pub spec fn Job.is_done_by(self, route: [Keystroke]) -> Bool {
