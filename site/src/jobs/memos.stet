@@ -1,6 +1,8 @@
 // The words that jobs are made from. They're all ASCII, so that a byte is a character.
 // No list's size shares a factor with the number of memos, so the pairings keep changing.
 
+pub const lines_per_memo = 4
+
 // A ~ marks the spot in each line where a filler word would fit.
 pub data Memo { subject: Text, lines: List<Text> }
 

@@ -5,7 +5,7 @@ pub type Slip =
   | filler
   | doubled_word
   | doubled_letter
-  | missing_space
+  | missing_letter
   | missing_period
   | small_letter
   | opener
@@ -43,7 +43,7 @@ pub fn draft(slip: Slip, number: Size, row: Size) -> Draft {
       last = word[word.size - 1..]
       added(word_start + word.size, last, "Fix the typo in “{word}{last}”.")
     }
-    :missing_space => dropped(word_start - 1, "Put a space before “{word}”.")
+    :missing_letter => dropped(word_start, "Give “{word}” its first letter back.")
     :missing_period => dropped(line.end() - 1, "Add the missing period.")
     :small_letter => {
       small = line.text[..1].lower_ascii()

@@ -8,7 +8,7 @@ test "each slip spoils the line where it should" {
   expect shown(:filler) == "Please [basically >]avoid feeding it sticky labels."
   expect shown(:doubled_word) == "Please avoid [feeding >]feeding it sticky labels."
   expect shown(:doubled_letter) == "Please avoid feeding[g>] it sticky labels."
-  expect shown(:missing_space) == "Please avoid[> ]feeding it sticky labels."
+  expect shown(:missing_letter) == "Please avoid [>f]eeding it sticky labels."
   expect shown(:missing_period) == "Please avoid feeding it sticky labels[>.]"
   expect shown(:small_letter) == "[p>P]lease avoid feeding it sticky labels."
   expect shown(:opener) == "[As I said, twice: >]Please avoid feeding it sticky labels."

@@ -1,0 +1,128 @@
+// Sets a job for a shortcut. It drafts several, measures what the shortcut would save her in each,
+// and keeps the one where it saves the most.
+import random
+import ../rules/advice { advise }
+import ../rules/buffer { Buffer, max_letters }
+import ../rules/job { Job }
+import ../rules/keys { Keyboard }
+import ../rules/places { letters_of }
+import ../rules/shortcut { Shortcut }
+import ./memos
+import ./slips { Draft, Slip }
+
+pub data Drill { job: Job, saving: Size }
+
+// Once she knows this many shortcuts, she has to find her own way to some of the changes.
+const shortcuts_to_roam = 4
+
+// The same number always gives the same job, so a reload doesn't change it.
+pub fn drill_for(shortcut: Shortcut, known: [Shortcut], keyboard: Keyboard, number: Size) -> Drill {
+  others = known.filter(other => other != shortcut)
+  is_roaming = others.size >= shortcuts_to_roam and number % 2 == 1
+  best_of(candidates(shortcut, keyboard, number, is_roaming), shortcut, others)
+    else panic("every shortcut has a recipe")
+}
+
+fn best_of(jobs: [Job], shortcut: Shortcut, known: [Shortcut]) -> Drill? {
+  claim (result is none) == jobs.is_empty()
+  claim if result is some(best) {
+    jobs.has(best.job)
+      and best.saving == saving_in(best.job, shortcut, known)
+      and every job in jobs { saving_in(job, shortcut, known) <= best.saving }
+  }
+
+  var best: Drill? = none
+  for job in jobs {
+    saving = saving_in(job, shortcut, known)
+    if best is some(drill) and drill.saving >= saving { continue }
+    best = Drill { job, saving }
+  }
+
+  best
+}
+
+// This is 0 unless a review would recommend the shortcut to someone who used all that she knows.
+fn saving_in(job: Job, shortcut: Shortcut, known: [Shortcut]) -> Size {
+  found = advise(job, known, max_letters) else return 0
+  found.lessons.first_where(lesson => lesson.shortcut == shortcut)?.saving else 0
+}
+
+// Where the caret begins.
+type Start =
+  | before_change
+  | after_change
+  | words_before
+  | words_after
+  | line_start
+  | line_end
+  | mid_line
+  | first_line
+  | last_line
+  | anywhere
+
+table recipe(shortcut: Shortcut) -> (List<Slip>, List<Start>) {
+  :word_left         => ([:missing_letter, :doubled_letter], [:line_end, :words_after])
+  :word_right        => ([:missing_letter, :doubled_letter], [:line_start, :words_before])
+  :line_start        => ([:small_letter], [:mid_line])
+  :line_end          => ([:missing_period], [:mid_line])
+  :top               => ([:small_letter], [:last_line])
+  :bottom            => ([:missing_period], [:first_line])
+  :erase_word_left   => ([:filler, :doubled_word], [:after_change])
+  :erase_word_right  => ([:filler, :doubled_word], [:before_change])
+  :select_word_left  => ([:late_mumble], [:before_change])
+  :select_word_right => ([:early_mumble], [:after_change])
+  :select_line_start => ([:opener], [:after_change])
+  :select_line_end   => ([:aside], [:before_change])
+  :select_up         => ([:stray_line], [:after_change])
+  :select_down       => ([:stray_line], [:before_change])
+  :select_top        => ([:header], [:after_change])
+  :select_bottom     => ([:footer], [:before_change])
+  :select_all        => ([:rant], [:last_line])
+}
+
+fn candidates(shortcut: Shortcut, keyboard: Keyboard, number: Size, is_roaming: Bool) -> List<Job> {
+  (kinds, usual_starts) = recipe(shortcut)
+
+  // The first of two equal jobs is kept, so the one with more travel goes first.
+  starts: List<Start> = if is_roaming { [Start.anywhere] + usual_starts } else { usual_starts }
+  var rng = random.new(number), jobs = Set<Job>()
+  for start in starts {
+    for slip in kinds {
+      for row in number..number + memos.lines_per_memo {
+        jobs.add(job_from(slips.draft(slip, number, row), start, keyboard, edit rng))
+      }
+    }
+  }
+
+  jobs.into_list()
+}
+
+fn job_from(draft: Draft, start: Start, keyboard: Keyboard, edit rng: random.Rng) -> Job {
+  text = letters_of("{draft.before}{draft.wrong}{draft.after}")
+  change = draft.before.size
+  caret = match start {
+    :before_change => change
+    :after_change => change + draft.wrong.size
+    :words_before => places.word_start(text, places.word_start(text, change))
+    :words_after => places.word_end(text, places.word_end(text, change))
+    :line_start => places.line_start(text, change)
+    :line_end => places.line_end(text, change)
+    :mid_line => middle_of_line(text, change)
+    :first_line => middle_of_line(text, 0)
+    :last_line => middle_of_line(text, text.size)
+    :anywhere => places.word_start(text, rng.below(text.size))
+  }
+
+  Job {
+    instruction: draft.instruction,
+    subject: draft.subject,
+    start: Buffer(text, caret, keyboard),
+    target: letters_of("{draft.before}{draft.right}{draft.after}"),
+  }
+}
+
+// From either edge of a line, plain arrows reach the other in two keystrokes, by way of the line
+// above or below. So it's in the middle that Home and End save the most.
+fn middle_of_line(text: [Char], place: Int) -> Int {
+  (places.line_start(text, place) + places.line_end(text, place)) / 2
+}

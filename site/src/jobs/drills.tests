@@ -1,0 +1,50 @@
+import ../rules/advice { all_but }
+import ../rules/brute_force { can_be_done }
+import ../rules/helpers { attempted, marked }
+import ../rules/keys { Keystroke }
+import ../rules/review { Review }
+import ../rules/search { shortest_route }
+import ../rules/shortcut { plain_keys }
+
+test "of the words that could be doubled or added, the longest is the one to delete" {
+  drill = drill_for(:erase_word_left, [], :windows, 8)
+  expect marked(drill.job.start).starts_with("The thermostat |thermostat is staying")
+  expect drill.saving == 10
+}
+
+test "the saving is measured against the shortcuts that she already knows" {
+  // The aside is " (Or so I am told.)", which takes 19 presses of Delete or 8 of Ctrl+Delete.
+  expect drill_for(:select_line_end, [], :windows, 0).saving == 17
+  expect drill_for(:select_line_end, [:erase_word_right], :windows, 0).saving == 6
+  expect drill_for(:select_line_end, [:select_line_end], :windows, 0).saving == 17
+}
+
+test "every shortcut gets a job where it saves something, however many others she knows" {
+  set_time_limit(120s)
+  (shortcut, keyboard) = (each(Shortcut.all), each(Keyboard.all))
+  for number in 0..=Shortcut.all.size {
+    expect drill_for(shortcut, Shortcut.all[..number], keyboard, number).saving > 0
+  }
+}
+
+test "doing a drill with plain keys overlooks its shortcut" {
+  (shortcut, keyboard) = (each(Shortcut.all), each(Keyboard.all))
+  job = drill_for(shortcut, [], keyboard, Int(shortcut)).job
+  long_way = shortest_route(job, [], max_letters) else panic("plain keys can do any job")
+  review = Review.of(attempted(job, long_way)) else panic("that route does the job")
+  expect review.lessons().any(lesson => lesson.shortcut == shortcut)
+}
+
+test "in real jobs, not even an indirect route is as short without an overlooked shortcut" {
+  set_time_limit(120s)
+  (shortcut, keyboard) = (each(Shortcut.all), each(Keyboard.all))
+  job = drill_for(shortcut, [], keyboard, Int(shortcut) + each(0, 7, 9)).job
+  found = advise(job, [], max_letters) else panic("every job has a route")
+  for lesson in found.lessons {
+    others = all_but(lesson.shortcut, [], found.route).map(other => other.keystroke)
+    extras: List<Keystroke> = [:select(:left), :select(:right)]
+    without = plain_keys + extras + others
+    expect not can_be_done(job, without, found.route.size)
+    expect can_be_done(job, without + [lesson.shortcut.keystroke], found.route.size)
+  }
+}
