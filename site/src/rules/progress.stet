@@ -1,0 +1,125 @@
+// What the page remembers about her, and how it chooses the shortcut for her next job.
+import json { Json }
+import ./review { Review }
+import ./shortcut { Shortcut }
+
+pub const max_scores = 30
+
+pub data Tally is Json {
+  // These two count jobs.
+  used: Size = 0,
+  overlooked: Size = 0,
+  // How often she has overlooked it since she last used it.
+  misses: Size = 0,
+  keystrokes_lost: Size = 0,
+  // The number of the latest job that was set for it.
+  last_job: Size? = none,
+}
+
+pub table Standing | label: Str {
+  keeps_slipping   | "Keeps slipping"
+  overlooked       | "Overlooked"
+  in_use           | "In use"
+  unmet            | "Not met yet"
+}
+
+pub fn Tally.standing(self) -> Standing {
+  match @misses {
+    0 => if @used > 0 { :in_use } else { :unmet }
+    1 => :overlooked
+    else => :keeps_slipping
+  }
+}
+
+// A shortcut is counted as overlooked once if the review has a lesson on it, and otherwise never.
+spec fn is_tallied(earlier: Tally, now: Tally, review: Review, shortcut: Shortcut) -> Bool {
+  opaque
+  if review.advice is some(advice)
+      and any lesson in advice.lessons { lesson.shortcut == shortcut } {
+    now.overlooked == earlier.overlooked + 1 and now.misses == earlier.misses + 1
+  } else {
+    now.overlooked == earlier.overlooked
+      and now.misses <= earlier.misses
+      and now.keystrokes_lost == earlier.keystrokes_lost
+  }
+}
+
+fn Tally.after(self, review: Review, shortcut: Shortcut) -> Tally {
+  claim is_tallied(self, result, review, shortcut)
+
+  if review.keys.has(shortcut.keystroke) { return Tally { ..self, used: @used + 1, misses: 0 } }
+  lessons = review.lessons()
+  lesson = lessons.first_where(it => it.shortcut == shortcut) else return self
+  Tally {
+    ..self,
+    overlooked: @overlooked + 1,
+    misses: @misses + 1,
+    keystrokes_lost: @keystrokes_lost + lesson.saving,
+  }
+}
+
+// How many keystrokes a job took her, and how many it needed.
+pub data Score is Json { used: Size, needed: Size } where needed <= used
+
+pub data Progress is Json {
+  tallies: Map<Shortcut, Tally> = Map(),
+  jobs_done: Size = 0,
+  recent_scores: List<Score> = [],
+  // The job that she has yet to finish, and the shortcut that it's set for.
+  job_number: Size = 0,
+  focus: Shortcut = :erase_word_left,
+}
+
+pub fn Progress.tally(self, shortcut: Shortcut) -> Tally { @tallies.get(shortcut) else Tally {} }
+
+pub fn Progress.known(self) -> List<Shortcut> {
+  Shortcut.all.filter(shortcut => @tally(shortcut).standing() == :in_use)
+}
+
+pub fn Progress.record(edit self, review: Review) {
+  claim every shortcut in Shortcut.all {
+    is_tallied((old self).tally(shortcut), @tally(shortcut), review, shortcut)
+  }
+
+  var tallies = Map<Shortcut, Tally>()
+  for at, shortcut in Shortcut.all {
+    invariant every done in Shortcut.all[..at] {
+      tallies.get(done) is some(now) and is_tallied(@tally(done), now, review, done)
+    }
+
+    tallies[shortcut] = @tally(shortcut).after(review, shortcut)
+  }
+
+  @tallies = tallies
+  @jobs_done += 1
+  @recent_scores.push(Score { used: review.keys.size, needed: review.fewest_keystrokes() })
+  @recent_scores = @recent_scores.last_items(max_scores).list()
+}
+
+// Goes on to a new job, for the shortcut that she chose or else for the one that's most due.
+pub fn Progress.advance(edit self, chosen: Shortcut? = none) {
+  @tallies[@focus] = Tally { ..@tally(@focus), last_job: @job_number }
+  @job_number += 1
+  @focus = chosen else @most_due(Shortcut.all.filter(shortcut => shortcut != @focus))
+}
+
+// Two jobs in every three bring back what she has overlooked. The third goes round all the
+// shortcuts, so that one which she can't or won't use doesn't keep her from meeting the rest.
+fn Progress.most_due(self, others: [Shortcut]) -> Shortcut {
+  claim others.has(result)
+  claim if @job_number % 3 != 0 and any other in others { @tally(other).misses >= 2 } {
+    @tally(result).misses >= 2
+  }
+
+  slipping = others.filter(shortcut => @tally(shortcut).standing() == :keeps_slipping)
+  overlooked = others.filter(shortcut => @tally(shortcut).standing() == :overlooked)
+  missed = if slipping.is_empty() { overlooked } else { slipping }
+  @longest_waiting(if missed.is_empty() or @job_number % 3 == 0 { others } else { missed })
+}
+
+fn Progress.longest_waiting(self, shortcuts: [Shortcut]) -> Shortcut {
+  claim shortcuts.has(result)
+
+  shortcuts.min_by(shortcut => @tally(shortcut).last_job else -1)
+    else panic("there's none to choose")
+}
