@@ -1,0 +1,21 @@
+// Draws keys as the caps on a keyboard.
+import ../display/runs { runs_of }
+import ../rules/keys { Keyboard, Keystroke }
+
+pub view Caps(caps: [Text]) {
+  <span class="caps">
+    for i, cap in caps key i { <kbd>{cap}</kbd>" " }
+  </span>
+}
+
+// A whole route, of which the first `played` keystrokes are lit.
+pub view Tape(route: [Keystroke], played: Int, keyboard: Keyboard) {
+  <ol class="tape">
+    for run in runs_of(route, keyboard) {
+      <li class.waiting={played <= run.start} class.typing={run.is_typing}>
+        <Caps caps={run.caps}/>
+        if run.count > 1 and not run.is_typing { <b>"×{run.count}"</b> }
+      </li>
+    }
+  </ol>
+}

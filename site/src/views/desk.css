@@ -1,0 +1,52 @@
+.desk { display: grid; grid-template-columns: minmax(0, 1fr) 22.5rem; gap: 1.1rem 1.5rem }
+
+header { display: flex; flex-wrap: wrap; grid-column: 1 / -1; align-items: end; gap: 0.25rem }
+hgroup { margin: 0 auto 0 0 }
+p { margin: 0 }
+
+.draft { position: relative; align-self: start }
+.draft:focus-within { border-color: var(--short); outline: 3px solid color-mix(in srgb, var(--short) 20%, transparent) }
+
+.subject {
+  display: flex;
+  align-items: baseline;
+  gap: 0.75rem;
+  padding: 0.7rem clamp(0.75rem, 2vw, 1.5rem);
+  border-bottom: 1px solid var(--rule);
+  font-weight: 600;
+}
+
+#editor { outline: none; cursor: default }
+#editor:focus { --caret-animation: blink 1.1s step-end infinite }
+
+#editor:not(:focus)::after {
+  content: "Click here to type";
+  position: absolute;
+  top: 0.55rem;
+  right: 0.75rem;
+  padding: 0.2rem 0.75rem;
+  border-radius: 1rem;
+  background: var(--foreground);
+  color: var(--paper);
+  font-size: 0.85rem;
+  cursor: pointer;
+}
+
+footer {
+  display: flex;
+  align-items: center;
+  gap: 1rem;
+  min-height: 3.4rem;
+  padding: 0.6rem clamp(0.75rem, 2vw, 1.5rem);
+  border-top: 1px dashed var(--rule);
+}
+
+.count { flex: none; min-width: 6.5rem; color: var(--long); font-weight: 700; font-variant-numeric: tabular-nums }
+
+aside { display: flex; flex-direction: column; gap: 0.6rem; padding-top: 0.9rem }
+.target { padding-left: 0.9rem; border-left: 3px solid var(--short); line-height: 1.8; white-space: pre-wrap }
+
+@media (max-width: 60rem) {
+  .desk { grid-template-columns: minmax(0, 1fr) }
+  aside { padding: 0 }
+}

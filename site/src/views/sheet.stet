@@ -1,0 +1,26 @@
+// Draws a buffer, with its caret, its selection and the proofreader's marks.
+import ../display/marks { Piece }
+import ../rules/buffer { Buffer }
+
+// The children are laid over the text, whose characters are each 1ch wide and 1lh high.
+pub view Sheet(buffer: Buffer, target: [Char], min_lines: Int, children: view()) {
+  <div class="sheet">
+    <div class="lines" style.min-height="{min_lines}lh">
+      for i, piece in marks.pieces(buffer, target) key i { <Marked piece={piece}/> }
+      children()
+    </div>
+  </div>
+}
+
+view Marked(piece: Piece) {
+  if piece.missing is some(missing) {
+    <ins data-missing={label_for(missing)}></ins>
+  }
+  if piece.has_caret { <span class="caret"></span> }
+  <span class.selected={piece.is_selected} class.wrong={piece.is_wrong} class.break={piece.text == "\n"}>{piece.text}</span>
+}
+
+fn label_for(missing: Str) -> Text {
+  short = if missing.size > 16 { "{missing.first_bytes(15)}…" } else { "{missing}" }
+  short.replace("\n", "↵").replace(" ", "␣")
+}
