@@ -28,6 +28,11 @@ h1 {
   letter-spacing: -0.01em;
 }
 
+button:where(:not([class], [role], [aria-pressed])) {
+  border: 1px solid var(--rule);
+  background: var(--paper);
+}
+
 .eyebrow {
   margin: 0;
   color: var(--muted-foreground);

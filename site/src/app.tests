@@ -1,10 +1,7 @@
-import test_tabs { BrowserTab, css, open_tab }
+import test_tabs { css, open_tab }
+import ./steps { press_times }
 
 with test_tabs
-
-pub fn press_times(tab: BrowserTab, key: Str, times: Int) {
-  for _ in 0..times { tab.press(key) }
-}
 
 test "the first job is ready to type in, with its change marked" {
   tab = open_tab("/")

@@ -1,4 +1,4 @@
-import ../rules/editor { replay }
+import ../rules/editor { frames_of }
 import ../rules/helpers { buffer_of }
 import ../rules/keys { Keystroke }
 import ../rules/places { letters_of }
@@ -31,7 +31,7 @@ test "a slip of her own gets its own mark, and the good text between is left alo
 }
 
 test "following the marks always gives the target" (route: List<Keystroke>) {
-  buffer = replay(buffer_of("see you\nvery |very soon"), route)
+  buffer = frames_of(buffer_of("see you\nvery |very soon"), route)[route.size]
   found = pieces(buffer, letters_of("see you\nvery soon"))
   expect found.map(piece => piece.text).join("") == text_of(buffer.text)
   expect found.count(piece => piece.has_caret) == 1

@@ -63,15 +63,18 @@ pub spec fn played(start: Buffer, keys: [Keystroke]) -> Editor {
   played(start, keys[..keys.size - 1]).after(last)
 }
 
-pub fn replay(start: Buffer, keys: [Keystroke]) -> Buffer {
-  claim result == played(start, keys).buffer
+// The buffer at the start, and after each keystroke.
+pub fn frames_of(start: Buffer, keys: [Keystroke]) -> List<Buffer> {
+  claim result.size == keys.size + 1
+  claim every count, frame in result { frame == played(start, keys[..count]).buffer }
 
-  var editor = Editor(start)
+  var editor = Editor(start), frames: List<Buffer> = [start]
   for at, key in keys {
-    invariant editor == played(start, keys[..at])
+    invariant editor == played(start, keys[..at]) and frames.size == at + 1
 
     editor = editor.after(key)
+    frames.push(editor.buffer)
   }
 
-  editor.buffer
+  frames
 }

@@ -1,7 +1,9 @@
 import ./helpers { buffer_of, held, marked }
 import ./keys { typing }
 
-fn pressed(start: Str, route: [Keystroke]) -> Text { marked(replay(buffer_of(start), route)) }
+fn pressed(start: Str, route: [Keystroke]) -> Text {
+  marked(frames_of(buffer_of(start), route)[route.size])
+}
 
 test "cut and paste move a word, and copy leaves it where it was" {
   expect pressed("|a b ", [:select(:word_right), :cut_text, :move(:line_end), :paste]) == "b a |"

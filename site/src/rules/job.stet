@@ -5,8 +5,6 @@ import ./keys { Keystroke }
 
 pub data Job { instruction: Text, subject: Text, start: Buffer, target: List<Char> }
 
-pub fn Job.line_count(self) -> Int { @start.text.count(letter => letter == '\n') + 1 }
-
 // Whether these keys produce exactly the target text.
 pub spec fn Job.is_done_by(self, route: [Keystroke]) -> Bool {
   played(@start, route).buffer.text == @target

@@ -1,11 +1,17 @@
 // Draws keys as the caps on a keyboard.
+import ../display/chords { chord_for }
 import ../display/runs { runs_of }
 import ../rules/keys { Keyboard, Keystroke }
+import ../rules/shortcut { Shortcut }
 
-pub view Caps(caps: [Text]) {
+view Caps(caps: [Text]) {
   <span class="caps">
     for i, cap in caps key i { <kbd>{cap}</kbd>" " }
   </span>
+}
+
+pub view ShortcutCaps(shortcut: Shortcut, keyboard: Keyboard) {
+  <Caps caps={chord_for(shortcut.keystroke, keyboard).caps(keyboard)}/>
 }
 
 // A whole route, of which the first `played` keystrokes are lit.

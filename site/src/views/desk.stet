@@ -10,7 +10,11 @@ pub view Desk() {
   <section class="desk">
     <header>
       <hgroup><h1 id="instruction">{trainer.attempt.job.instruction}</h1></hgroup>
-      <button class="ghost" disabled={trainer.attempt.keys.is_empty()} on.click={trainer.start_over()}>
+      <button
+        class="ghost"
+        disabled={trainer.attempt.keys.is_empty()}
+        on.click={trainer.start_over()}
+      >
         <Icon name={icons.rotate_ccw}/>"Start over"
       </button>
     </header>
@@ -28,20 +32,36 @@ pub view Desk() {
 
 view PracticeEditor() {
   fn hear(event: KeyEvent) {
-    chord = Chord { key: event.key, shift: event.shift, ctrl: event.ctrl, alt: event.alt, meta: event.meta }
+    chord = Chord {
+      key: event.key,
+      shift: event.shift,
+      ctrl: event.ctrl,
+      alt: event.alt,
+      meta: event.meta,
+    }
+
     key = chord.meaning(trainer.attempt.job.start.keyboard) else return
     event.prevent_default()
     trainer.press(key)
   }
 
-  job = trainer.attempt.job
-  <div id="editor" role="textbox" aria-label="Practice editor" aria-multiline="true" aria-describedby="instruction" tabindex="0" autofocus on.keydown={hear(event)}>
-    <Sheet buffer={trainer.attempt.editor.buffer} target={job.target} min_lines={job.line_count()}/>
+  <div
+    id="editor"
+    role="textbox"
+    aria-label="Practice editor"
+    aria-multiline="true"
+    aria-describedby="instruction"
+    tabindex="0"
+    autofocus
+    on.keydown={hear(event)}
+  >
+    <Sheet job={trainer.attempt.job} buffer={trainer.attempt.editor.buffer}/>
   </div>
 }
 
 view Recorder() {
   pressed = trainer.attempt.keys
+
   <footer>
     <p class="count">{pressed.size.with_noun("keystroke", "keystrokes")}</p>
     if pressed.is_empty() {

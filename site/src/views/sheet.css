@@ -7,7 +7,7 @@
 /* Lines never wrap, since Up, Down, Home and End go by them. So the type shrinks to fit instead. */
 .lines {
   position: relative;
-  font: clamp(0.55rem, 2.6cqi, 1.2rem) / 2.1 var(--font-typed);
+  font: clamp(0.5rem, 162cqi / (var(--columns) + 2), 1.2rem) / 2.1 var(--font-typed);
   font-variant-ligatures: none;
   white-space: pre;
   user-select: none;

@@ -1,12 +1,18 @@
 // Draws a buffer, with its caret, its selection and the proofreader's marks.
 import ../display/marks { Piece }
 import ../rules/buffer { Buffer }
+import ../rules/job { Job }
 
 // The children are laid over the text, whose characters are each 1ch wide and 1lh high.
-pub view Sheet(buffer: Buffer, target: [Char], min_lines: Int, children: view()) {
+pub view Sheet(job: Job, buffer: Buffer, children: view()) {
+  // The size goes by the job, so that nothing shifts as she edits.
+  live widths = job.start.text.split_where(letter => letter == '\n').map(line => line.size)
+
+  columns = @widths.max() else 0
+
   <div class="sheet">
-    <div class="lines" style.min-height="{min_lines}lh">
-      for i, piece in marks.pieces(buffer, target) key i { <Marked piece={piece}/> }
+    <div class="lines" style.min-height="{@widths.size}lh" style.--columns={columns}>
+      for i, piece in marks.pieces(buffer, job.target) key i { <Marked piece={piece}/> }
       children()
     </div>
   </div>
@@ -17,7 +23,13 @@ view Marked(piece: Piece) {
     <ins data-missing={label_for(missing)}></ins>
   }
   if piece.has_caret { <span class="caret"></span> }
-  <span class.selected={piece.is_selected} class.wrong={piece.is_wrong} class.break={piece.text == "\n"}>{piece.text}</span>
+  <span
+    class.selected={piece.is_selected}
+    class.wrong={piece.is_wrong}
+    class.break={piece.text == "\n"}
+  >
+    {piece.text}
+  </span>
 }
 
 fn label_for(missing: Str) -> Text {

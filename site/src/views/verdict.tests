@@ -1,0 +1,64 @@
+import test_tabs { BrowserTab, css, open_tab, wait }
+import ../steps { press_times }
+
+with test_tabs
+
+// This takes "basically " out of the first job, a letter at a time.
+fn finished_the_long_way() -> BrowserTab {
+  tab = open_tab("/")
+  press_times(tab, "backspace", 10)
+  tab
+}
+
+test "the verdict gives both routes, and what the shortcut would have saved" {
+  tab = finished_the_long_way()
+  expect tab.texts(css("h1")) == ["10 keystrokes. It can be done in 1."]
+  expect tab.texts(css(".lane .tape")) == ["Backspace ×10", "Ctrl Backspace"]
+  expect tab.texts(css(".lessons li"))
+    == ["Ctrl Backspace Delete the word behind Saves 9 keystrokes here."]
+}
+
+test "both routes replay side by side, and end in the target text" {
+  tab = finished_the_long_way()
+  expect tab.texts(css(".score")) == ["0 of 10", "0 of 1"]
+  wait(1s)
+  expect tab.texts(css(".score")) == ["2 of 10", "Done in 1"]
+  expect tab.texts(css(".lane .wrong")) == ["basicall"]
+  expect tab.attribute(css(".lane:not(.shortest) .trail path"), "d")
+    == "M340 8Q335 -4 330 8M330 8Q325 -4 320 8"
+  expect tab.attribute(css(".shortest .trail path"), "d") == "M340 8Q290 -22 240 8"
+  wait(2s)
+  expect tab.texts(css(".score")) == ["Done in 10", "Done in 1"]
+  expect tab.count(css(".lines"), showing: "printer is working again.") == 2
+}
+
+test "the replay can be paused, scrubbed and played again" {
+  tab = finished_the_long_way()
+  tab.click("Pause")
+  wait(5s)
+  expect tab.texts(css(".score")) == ["0 of 10", "0 of 1"]
+  tab.click("Play")
+  tab.type("Keystrokes replayed", "7")
+  wait(5s)
+  expect tab.texts(css(".lane .wrong")) == ["bas"]
+  tab.type("Keystrokes replayed", "10")
+  tab.click("Play")
+  expect tab.texts(css(".score")) == ["0 of 10", "0 of 1"]
+}
+
+test "the shortest route is replayed alone" {
+  tab = finished_the_long_way()
+  tab.click("Try it again")
+  tab.press("ctrl+backspace")
+  expect tab.texts(css("h1")) == ["1 keystroke. We can’t beat that."]
+  expect tab.texts(css(".lane h2")) == ["Your way"] and tab.count(css(".lessons")) == 0
+  wait(2s)
+  expect tab.texts(css(".score")) == ["Done in 1"]
+}
+
+test "a detour with the right shortcut gets a shorter route, and no lesson" {
+  tab = open_tab("/")
+  for key in ["left", "right", "ctrl+backspace"] { tab.press(key) }
+  expect tab.texts(css("h1")) == ["3 keystrokes. It can be done in 1."]
+  expect tab.is_visible(css(".no-lesson")) and tab.count(css(".lessons")) == 0
+}
