@@ -33,6 +33,8 @@ button:where(:not([class], [role], [aria-pressed])) {
   background: var(--paper);
 }
 
+button > kbd { border: 0; background: none; box-shadow: none; color: inherit; opacity: 0.75 }
+
 .eyebrow {
   margin: 0;
   color: var(--muted-foreground);

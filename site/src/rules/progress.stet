@@ -76,7 +76,18 @@ pub fn Progress.known(self) -> List<Shortcut> {
   Shortcut.all.filter(shortcut => @tally(shortcut).standing() == :in_use)
 }
 
-pub fn Progress.record(edit self, review: Review) {
+// Returns false, and counts nothing, if that job has already been finished or skipped.
+pub fn Progress.finish(edit self, job_number: Size, review: Review) -> Bool {
+  claim result == (job_number == old @job_number)
+  claim if result { @job_number == job_number + 1 } else { identical(self, old self) }
+
+  if job_number != @job_number { return false }
+  @record(review)
+  @advance()
+  true
+}
+
+fn Progress.record(edit self, review: Review) {
   claim every shortcut in Shortcut.all {
     is_tallied((old self).tally(shortcut), @tally(shortcut), review, shortcut)
   }

@@ -46,6 +46,18 @@ footer {
 aside { display: flex; flex-direction: column; gap: 0.6rem; padding-top: 0.9rem }
 .target { padding-left: 0.9rem; border-left: 3px solid var(--short); line-height: 1.8; white-space: pre-wrap }
 
+.hint {
+  display: grid;
+  gap: 0.5rem;
+  margin-top: auto;
+  padding: 0.9rem 1.1rem;
+  border-radius: 14px;
+  background: color-mix(in srgb, var(--short) 12%, var(--paper));
+}
+
+.hint .eyebrow { color: var(--short) }
+.chord { font-size: 1.25rem }
+
 @media (max-width: 60rem) {
   .desk { grid-template-columns: minmax(0, 1fr) }
   aside { padding: 0 }

@@ -3,19 +3,25 @@ import icons { Icon }
 import ../display/chords { Chord }
 import ../rules/places { text_of }
 import ../trainer
-import ./caps { Tape }
+import ./caps { ShortcutCaps, Tape }
 import ./sheet { Sheet }
 
 pub view Desk() {
   <section class="desk">
     <header>
-      <hgroup><h1 id="instruction">{trainer.attempt.job.instruction}</h1></hgroup>
+      <hgroup>
+        <p class="eyebrow">"Job {trainer.round.number + 1}"</p>
+        <h1 id="instruction">{trainer.attempt.job.instruction}</h1>
+      </hgroup>
       <button
         class="ghost"
         disabled={trainer.attempt.keys.is_empty()}
         on.click={trainer.start_over()}
       >
-        <Icon name={icons.rotate_ccw}/>"Start over"
+        <Icon name={icons.rotate_ccw}/>"Start over"<kbd aria-hidden="true">"Esc"</kbd>
+      </button>
+      <button class="ghost" on.click={trainer.next_job()}>
+        <Icon name={icons.skip_forward}/>"Skip"
       </button>
     </header>
     <div class="paper draft">
@@ -26,8 +32,24 @@ pub view Desk() {
     <aside>
       <h2 class="eyebrow">"Make it read"</h2>
       <p class="target">{text_of(trainer.attempt.job.target)}</p>
+      if trainer.round.has_hint { <Hint/> }
     </aside>
   </section>
+}
+
+view Hint() {
+  focus = trainer.round.focus
+
+  <div class="hint">
+    <h2 class="eyebrow">"Here’s that shortcut again"</h2>
+    <p class="chord">
+      <ShortcutCaps shortcut={focus} keyboard={trainer.attempt.job.start.keyboard}/>
+    </p>
+    <p>
+      <strong>"{focus.title}."</strong>
+      " It saves {trainer.round.drill.saving.with_noun("keystroke", "keystrokes")} in this job."
+    </p>
+  </div>
 }
 
 view PracticeEditor() {
@@ -42,6 +64,9 @@ view PracticeEditor() {
 
     key = chord.meaning(trainer.attempt.job.start.keyboard) else return
     event.prevent_default()
+
+    // The Enter that opened this job may still be down.
+    if event.repeat and trainer.attempt.keys.is_empty() { return }
     trainer.press(key)
   }
 
@@ -54,6 +79,7 @@ view PracticeEditor() {
     tabindex="0"
     autofocus
     on.keydown={hear(event)}
+    on.keydown.escape={trainer.start_over()}
   >
     <Sheet job={trainer.attempt.job} buffer={trainer.attempt.editor.buffer}/>
   </div>

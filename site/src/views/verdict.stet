@@ -1,5 +1,4 @@
 // The screen that follows a finished job.
-import icons { Icon }
 import ../rules/advice { Lesson }
 import ../rules/review { Review }
 import ../trainer
@@ -7,10 +6,27 @@ import ./caps { ShortcutCaps }
 import ./race { Race }
 
 pub view Verdict(review: Review) {
-  <section class="verdict">
+  fn hear(event: KeyEvent) {
+    // She may still be typing when the job ends, and that shouldn't scroll or leave this screen.
+    if event.key == " " { event.prevent_default() }
+    if event.key == "Enter" and not event.repeat { trainer.next_job() }
+  }
+
+  <section
+    class="verdict"
+    tabindex="-1"
+    aria-labelledby="headline"
+    autofocus
+    on.keydown={if event.target_is_self { hear(event) }}
+    on.keydown.escape={trainer.start_over()}
+  >
     <header>
       <hgroup>
-        <h1 tabindex="-1" autofocus>
+        <p class="eyebrow">
+          "Job {trainer.round.number + 1} done"
+          if not trainer.was_counted { " again, just for practice" }
+        </p>
+        <h1 id="headline">
           <span class.long={review.advice is not none}>
             {review.keys.size.with_noun("keystroke", "keystrokes")}"."
           </span>" "
@@ -23,7 +39,12 @@ pub view Verdict(review: Review) {
           </span>
         </h1>
       </hgroup>
-      <button on.click={trainer.start_over()}><Icon name={icons.rotate_ccw}/>"Try it again"</button>
+      <button on.click={trainer.start_over()}>
+        "Try it again"<kbd aria-hidden="true">"Esc"</kbd>
+      </button>
+      <button class="primary" on.click={trainer.next_job()}>
+        "Next job"<kbd aria-hidden="true">"Enter"</kbd>
+      </button>
     </header>
     <Race review={review}/>
     if not review.lessons().is_empty() {
@@ -48,5 +69,11 @@ view LessonCard(lesson: Lesson, review: Review) {
       <strong>{lesson.shortcut.title}</strong>
       <p>"Saves {lesson.saving.with_noun("keystroke", "keystrokes")} here."</p>
     </div>
+    misses = trainer.so_far.tally(lesson.shortcut).misses
+    if misses > 0 {
+      <span class="badge warning">
+        if misses == 1 { "It’ll be back" } else { "Missed {misses} times running" }
+      </span>
+    }
   </li>
 }

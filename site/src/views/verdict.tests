@@ -15,7 +15,7 @@ test "the verdict gives both routes, and what the shortcut would have saved" {
   expect tab.texts(css("h1")) == ["10 keystrokes. It can be done in 1."]
   expect tab.texts(css(".lane .tape")) == ["Backspace ×10", "Ctrl Backspace"]
   expect tab.texts(css(".lessons li"))
-    == ["Ctrl Backspace Delete the word behind Saves 9 keystrokes here."]
+    == ["Ctrl Backspace Delete the word behind Saves 9 keystrokes here. It’ll be back"]
 }
 
 test "both routes replay side by side, and end in the target text" {

@@ -1,0 +1,99 @@
+import json
+import test_tabs { BrowserTab, css, open_blank_tab, open_tab, wait }
+import ./steps { press_times }
+
+with test_tabs
+
+fn saved_in(tab: BrowserTab) -> Progress {
+  json.decode<Progress>(tab.stored(:local, "progress") else panic("nothing is saved"))
+}
+
+fn job_label(tab: BrowserTab) -> Text { tab.texts(css("hgroup p"))[0] }
+
+test "an overlooked shortcut comes back in a new job, with a hint, until she uses it" {
+  tab = open_tab("/")
+  expect tab.count(css(".hint")) == 0
+  press_times(tab, "backspace", 10)
+  expect tab.texts(css(".lessons .badge")) == ["It’ll be back"]
+  tab.click("Next job")
+  expect tab.count(css(".hint")) == 0
+  tab.click("Skip")
+
+  expect tab.texts(css("h1")) == ["Take out “absolutely”."]
+  expect tab.texts(css(".hint p"))
+    == ["Ctrl Backspace", "Delete the word behind. It saves 10 keystrokes in this job."]
+  press_times(tab, "backspace", 11)
+  expect tab.texts(css(".lessons .badge")) == ["Missed 2 times running"]
+  tab.click("Next job")
+  tab.click("Skip")
+
+  expect tab.texts(css("h1")) == ["Take out “technically”."]
+  tab.press("ctrl+backspace")
+  tab.click("Next job")
+  for _ in 0..3 {
+    expect tab.count(css(".hint")) == 0
+    tab.click("Skip")
+  }
+}
+
+test "a second go at a job isn't counted, and doesn't skip the next" {
+  tab = open_tab("/")
+  press_times(tab, "backspace", 10)
+  after_first = saved_in(tab)
+  tab.press("escape")
+  press_times(tab, "backspace", 10)
+  expect job_label(tab) == "Job 1 done again, just for practice"
+  tab.press("escape")
+  tab.click("Skip")
+  expect job_label(tab) == "Job 2" and saved_in(tab) == after_first
+}
+
+test "the next job is the same whether she goes on at once, waits or reloads" {
+  tab = open_tab("/")
+  tab.press("ctrl+backspace")
+  wait(each(0s, 5s))
+  if each(false, true) { tab.reload() } else { tab.press("enter") }
+  expect job_label(tab) == "Job 2"
+  expect tab.texts(css("h1")) == ["Give “collect” its first letter back."]
+}
+
+test "a held Enter opens the next job, and types nothing in it" {
+  tab = open_tab("/")
+  tab.press("ctrl+backspace")
+  tab.key_down("enter")
+  for _ in 0..3 { tab.key_repeat("enter") }
+  expect job_label(tab) == "Job 2" and tab.texts(css(".count")) == ["0 keystrokes"]
+}
+
+test "keys that run on past the end of a job change nothing" {
+  tab = open_tab("/")
+  press_times(tab, "backspace", 13)
+  tab.press("space")
+  expect tab.texts(css("h1")) == ["10 keystrokes. It can be done in 1."]
+}
+
+test "two tabs that work on the same job at once count it once" {
+  (first, second) = (open_tab("/"), open_tab("/"))
+  for _ in 0..10 {
+    first.press("backspace")
+    second.press("backspace")
+  }
+
+  expect saved_in(second).jobs_done == 1
+    and saved_in(second).tally(:erase_word_left).overlooked == 1
+  wait(1s)
+  first.click("Next job")
+  first.click("Skip")
+  second.click("Next job")
+  expect job_label(first) == "Job 3" and job_label(second) == "Job 3"
+}
+
+test "the page works when its saved progress is damaged, or nothing can be saved" {
+  tab = open_blank_tab()
+  tab.store(:local, "progress", `{"job_number":-4}`)
+  tab.set_storage_full(each(false, true))
+  tab.visit("/")
+  tab.press("ctrl+backspace")
+  tab.click("Next job")
+  expect job_label(tab) == "Job 2"
+}
