@@ -18,6 +18,9 @@ pub var round = round_for(@so_far)
 pub var attempt = Attempt(@round.drill.job)
 pub var review: Review? = none
 
+// The route that she was shown for this job, to follow if she tries it again.
+pub var crib: List<Keystroke>? = none
+
 // False for a second go at a job, since she has seen the answer by then.
 pub var was_counted = false
 
@@ -49,6 +52,7 @@ pub fn press(key: Keystroke) {
   finished = Review.of(@attempt) else return
   number = @round.number
   @was_counted = @saved.change(it => it.finish(number, finished))
+  @crib = finished.advice?.route
   @review = finished
 }
 
@@ -68,5 +72,6 @@ pub fn next_job() {
     round_for(@so_far)
   }
 
+  @crib = none
   start_over()
 }

@@ -1,6 +1,7 @@
 // The screen on which she does a job.
 import icons { Icon }
 import ../display/chords { Chord }
+import ../rules/keys { Keystroke }
 import ../rules/places { text_of }
 import ../trainer
 import ./caps { ShortcutCaps, Tape }
@@ -32,9 +33,20 @@ pub view Desk() {
     <aside>
       <h2 class="eyebrow">"Make it read"</h2>
       <p class="target">{text_of(trainer.attempt.job.target)}</p>
-      if trainer.round.has_hint { <Hint/> }
+      if trainer.crib is some(route) {
+        <Crib route={route}/>
+      } else if trainer.round.has_hint {
+        <Hint/>
+      }
     </aside>
   </section>
+}
+
+view Crib(route: [Keystroke]) {
+  <div class="hint">
+    <h2 class="eyebrow">"The short way"</h2>
+    <Tape route={route} played={route.size} keyboard={trainer.attempt.job.start.keyboard}/>
+  </div>
 }
 
 view Hint() {

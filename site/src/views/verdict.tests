@@ -1,5 +1,10 @@
 import test_tabs { BrowserTab, css, open_tab, wait }
-import ../steps { press_times }
+import ../display/chords { chord_for }
+import ../jobs/drills { drill_for }
+import ../rules/progress { Progress }
+import ../rules/search { shortest_route }
+import ../rules/shortcut { Shortcut }
+import ../steps { open_with, press_times }
 
 with test_tabs
 
@@ -61,4 +66,45 @@ test "a detour with the right shortcut gets a shorter route, and no lesson" {
   for key in ["left", "right", "ctrl+backspace"] { tab.press(key) }
   expect tab.texts(css("h1")) == ["3 keystrokes. It can be done in 1."]
   expect tab.is_visible(css(".no-lesson")) and tab.count(css(".lessons")) == 0
+}
+
+// Presses the keys that a tape shows, as someone reading it would.
+fn follow(tab: BrowserTab, tape: [Text]) {
+  for shown in tape {
+    (caps, times) = shown.cut_text(" ×")
+    names = caps.split(' ').map(key_name)
+    if names[0] is none {
+      for letter in caps.chars {
+        tab.press(if letter == '␣' { "space" } else { "{letter}" })
+      }
+    } else {
+      chord = caps.split(' ').map(cap => key_name(cap) else cap.lower_ascii()).join("+")
+      press_times(tab, chord, times?.to_int() else 1)
+    }
+  }
+}
+
+table key_name(cap: Str) -> Text? {
+  "←"  => "left"
+  "→"  => "right"
+  "↑"  => "up"
+  "↓"  => "down"
+  "Ctrl" or "Shift" or "Home" or "End" or "Backspace" or "Delete" or "Enter" => cap.lower_ascii()
+  else => none
+}
+
+test "for every shortcut, the short way as it's printed does the job in as few keys as it says" {
+  focus = each(Shortcut.all)
+  tab = open_with(Progress { focus, job_number: Int(focus) })
+  job = drill_for(focus, [], :windows, Int(focus)).job
+  for key in shortest_route(job, [], 100) else panic("plain keys can do any job") {
+    tab.press(chord_for(key, :windows).key)
+  }
+
+  promised =
+    tab.texts(css("h1 .short"))[0].strip_prefix("It can be done in ") else panic("no route")
+  tab.click("Try it again")
+  follow(tab, tab.texts(css(".hint li")))
+  expect tab.texts(css("h1 .short")) == ["We can’t beat that."]
+  expect tab.texts(css("h1"))[0].starts_with(promised.replace(".", " keystroke"))
 }
