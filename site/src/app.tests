@@ -1,4 +1,4 @@
-import test_tabs { css, open_tab }
+import test_tabs { css, open_tab, wait }
 import ./steps { press_times }
 
 with test_tabs
@@ -32,4 +32,28 @@ test "a mistake is marked, and Start over clears it and the count" {
   tab.click("Start over")
   expect tab.count(css("#editor ins")) == 0 and tab.texts(css(".count")) == ["0 keystrokes"]
   expect tab.is_focused("Practice editor")
+}
+
+test "choosing Mac starts the job again with a Mac's keys, and the choice is remembered" {
+  tab = open_tab("/")
+  tab.press("left")
+  tab.click("Windows")
+  expect tab.texts(css(".count")) == ["1 keystroke"]
+  tab.click("Mac")
+  expect tab.texts(css(".count")) == ["0 keystrokes"] and tab.is_focused("Practice editor")
+  tab.reload()
+  tab.press("alt+backspace")
+  expect tab.texts(css(".tape")) == ["Option ⌫"]
+  wait(1s)
+  tab.click("Next job")
+  expect tab.attribute("Mac", "aria-pressed") == "true"
+}
+
+test "a job that was prepared for one keyboard isn't given on the other" {
+  tab = open_tab("/")
+  tab.press("ctrl+backspace")
+  wait(1s)
+  tab.click("Mac")
+  tab.click("Skip")
+  expect tab.attribute("Mac", "aria-pressed") == "true"
 }

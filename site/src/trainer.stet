@@ -1,9 +1,10 @@
 // The page's state, and everything that changes it.
+import browser
 import storage
 import worker
 import ./jobs/drills { Drill, drill_for }
 import ./rules/job { Attempt }
-import ./rules/keys { Keystroke }
+import ./rules/keys { Keyboard, Keystroke }
 import ./rules/progress { Progress }
 import ./rules/review { Review }
 import ./rules/shortcut { Shortcut }
@@ -14,7 +15,10 @@ pub data Round { number: Size, focus: Shortcut, drill: Drill, has_hint: Bool }
 live saved = storage.slot("progress", Progress {})
 pub live so_far = @saved.value
 
-pub var round = round_for(@so_far)
+live chosen_keyboard = storage.slot<Keyboard?>("keyboard", none)
+
+pub var round = round_for(@so_far, @chosen_keyboard.value else guess_keyboard())
+pub live keyboard = @round.drill.job.start.keyboard
 pub var attempt = Attempt(@round.drill.job)
 pub var review: Review? = none
 
@@ -24,12 +28,16 @@ pub var crib: List<Keystroke>? = none
 // False for a second go at a job, since she has seen the answer by then.
 pub var was_counted = false
 
+fn guess_keyboard() -> Keyboard {
+  if navigator.user_agent.contains("Mac") { :mac } else { :windows }
+}
+
 // A shortcut that she hasn't overlooked gets no hint, so that the page sees what she'd really do.
-fn round_for(now: Progress) -> Round {
+fn round_for(now: Progress, layout: Keyboard) -> Round {
   Round {
     number: now.job_number,
     focus: now.focus,
-    drill: drill_for(now.focus, now.known(), :windows, now.job_number),
+    drill: drill_for(now.focus, now.known(), layout, now.job_number),
     has_hint: now.tally(now.focus).misses > 0,
   }
 }
@@ -41,8 +49,8 @@ var prepared: (Progress, Round)? = none
 task prepare_next_job {
   run while @review is not none
 
-  now = @so_far
-  next = await worker.run(() => round_for(now)) else return
+  (now, layout) = (@so_far, @keyboard)
+  next = await worker.run(() => round_for(now, layout)) else return
   @prepared = (now, next)
 }
 
@@ -66,12 +74,23 @@ pub fn start_over() {
 pub fn next_job() {
   number = @round.number
   @saved.change(it => if it.job_number == number { it.advance() })
-  @round = if @prepared is some((basis, next)) and basis == @so_far {
-    next
-  } else {
-    round_for(@so_far)
-  }
+  begin(match @prepared {
+    some((basis, next)) if basis == @so_far => next
+    else => round_for(@so_far, @keyboard)
+  })
+}
 
+// The job is set afresh, since a word jump stops in different places on the two keyboards.
+pub fn choose_keyboard(layout: Keyboard) {
+  @chosen_keyboard.set(layout)
+  Window.focus("editor")
+  if layout == @keyboard { return }
+  begin(Round { ..@round, drill: drill_for(@round.focus, @so_far.known(), layout, @round.number) })
+}
+
+fn begin(take next: Round) {
+  @round = next
   @crib = none
+  @prepared = none
   start_over()
 }

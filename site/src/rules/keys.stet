@@ -1,7 +1,11 @@
 // What a keystroke means, apart from the caps that were pressed to make it.
 import json { Json }
 
-pub type Keyboard = windows | mac
+pub table Keyboard | label: Str {
+  windows          | "Windows"
+  mac              | "Mac"
+}
+
 pub Keyboard is Json
 
 pub type Motion =

@@ -45,7 +45,7 @@ pub view Desk() {
 view Crib(route: [Keystroke]) {
   <div class="hint">
     <h2 class="eyebrow">"The short way"</h2>
-    <Tape route={route} played={route.size} keyboard={trainer.attempt.job.start.keyboard}/>
+    <Tape route={route} played={route.size} keyboard={trainer.keyboard}/>
   </div>
 }
 
@@ -55,7 +55,7 @@ view Hint() {
   <div class="hint">
     <h2 class="eyebrow">"Here’s that shortcut again"</h2>
     <p class="chord">
-      <ShortcutCaps shortcut={focus} keyboard={trainer.attempt.job.start.keyboard}/>
+      <ShortcutCaps shortcut={focus} keyboard={trainer.keyboard}/>
     </p>
     <p>
       <strong>"{focus.title}."</strong>
@@ -74,7 +74,7 @@ view PracticeEditor() {
       meta: event.meta,
     }
 
-    key = chord.meaning(trainer.attempt.job.start.keyboard) else return
+    key = chord.meaning(trainer.keyboard) else return
     event.prevent_default()
 
     // The Enter that opened this job may still be down.
@@ -105,7 +105,7 @@ view Recorder() {
     if pressed.is_empty() {
       <p class="muted">"Edit it your usual way, but with keys alone. The mouse is off duty."</p>
     } else {
-      <Tape route={pressed} played={pressed.size} keyboard={trainer.attempt.job.start.keyboard}/>
+      <Tape route={pressed} played={pressed.size} keyboard={trainer.keyboard}/>
     }
   </footer>
 }
