@@ -25,6 +25,13 @@ pub var review: Review? = none
 // The route that she was shown for this job, to follow if she tries it again.
 pub var crib: List<Keystroke>? = none
 
+// The on-screen keyboard lights the crib's next key for as long as she follows it.
+pub live hinted_key: Keystroke? = match @crib {
+  some(route) if route.starts_with(@attempt.keys) => route.get(@attempt.keys.size)
+  none if @round.has_hint => @round.focus.keystroke
+  else => none
+}
+
 // False for a second go at a job, since she has seen the answer by then.
 pub var was_counted = false
 

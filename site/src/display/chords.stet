@@ -113,13 +113,15 @@ table motion_chord(motion: Motion, keyboard: Keyboard) -> Chord {
   :bottom     | :mac     => Chord { key: "ArrowDown", meta: true }
 }
 
+// The browser's names for the modifiers that are held.
+pub fn Chord.modifiers(self) -> List<Text> {
+  all = [(@ctrl, "Control"), (@alt, "Alt"), (@meta, "Meta"), (@shift, "Shift")]
+  all.filter_map(((is_held, name)) => if is_held { "{name}" } else { none })
+}
+
 // What's printed on the chord's caps, in the order that they're pressed.
 pub fn Chord.caps(self, keyboard: Keyboard) -> List<Text> {
-  var caps = List<Text>()
-  for (is_held, name) in [(@ctrl, "Control"), (@alt, "Alt"), (@meta, "Meta"), (@shift, "Shift")] {
-    if is_held { caps.push(cap_of(name, keyboard)) }
-  }
-
+  var caps = @modifiers().map(name => cap_of(name, keyboard))
   is_command_letter = @key.size == 1 and (@ctrl or @meta)
   caps.push(if is_command_letter { @key.upper_ascii() } else { cap_of(@key, keyboard) })
   caps

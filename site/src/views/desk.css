@@ -36,12 +36,18 @@ footer {
   display: flex;
   align-items: center;
   gap: 1rem;
-  min-height: 3.4rem;
-  padding: 0.6rem clamp(0.75rem, 2vw, 1.5rem);
+  height: 3.75rem;
+  padding: 0 clamp(0.75rem, 2vw, 1.5rem);
   border-top: 1px dashed var(--rule);
 }
 
+/* The tape keeps to one line and shows its end, so that the on-screen keys stay under her finger. */
+footer :global(.tape) { flex-wrap: nowrap; justify-content: flex-end; overflow: hidden }
+footer :global(li) { flex: none }
+
 .count { flex: none; min-width: 6.5rem; color: var(--long); font-weight: 700; font-variant-numeric: tabular-nums }
+
+footer .muted { font-size: clamp(0.8rem, 2vw, 1rem); line-height: 1.3 }
 
 aside { display: flex; flex-direction: column; gap: 0.6rem; padding-top: 0.9rem }
 .target { padding-left: 0.9rem; border-left: 3px solid var(--short); line-height: 1.8; white-space: pre-wrap }
@@ -58,7 +64,9 @@ aside { display: flex; flex-direction: column; gap: 0.6rem; padding-top: 0.9rem 
 .hint .eyebrow { color: var(--short) }
 .chord { font-size: 1.25rem }
 
+.keys { grid-column: 1 / -1; justify-self: center; width: min(100%, 56rem); margin-top: 0.5rem }
+
 @media (max-width: 60rem) {
   .desk { grid-template-columns: minmax(0, 1fr) }
-  aside { padding: 0 }
+  aside { order: 1; padding: 0 }
 }

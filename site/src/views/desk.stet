@@ -4,6 +4,7 @@ import ../display/chords { Chord }
 import ../rules/keys { Keystroke }
 import ../rules/places { text_of }
 import ../trainer
+import ./board { Board }
 import ./caps { ShortcutCaps, Tape }
 import ./sheet { Sheet }
 
@@ -39,6 +40,15 @@ pub view Desk() {
         <Hint/>
       }
     </aside>
+    <div class="keys">
+      <Board
+        key={(trainer.round.number, trainer.keyboard)}
+        keyboard={trainer.keyboard}
+        hinted={trainer.hinted_key}
+        pressed={trainer.attempt.keys.last()}
+        on.press={trainer.press(value)}
+      />
+    </div>
   </section>
 }
 

@@ -1,7 +1,11 @@
 // The screen that follows a finished job.
+import icons { Icon }
 import ../rules/advice { Lesson }
+import ../rules/keys { Keyboard }
 import ../rules/review { Review }
+import ../rules/shortcut { shortcuts_in }
 import ../trainer
+import ./board { Board }
 import ./caps { ShortcutCaps }
 import ./race { Race }
 
@@ -47,23 +51,52 @@ pub view Verdict(review: Review) {
       </button>
     </header>
     <Race review={review}/>
-    if not review.lessons().is_empty() {
-      <h2 class="eyebrow">"What would have helped"</h2>
-      <ul class="lessons">
-        for lesson in review.lessons() { <LessonCard lesson={lesson} review={review}/> }
-      </ul>
-    } else if review.advice is not none {
-      <p class="no-lesson">
-        "You overlooked no shortcut here. The keys that you know had a more direct route."
-      </p>
-    }
+    <Takeaways review={review}/>
   </section>
 }
 
-view LessonCard(lesson: Lesson, review: Review) {
+view Takeaways(review: Review) {
+  keyboard = review.job.start.keyboard
+  (lessons, used) = (review.lessons(), shortcuts_in(review.keys))
+
+  <div class="takeaways">
+    <div class="notes">
+      if not lessons.is_empty() {
+        <h2 class="eyebrow">"What would have helped"</h2>
+        <ul class="lessons">
+          for lesson in lessons { <LessonCard lesson={lesson} keyboard={keyboard}/> }
+        </ul>
+      } else if review.advice is not none {
+        <p class="no-lesson">
+          "There was a more direct route, but no shortcut counts as overlooked."
+        </p>
+      }
+      if not used.is_empty() {
+        <h2 class="eyebrow">"What you used"</h2>
+        <ul class="used">
+          for shortcut in used {
+            <li>
+              <Icon name={icons.circle_check}/>
+              <ShortcutCaps shortcut={shortcut} keyboard={keyboard}/>
+              {shortcut.title}
+            </li>
+          }
+        </ul>
+      }
+    </div>
+    if lessons.first() is some(best) {
+      <figure>
+        <figcaption class="eyebrow">"Where to find it"</figcaption>
+        <div inert><Board keyboard={keyboard} hinted={best.shortcut.keystroke}/></div>
+      </figure>
+    }
+  </div>
+}
+
+view LessonCard(lesson: Lesson, keyboard: Keyboard) {
   <li class="paper">
     <span class="chord">
-      <ShortcutCaps shortcut={lesson.shortcut} keyboard={review.job.start.keyboard}/>
+      <ShortcutCaps shortcut={lesson.shortcut} keyboard={keyboard}/>
     </span>
     <div>
       <strong>{lesson.shortcut.title}</strong>
