@@ -1,16 +1,33 @@
+import widgets/tabs
 import ./rules/keys { Keyboard }
 import ./trainer
 import ./views/desk { Desk }
+import ./views/report { Report }
 import ./views/verdict { Verdict }
 
 view Page() {
   <div class="page">
     <header>
       <p class="name"><img src="/icon.svg" alt=""/>"Shortcuts for Real Edits"</p>
+      <tabs.Tabs
+        id="screens"
+        aria-label="Screens"
+        items={trainer.Screen.all}
+        selected={trainer.screen}
+        on.select={trainer.show(value)}
+      >
+        view label(screen) { {screen.label} }
+      </tabs.Tabs>
       <KeyboardChoice/>
     </header>
     <main>
-      if trainer.review is some(review) { <Verdict review={review}/> } else { <Desk/> }
+      <tabs.Panel id="screens">
+        match (trainer.screen, trainer.review) {
+          (:report, _) => <Report/>
+          (:practice, some(review)) => <Verdict review={review}/>
+          (:practice, none) => <Desk/>
+        }
+      </tabs.Panel>
     </main>
   </div>
 }

@@ -12,6 +12,13 @@ import ./rules/shortcut { Shortcut }
 // The job that's on the screen. The saved progress moves on as soon as she finishes it.
 pub data Round { number: Size, focus: Shortcut, drill: Drill, has_hint: Bool }
 
+pub table Screen | label: Str {
+  practice       | "Practice"
+  report         | "Your shortcuts"
+}
+
+pub var screen = Screen.practice
+
 live saved = storage.slot("progress", Progress {})
 pub live so_far = @saved.value
 
@@ -61,6 +68,8 @@ task prepare_next_job {
   @prepared = (now, next)
 }
 
+pub fn show(next: Screen) { @screen = next }
+
 pub fn press(key: Keystroke) {
   if @review is not none { return }
   @attempt.press(key)
@@ -74,23 +83,39 @@ pub fn press(key: Keystroke) {
 pub fn start_over() {
   @attempt = Attempt(@round.drill.job)
   @review = none
-  Window.focus("editor")
+  focus_editor()
 }
 
 // This skips the job if she hasn't finished it.
 pub fn next_job() {
   number = @round.number
-  @saved.change(it => if it.job_number == number { it.advance() })
+  @saved.change(it => it.skip(number))
   begin(match @prepared {
     some((basis, next)) if basis == @so_far => next
     else => round_for(@so_far, @keyboard)
   })
 }
 
+pub fn practice(shortcut: Shortcut) {
+  number = @round.number
+  @saved.change(it => {
+    it.skip(number)
+    it.focus = shortcut
+  })
+
+  @screen = :practice
+  begin(Round { ..round_for(@so_far, @keyboard), has_hint: true })
+}
+
+pub fn erase_progress() {
+  @saved.set(Progress {})
+  begin(round_for(@so_far, @keyboard))
+}
+
 // The job is set afresh, since a word jump stops in different places on the two keyboards.
 pub fn choose_keyboard(layout: Keyboard) {
   @chosen_keyboard.set(layout)
-  Window.focus("editor")
+  focus_editor()
   if layout == @keyboard { return }
   begin(Round { ..@round, drill: drill_for(@round.focus, @so_far.known(), layout, @round.number) })
 }
@@ -100,4 +125,8 @@ fn begin(take next: Round) {
   @crib = none
   @prepared = none
   start_over()
+}
+
+fn focus_editor() {
+  if @screen == :practice and @review is none { Window.focus("editor") }
 }

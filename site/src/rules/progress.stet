@@ -107,11 +107,15 @@ fn Progress.record(edit self, review: Review) {
   @recent_scores = @recent_scores.last_items(max_scores).list()
 }
 
-// Goes on to a new job, for the shortcut that she chose or else for the one that's most due.
-pub fn Progress.advance(edit self, chosen: Shortcut? = none) {
+// Does nothing if that job has already been finished or skipped.
+pub fn Progress.skip(edit self, job_number: Size) {
+  if job_number == @job_number { @advance() }
+}
+
+fn Progress.advance(edit self) {
   @tallies[@focus] = Tally { ..@tally(@focus), last_job: @job_number }
   @job_number += 1
-  @focus = chosen else @most_due(Shortcut.all.filter(shortcut => shortcut != @focus))
+  @focus = @most_due(Shortcut.all.filter(shortcut => shortcut != @focus))
 }
 
 // Two jobs in every three bring back what she has overlooked. The third goes round all the

@@ -1,0 +1,26 @@
+.report { display: grid; grid-template-columns: minmax(0, 1fr); gap: 1.1rem }
+p { margin: 0 }
+
+figure { display: flex; flex-wrap: wrap; gap: 1rem 2.5rem; margin: 0; padding: 1.1rem 1.5rem }
+figcaption { display: grid; align-content: start; gap: 0.3rem; margin: 0; font-size: 1rem }
+figcaption p { color: var(--tone) }
+figcaption b { font: 700 2rem var(--font-heading) }
+
+.needed { --tone: var(--short) }
+.extra { --tone: var(--long) }
+
+.bars { display: flex; flex: 1 20rem; align-items: end; gap: 0.6%; min-width: 0; margin: 0; padding: 0; border-bottom: 1px solid var(--rule) }
+.bars li { display: grid; flex: 0 1 2.5rem; min-width: 0; margin: 0; text-align: center }
+.bars small { color: var(--muted-foreground); font-size: 0.7rem }
+.bars .needed { background: var(--short) }
+.bars .extra { border-radius: 4px 4px 0 0; background: light-dark(#eb9a52, var(--long)) }
+
+.shortcut-table { padding: 0.5rem 1rem; --row-background: var(--paper) }
+.shortcut-table :global(:is(table, tr, th)) { --row-background: var(--paper); background: var(--paper) }
+.shortcut-table :global(td) { padding-block: 0.45rem }
+
+footer { display: flex; flex-wrap: wrap; align-items: center; justify-content: space-between }
+
+@media (max-width: 40rem) {
+  .bars small { display: none }
+}

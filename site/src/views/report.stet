@@ -1,0 +1,123 @@
+// The screen that shows how she's getting on, overall and with each shortcut.
+import fields
+import extra/data_table
+import widgets/dialog
+import ../rules/progress { Progress, Score, Standing }
+import ../rules/shortcut { Shortcut }
+import ../trainer
+import ./caps { ShortcutCaps }
+
+pub view Report() {
+  <section class="report">
+    <h1>"You’re using {trainer.so_far.known().size} of {Shortcut.all.size} shortcuts."</h1>
+    <RecentJobs scores={trainer.so_far.recent_scores}/>
+    <ShortcutTable/>
+    <footer>
+      <p class="muted">
+        "{trainer.so_far.jobs_done.with_noun("job", "jobs")} done. Your progress stays in this browser."
+      </p>
+      <button
+        class="ghost"
+        on.click={
+          if await dialog.confirm("Erase your progress?", accept: "Erase", is_destructive: true) {
+            trainer.erase_progress()
+          }
+        }
+      >
+        "Erase my progress"
+      </button>
+    </footer>
+    <dialog.ConfirmDialog/>
+  </section>
+}
+
+view RecentJobs(scores: [Score]) {
+  <figure class="paper">
+    if scores.map(score => score.used).max() is some(most) {
+      <figcaption>
+        <span class="eyebrow">
+          if scores.size == 1 { "Your last job" } else { "Your last {scores.size} jobs" }
+        </span>
+        <p class="needed"><b>"{scores.sum(score => score.needed)}"</b>" keystrokes needed"</p>
+        <p class="extra">
+          <b>"{scores.sum(score => score.used - score.needed)}"</b>" more that you spent"
+        </p>
+      </figcaption>
+      <ol class="bars" aria-label="Keystrokes in each job">
+        for i, score in scores key i {
+          <li title="{score.used} used, {score.needed} needed">
+            <small>"{score.used}"</small>
+            <span
+              class="extra"
+              style.height="{bar_height(score.used - score.needed, most)}rem"
+            ></span>
+            <span class="needed" style.height="{bar_height(score.needed, most)}rem"></span>
+          </li>
+        }
+      </ol>
+    } else {
+      <p class="muted">
+        "Finish a job, and this will chart the keystrokes that you used against those that it needed."
+      </p>
+    }
+  </figure>
+}
+
+fn bar_height(keystrokes: Int, most: Int) -> F64 { 6.0 * F64(keystrokes) / F64(max(most, 1)) }
+
+// `urgency` is the standing as a number, so that its column sorts from the worst to the best.
+data Row { shortcut: Shortcut, title: Text, urgency: Int, used: Int, overlooked: Int, lost: Int }
+Row is fields.Fields
+
+fn row_for(shortcut: Shortcut, so_far: Progress) -> Row {
+  tally = so_far.tally(shortcut)
+  Row {
+    shortcut,
+    title: shortcut.title,
+    urgency: Int(tally.standing()),
+    used: tally.used,
+    overlooked: tally.overlooked,
+    lost: tally.keystrokes_lost,
+  }
+}
+
+const columns = [
+  data_table.column("title", "Shortcut"),
+  data_table.column("shortcut", "Keys", sortable: false),
+  data_table.column("urgency", "Standing"),
+  data_table.column("used", "Used", numeric: true),
+  data_table.column("overlooked", "Overlooked", numeric: true),
+  data_table.column("lost", "Would have saved", numeric: true),
+  data_table.actions_column("Get a job", width: 120),
+]
+
+table tone_of(standing: Standing) -> Literal {
+  :keeps_slipping => "danger"
+  :overlooked     => "warning"
+  :in_use         => "success"
+  :unmet          => "muted"
+}
+
+view ShortcutTable() {
+  live rows = Shortcut.all.map(shortcut => row_for(shortcut, trainer.so_far))
+  live table = data_table.table(@rows, row => row.title, columns, default_sort: "urgency")
+
+  <div class="paper shortcut-table">
+    <data_table.Table table={@table} label="Shortcuts">
+      view cell(row, field) {
+        standing = Standing.all[row.urgency]
+        match field {
+          "shortcut" => <ShortcutCaps shortcut={row.shortcut} keyboard={trainer.keyboard}/>
+          "urgency" => <span class="badge {tone_of(standing)}">{standing.label}</span>
+          "actions" => <button
+            aria-label="Practice: {row.title}"
+            on.click={trainer.practice(row.shortcut)}
+          >
+            "Practice"
+          </button>
+          else => "{@table.cell_text(row, field)}"
+        }
+      }
+    </data_table.Table>
+  </div>
+}

@@ -1,0 +1,77 @@
+import test_tabs { BrowserTab, css, open_tab }
+import ../steps { press_times }
+
+with test_tabs
+
+// She overlooks Ctrl+Backspace twice, in 10 and 11 keystrokes, and uses Ctrl+→ in between.
+fn after_three_jobs() -> BrowserTab {
+  tab = open_tab("/")
+  press_times(tab, "backspace", 10)
+  tab.click("Next job")
+  press_times(tab, "ctrl+right", 3)
+  tab.press("c")
+  tab.click("Next job")
+  press_times(tab, "backspace", 11)
+  tab.click("Your shortcuts")
+  tab
+}
+
+test "before any job, every shortcut is listed and the chart says what it's for" {
+  tab = open_tab("/")
+  tab.click("Your shortcuts")
+  expect tab.texts(css("h1")) == ["You’re using 0 of 17 shortcuts."]
+  expect tab.count(css("tbody tr"), showing: "Not met yet") == 17
+  expect tab.has_text(css("figure"), "Finish a job")
+}
+
+test "the table and the chart add up what she did" {
+  tab = after_three_jobs()
+  expect tab.texts(css("h1")) == ["You’re using 1 of 17 shortcuts."]
+  expect tab.texts(css("tbody tr"))[..3] == [
+    "Delete the word behind Ctrl Backspace Keeps slipping 0 2 19 Practice",
+    "Jump a word forward Ctrl → In use 1 0 0 Practice",
+    "Jump to the end of the line End Not met yet 0 0 0 Practice",
+  ]
+  expect tab.texts(css("figcaption p")) == ["6 keystrokes needed", "19 more that you spent"]
+  expect tab.texts(css(".bars li")) == ["10", "4", "11"]
+  expect tab.has_text(css("footer"), "3 jobs done.")
+
+  // The tallest bar is 96 pixels, for 11 keystrokes.
+  heights = tab.bounding_boxes(css(".bars .needed, .bars li:nth-child(odd) .extra"))
+    .map(box => (box.height * 11.0 / 96.0).round())
+  expect heights == [9.0, 1.0, 4.0, 10.0, 1.0]
+}
+
+test "she can ask for a job on any shortcut, and it's counted" {
+  tab = if each(false, true) { after_three_jobs() } else { open_tab("/") }
+  tab.click("Your shortcuts")
+  tab.click("Practice: Select to the very end")
+  expect tab.texts(css("h1")) == ["Lose the sign-off."] and tab.is_focused("Practice editor")
+  expect tab.texts(css(".hint .chord")) == ["Ctrl Shift End"]
+  tab.press("ctrl+shift+end")
+  tab.press("delete")
+  tab.click("Your shortcuts")
+  expect tab.texts(css("tbody tr"))
+    .has("Select to the very end Ctrl Shift End In use 1 0 0 Practice")
+}
+
+test "a look at the table doesn't disturb a job that's half done" {
+  tab = open_tab("/")
+  press_times(tab, "backspace", 4)
+  tab.click("Your shortcuts")
+  tab.press("backspace")
+  tab.click(css("[role=tab]", text: "Practice"))
+  expect tab.texts(css(".count")) == ["4 keystrokes"] and tab.is_focused("Practice editor")
+}
+
+test "progress is erased only when she confirms it" {
+  tab = after_three_jobs()
+  tab.click("Erase my progress")
+  tab.click("Cancel")
+  expect tab.count(css(".bars li")) == 3
+  tab.click("Erase my progress")
+  tab.click("Erase")
+  expect tab.count(css("tbody tr"), showing: "Not met yet") == 17
+  tab.click(css("[role=tab]", text: "Practice"))
+  expect tab.texts(css("hgroup")) == ["Job 1 Take out “basically”."]
+}
