@@ -1,7 +1,6 @@
-import ../rules/advice { all_but }
+import ../rules/advice { Advice, all_but }
 import ../rules/brute_force { can_be_done }
 import ../rules/helpers { attempted, marked }
-import ../rules/keys { Keystroke }
 import ../rules/review { Review }
 import ../rules/search { shortest_route }
 import ../rules/shortcut { plain_keys }
@@ -35,16 +34,26 @@ test "doing a drill with plain keys overlooks its shortcut" {
   expect review.lessons().any(lesson => lesson.shortcut == shortcut)
 }
 
+fn expect_no_way_around(job: Job, found: Advice) {
+  for lesson in found.lessons {
+    without = plain_keys + all_but(lesson.shortcut, [], found.route).map(other => other.keystroke)
+    expect not can_be_done(job, without, found.route.size)
+    expect can_be_done(job, without + [lesson.shortcut.keystroke], found.route.size)
+  }
+}
+
 test "in real jobs, not even an indirect route is as short without an overlooked shortcut" {
   set_time_limit(120s)
   (shortcut, keyboard) = (each(Shortcut.all), each(Keyboard.all))
   job = drill_for(shortcut, [], keyboard, Int(shortcut) + each(0, 7, 9)).job
-  found = advise(job, [], max_letters) else panic("every job has a route")
-  for lesson in found.lessons {
-    others = all_but(lesson.shortcut, [], found.route).map(other => other.keystroke)
-    extras: List<Keystroke> = [:select(:left), :select(:right)]
-    without = plain_keys + extras + others
-    expect not can_be_done(job, without, found.route.size)
-    expect can_be_done(job, without + [lesson.shortcut.keystroke], found.route.size)
+  expect_no_way_around(job, advise(job, [], max_letters) else panic("every job has a route"))
+}
+
+test "nor is one when the caret starts anywhere" {
+  set_time_limit(120s)
+  (shortcut, keyboard) = (each(Shortcut.all), each(Keyboard.all))
+  for job in candidates(shortcut, keyboard, 11, is_roaming: true).first_items(4) {
+    // Brute force takes too long beyond six keystrokes.
+    if advise(job, [], 7) is some(found) { expect_no_way_around(job, found) }
   }
 }

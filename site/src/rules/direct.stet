@@ -24,9 +24,15 @@ pub fn direct_keys(job: Job, toolkit: [Shortcut], buffer: Buffer) -> List<Keystr
   is_traveling = buffer.text == job.start.text
   shortcuts = Shortcut.all.filter(shortcut => toolkit.has(shortcut))
   known = plain_keys + shortcuts.map(shortcut => shortcut.keystroke)
+  selects_in_bulk = shortcuts.any(shortcut => shortcut.keystroke is :select(_) | :select_all)
 
   var keys = known.filter(key => match key {
-    :move(_) | :select_all => is_traveling
+    :move(_) => is_traveling
+    // It does the same from anywhere, so nothing need come before it.
+    :select_all => buffer == job.start
+    // Selecting by the letter is no quicker than erasing by the letter, but it can trim a
+    // selection.
+    :select(:left) | :select(:right) => is_traveling and spot.may_select and selects_in_bulk
     // Away from the change, a selection is only of use in place of a jump that she doesn't know.
     :select(motion) =>
       is_traveling and (spot.may_select or not (buffer.has_selection() or known.has(:move(motion))))

@@ -54,3 +54,13 @@ test "she can beat the search with the clipboard, and is then told of nothing lo
     reviewed("hear hear, |", "hear hear, hear hear, ", [:select_all, :copy_text, :paste, :paste])
   expect review.advice is none
 }
+
+// The brute-force search found this one. Ctrl+Shift+← crosses a line break, but so does Shift+←.
+test "selecting a word isn't overlooked where selecting a letter does as well" {
+  start = "The lot is |closed.\nPark behind the bakery.\nThe goose has claimed space nineteen.\nSecurity will not challenge the goose."
+  route = held(:move(:down), 3) + held(:move(:right), 50) + held(:erase(:left), 20)
+  review = reviewed("{start} Yes, really. Again.", start.replace("|", ""), route)
+  expect review.advice?.route
+    == [:move(:bottom), :select(:line_start), :select(:left), :select(:down), :letter('.')]
+  expect not review.lessons().any(lesson => lesson.shortcut == :select_word_left)
+}

@@ -24,9 +24,10 @@ pub table Shortcut  | keystroke: Keystroke | title: Str {
 
 pub Shortcut is Json
 
-// The keys that everyone knows, apart from those that type.
+// The keys that go a step at a time. They aren't shortcuts, so any route may use them.
 pub const plain_keys: List<Keystroke> = [
   :move(:left), :move(:right), :move(:up), :move(:down), :erase(:left), :erase(:right),
+  :select(:left), :select(:right),
 ]
 
 pub fn shortcuts_in(route: [Keystroke]) -> List<Shortcut> {
