@@ -1,9 +1,13 @@
+import site
 import widgets/tabs
 import ./rules/keys { Keyboard }
 import ./trainer
 import ./views/desk { Desk }
 import ./views/report { Report }
 import ./views/verdict { Verdict }
+
+// Setting a job takes dozens of searches, which are ten times quicker as Wasm.
+const config = site.Config { wasm: ["site/src/rules/search"] }
 
 view Page() {
   <div class="page">

@@ -49,7 +49,7 @@ test "choosing Mac starts the job again with a Mac's keys, and the choice is rem
   expect tab.attribute("Mac", "aria-pressed") == "true"
 }
 
-test "a job that was prepared for one keyboard isn't given on the other" {
+test "a keyboard that's chosen during a replay holds for the next job" {
   tab = open_tab("/")
   tab.press("ctrl+backspace")
   wait(1s)

@@ -1,7 +1,6 @@
 // The page's state, and everything that changes it.
 import browser
 import storage
-import worker
 import ./jobs/drills { Drill, drill_for }
 import ./rules/job { Attempt }
 import ./rules/keys { Keyboard, Keystroke }
@@ -56,18 +55,6 @@ fn round_for(now: Progress, layout: Keyboard) -> Round {
   }
 }
 
-// Setting a job takes dozens of searches, so a worker sets the next while she watches the replay.
-// It's kept with the progress that it was set for, in case that has changed when it's wanted.
-var prepared: (Progress, Round)? = none
-
-task prepare_next_job {
-  run while @review is not none
-
-  (now, layout) = (@so_far, @keyboard)
-  next = await worker.run(() => round_for(now, layout)) else return
-  @prepared = (now, next)
-}
-
 pub fn show(next: Screen) { @screen = next }
 
 pub fn press(key: Keystroke) {
@@ -90,10 +77,7 @@ pub fn start_over() {
 pub fn next_job() {
   number = @round.number
   @saved.change(it => it.skip(number))
-  begin(match @prepared {
-    some((basis, next)) if basis == @so_far => next
-    else => round_for(@so_far, @keyboard)
-  })
+  begin(round_for(@so_far, @keyboard))
 }
 
 pub fn practice(shortcut: Shortcut) {
@@ -123,7 +107,6 @@ pub fn choose_keyboard(layout: Keyboard) {
 fn begin(take next: Round) {
   @round = next
   @crib = none
-  @prepared = none
   start_over()
 }
 

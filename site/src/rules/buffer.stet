@@ -5,18 +5,17 @@ import ./places
 // Several times the longest job. It stops a held key or a repeated paste from flooding the page.
 pub const max_letters = 1000
 
+pub type Column = Int where 0 <= it <= max_letters
+
 // The selection lies between `anchor` and `caret`, so there's none when they're equal.
-pub type Buffer {
-  pub readonly keyboard: Keyboard,
-  pub readonly caret: Int,
-  pub readonly anchor: Int,
+pub data Buffer {
+  keyboard: Keyboard,
+  caret: Int,
+  anchor: Int,
   // The column that Up and Down aim for, while the caret is on a line that's too short for it.
-  wanted_column: Int? = none,
-  pub readonly text: List<Char>,
-}
-  claim @text.size <= max_letters
-  claim 0 <= @caret <= @text.size and 0 <= @anchor <= @text.size
-  claim if @wanted_column is some(column) { 0 <= column <= max_letters }
+  wanted_column: Column? = none,
+  text: List<Char>,
+} where text.size <= max_letters and 0 <= caret <= text.size and 0 <= anchor <= text.size
 
 pub fn Buffer.new(take text: List<Char>, caret: Int, keyboard: Keyboard) -> Buffer {
   require 0 <= caret <= text.size <= max_letters
@@ -67,9 +66,8 @@ fn Buffer.extended(self, motion: Motion) -> Buffer {
 }
 
 // Where a motion takes the caret, and the column that it still wants when it gets there.
-fn Buffer.destination(self, motion: Motion) -> (Int, Int?) {
+fn Buffer.destination(self, motion: Motion) -> (Int, Column?) {
   claim 0 <= result.0 <= @text.size
-  claim if result.1 is some(column) { 0 <= column <= max_letters }
 
   caret = match motion {
     :up | :down => return @on_next_line(is_up: motion == :up)
@@ -87,7 +85,7 @@ fn Buffer.destination(self, motion: Motion) -> (Int, Int?) {
   (caret, none)
 }
 
-fn Buffer.on_next_line(self, is_up: Bool) -> (Int, Int?) {
+fn Buffer.on_next_line(self, is_up: Bool) -> (Int, Column?) {
   (start, end) = (places.line_start(@text, @caret), places.line_end(@text, @caret))
   neighbor = if is_up { start - 1 } else { end + 1 }
   if not 0 <= neighbor <= @text.size { return (@caret, @wanted_column) }

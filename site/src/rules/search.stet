@@ -19,7 +19,7 @@ pub spec fn needs_at_least(job: Job, toolkit: [Shortcut], count: Int) -> Bool {
 }
 
 // Returns none unless there's a route of fewer than `limit` keystrokes.
-pub fn shortest_route(job: Job, toolkit: [Shortcut], limit: Size) -> List<Keystroke>? {
+export fn shortest_route(job: Job, toolkit: [Shortcut], limit: Size) -> List<Keystroke>? {
   claim if result is some(route) { job.is_done_by(route) and route.size < limit }
   claim needs_at_least(job, toolkit, result?.size else limit)
 
