@@ -1,12 +1,13 @@
 import test_tabs { css, open_tab, wait }
-import ./steps { press_times }
+import ./rules/progress { Progress }
+import ./steps { open_with, press_times }
 
 with test_tabs
 
 test "the first job is ready to type in, with its change marked" {
   tab = open_tab("/")
   expect tab.texts(css("h1")) == ["Take out “basically”."]
-  expect tab.is_focused("Practice editor")
+  expect tab.is_focused("Practice editor") and tab.is_visible("How it works")
   expect tab.texts(css("#editor .wrong")) == ["basically"]
   expect tab.has_text(css(".target"), "The upstairs printer is working again.")
 }
@@ -56,4 +57,28 @@ test "a keyboard that's chosen during a replay holds for the next job" {
   tab.click("Mac")
   tab.click("Skip")
   expect tab.attribute("Mac", "aria-pressed") == "true"
+}
+
+test "every screen fits a phone, even with a long line and a long tape" {
+  set_time_limit(120s)
+  tab = open_with(Progress { focus: :select_line_end, job_number: 5 })
+  tab.resize(390, 800)
+  keys_at_first = tab.bounding_box(css(".board"))
+  for _ in 0..6 {
+    for key in ["left", "right"] { tab.press(key) }
+  }
+
+  expect tab.bounding_box(css(".board")) == keys_at_first
+  expect not tab.overflows_horizontally(css("html, .sheet"))
+  press_times(tab, "delete", 19)
+  expect tab.count(css(".lane")) == 2 and not tab.overflows_horizontally(css("html, .sheet"))
+  tab.click("Your shortcuts")
+  expect not tab.overflows_horizontally(css("html"))
+}
+
+test "the page survives someone who clicks and types at random" {
+  set_time_limit(120s)
+  tab = open_tab("/")
+  tab.run_random_steps(60)
+  expect tab.count(css("h1")) == 1
 }

@@ -52,7 +52,7 @@ footer .muted { font-size: clamp(0.8rem, 2vw, 1rem); line-height: 1.3 }
 aside { display: flex; flex-direction: column; gap: 0.6rem; padding-top: 0.9rem }
 .target { padding-left: 0.9rem; border-left: 3px solid var(--short); line-height: 1.8; white-space: pre-wrap }
 
-.hint {
+.hint, .welcome {
   display: grid;
   gap: 0.5rem;
   margin-top: auto;
@@ -61,7 +61,7 @@ aside { display: flex; flex-direction: column; gap: 0.6rem; padding-top: 0.9rem 
   background: color-mix(in srgb, var(--short) 12%, var(--paper));
 }
 
-.hint .eyebrow { color: var(--short) }
+:is(.hint, .welcome) .eyebrow { color: var(--short) }
 .chord { font-size: 1.25rem }
 
 .keys { grid-column: 1 / -1; justify-self: center; width: min(100%, 56rem); margin-top: 0.5rem }

@@ -38,6 +38,8 @@ pub view Desk() {
         <Crib route={route}/>
       } else if trainer.round.has_hint {
         <Hint/>
+      } else if trainer.so_far.jobs_done == 0 {
+        <Welcome/>
       }
     </aside>
     <div class="keys">
@@ -50,6 +52,13 @@ pub view Desk() {
       />
     </div>
   </section>
+}
+
+view Welcome() {
+  <div class="welcome">
+    <h2 class="eyebrow">"How it works"</h2>
+    <p>"Make the change, and we’ll race your keys against a shorter route. A held key counts each time it repeats."</p>
+  </div>
 }
 
 view Crib(route: [Keystroke]) {
