@@ -82,3 +82,10 @@ test "the page survives someone who clicks and types at random" {
   tab.run_random_steps(60)
   expect tab.count(css("h1")) == 1
 }
+
+test "two lines that are joined by mistake still fit, so the caret stays in sight" {
+  tab = open_tab("/")
+  for key in ["end", "delete", "end"] { tab.press(key) }
+  expect tab.attribute(css("#editor ins"), "data-missing") == "↵"
+  expect not tab.overflows_horizontally(css(".sheet"))
+}

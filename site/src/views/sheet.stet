@@ -5,10 +5,10 @@ import ../rules/job { Job }
 
 // The children are laid over the text, whose characters are each 1ch wide and 1lh high.
 pub view Sheet(job: Job, buffer: Buffer, children: view()) {
-  // The size goes by the job, so that nothing shifts as she edits.
-  live widths = job.start.text.split_where(letter => letter == '\n').map(line => line.size)
+  // The size goes by the job, so that nothing shifts as she edits, unless she outgrows it.
+  live widths = line_widths(job.start)
 
-  columns = @widths.max() else 0
+  columns = (@widths + line_widths(buffer)).max() else 0
 
   <div class="sheet">
     <div class="lines" style.min-height="{@widths.size}lh" style.--columns={columns}>
@@ -30,6 +30,10 @@ view Marked(piece: Piece) {
   >
     {piece.text}
   </span>
+}
+
+fn line_widths(buffer: Buffer) -> List<Int> {
+  buffer.text.split_where(letter => letter == '\n').map(line => line.size)
 }
 
 fn label_for(missing: Str) -> Text {
