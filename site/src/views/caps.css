@@ -1,4 +1,4 @@
-.caps { display: inline-flex; gap: 0.2em; vertical-align: middle }
+.caps { display: inline-flex; gap: 0.85em; vertical-align: middle }
 
 kbd {
   display: inline-block;
@@ -16,11 +16,22 @@ kbd {
   white-space: nowrap;
 }
 
+kbd + kbd { position: relative }
+
+kbd + kbd::before {
+  content: "+";
+  position: absolute;
+  right: 100%;
+  width: 1.1em;
+  color: var(--muted-foreground);
+  font-weight: 400;
+}
+
 .tape {
   display: flex;
   flex-wrap: wrap;
   align-content: start;
-  gap: 0.4rem 0.9rem;
+  gap: 0.4rem 1.25rem;
   margin: 0;
   padding: 0;
   list-style: none;

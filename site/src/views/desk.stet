@@ -57,7 +57,9 @@ pub view Desk() {
 view Welcome() {
   <div class="welcome">
     <h2 class="eyebrow">"How it works"</h2>
-    <p>"Make the change, and we’ll race your keys against a shorter route. A held key counts each time it repeats."</p>
+    <p>
+      "Edit it your usual way, and we’ll race your keys against ours. A held key counts each time it repeats."
+    </p>
   </div>
 }
 
@@ -122,7 +124,7 @@ view Recorder() {
   <footer>
     <p class="count">{pressed.size.with_noun("keystroke", "keystrokes")}</p>
     if pressed.is_empty() {
-      <p class="muted">"Edit it your usual way, but with keys alone. The mouse is off duty."</p>
+      <p class="muted">"Keys only. The mouse is off duty."</p>
     } else {
       <Tape route={pressed} played={pressed.size} keyboard={trainer.keyboard}/>
     }

@@ -17,8 +17,8 @@ ul + h2.eyebrow { margin-top: 0.6rem }
 
 li { display: flex; flex-wrap: wrap; align-items: center; gap: 0.5rem 0.75rem; margin: 0 }
 .used li { color: var(--short); font-weight: 600 }
-.lessons li { position: relative; padding: 0.9rem 1.25rem }
-.lessons div { flex: 1 14rem }
+.lessons li { padding: 0.9rem 1.25rem }
+.lessons li > div { flex: 1 14rem }
 .lessons p { color: var(--muted-foreground); font-size: 0.9rem }
-.lessons .badge { position: absolute; top: -0.6rem; right: 1rem }
+.lessons .title { display: flex; flex-wrap: wrap; align-items: baseline; justify-content: space-between; gap: 0 0.5rem }
 .chord { font-size: 1.35rem }

@@ -95,18 +95,17 @@ view Takeaways(review: Review) {
 
 view LessonCard(lesson: Lesson, keyboard: Keyboard) {
   <li class="paper">
-    <span class="chord">
-      <ShortcutCaps shortcut={lesson.shortcut} keyboard={keyboard}/>
-    </span>
+    <span class="chord"><ShortcutCaps shortcut={lesson.shortcut} keyboard={keyboard}/></span>
     <div>
-      <strong>{lesson.shortcut.title}</strong>
-      <p>"Saves {lesson.saving.with_noun("keystroke", "keystrokes")} here."</p>
+      <div class="title">
+        <strong>{lesson.shortcut.title}</strong>" "
+        match trainer.so_far.tally(lesson.shortcut).misses {
+          0 => {}
+          1 => <span class="badge warning">"It’ll be back"</span>
+          misses => <span class="badge danger">"Missed {misses} times running"</span>
+        }
+      </div>
+      <p>"Doing without it costs {lesson.saving.with_noun("keystroke", "keystrokes")}."</p>
     </div>
-    misses = trainer.so_far.tally(lesson.shortcut).misses
-    if misses > 0 {
-      <span class="badge warning">
-        if misses == 1 { "It’ll be back" } else { "Missed {misses} times running" }
-      </span>
-    }
   </li>
 }

@@ -20,7 +20,7 @@ test "the verdict gives both routes, and what the shortcut would have saved" {
   expect tab.texts(css("h1")) == ["10 keystrokes. It can be done in 1."]
   expect tab.texts(css(".lane .tape")) == ["Backspace ×10", "Ctrl Backspace"]
   expect tab.texts(css(".lessons li"))
-    == ["Ctrl Backspace Delete the word behind Saves 9 keystrokes here. It’ll be back"]
+    == ["Ctrl Backspace Delete the word behind It’ll be back Doing without it costs 9 keystrokes."]
 }
 
 test "both routes replay side by side, and end in the target text" {
