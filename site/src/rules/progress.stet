@@ -113,6 +113,10 @@ pub fn Progress.skip(edit self, job_number: Size) {
 }
 
 fn Progress.advance(edit self) {
+  claim every shortcut: Shortcut {
+    @tally(shortcut) == Tally { ..(old self).tally(shortcut), last_job: @tally(shortcut).last_job }
+  }
+
   @tallies[@focus] = Tally { ..@tally(@focus), last_job: @job_number }
   @job_number += 1
   @focus = @most_due(Shortcut.all.filter(shortcut => shortcut != @focus))
