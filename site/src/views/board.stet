@@ -52,5 +52,6 @@ pub view Board(
 
 fn is_part_of(cap: Cap, keystroke: Keystroke?, keyboard: Keyboard) -> Bool {
   chord = chord_for(keystroke else return false, keyboard)
+  if cap.name == "Shift" and keystroke is some(:letter('A'..='Z')) { return true }
   chord.key.equals_no_case_ascii(cap.name) or chord.modifiers().has(cap.name)
 }

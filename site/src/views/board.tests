@@ -38,6 +38,8 @@ test "the caps of her last keystroke are lit" {
   tab.press("shift+end")
   expect tab.texts(css(".pressed")) == ["Shift", "Shift", "End"]
   expect tab.count(css(".hinted")) == 0
+  tab.press("Q")
+  expect tab.texts(css(".pressed")) == ["q", "Shift", "Shift"]
 }
 
 test "on a second go, the next key of the short way is lit until she strays from it" {
