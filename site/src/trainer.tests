@@ -1,6 +1,7 @@
 import json
 import test_tabs { BrowserTab, css, open_blank_tab, open_tab, wait }
-import ./steps { press_times }
+import ./rules/progress { Tally }
+import ./steps { open_with, press_times }
 
 with test_tabs
 
@@ -34,6 +35,15 @@ test "an overlooked shortcut comes back in a new job, with a hint, until she use
     expect tab.count(css(".hint")) == 0
     tab.click("Skip")
   }
+}
+
+test "a hint lights its caps, and its saving allows for the shortcuts that she uses" {
+  var earlier = Progress { focus: :select_line_end }
+  earlier.tallies[:select_line_end] = Tally { overlooked: 1, misses: 1 }
+  earlier.tallies[:erase_word_right] = Tally { used: 1 }
+  tab = open_with(earlier)
+  expect tab.has_text(css(".hint"), "It saves 6 keystrokes in this job.")
+  expect tab.texts(css(".hinted")) == ["Shift", "Shift", "End"]
 }
 
 test "a second go at a job isn't counted, and doesn't skip the next" {

@@ -1,5 +1,6 @@
 import test_tabs { BrowserTab, css, open_tab }
-import ../steps { press_times }
+import ../rules/progress { Tally }
+import ../steps { open_with, press_times }
 
 with test_tabs
 
@@ -40,6 +41,16 @@ test "the table and the chart add up what she did" {
   heights = tab.bounding_boxes(css(".bars .needed, .bars li:nth-child(odd) .extra"))
     .map(box => (box.height * 11.0 / 96.0).round())
   expect heights == [9.0, 1.0, 4.0, 10.0, 1.0]
+}
+
+test "a shortcut that she has learned keeps its history" {
+  var earlier = Progress {}
+  earlier.tallies[:erase_word_left] = Tally { overlooked: 3, misses: 2, keystrokes_lost: 25 }
+  tab = open_with(earlier)
+  tab.press("ctrl+backspace")
+  tab.click("Your shortcuts")
+  expect tab.texts(css("tbody tr"))[0]
+    == "Delete the word behind Ctrl Backspace In use 1 3 25 Practice"
 }
 
 test "she can ask for a job on any shortcut, and it's counted" {

@@ -68,6 +68,16 @@ test "a detour with the right shortcut gets a shorter route, and no lesson" {
   expect tab.is_visible(css(".no-lesson")) and tab.count(css(".lessons")) == 0
 }
 
+test "the tape lights up as it plays, and the keyboard shows the most valuable lesson" {
+  tab = open_with(Progress { focus: :select_word_left, job_number: 1 })
+  press_times(tab, "delete", 17)
+  expect tab.texts(css(".lessons strong"))
+    == ["Select to the end of the line", "Select a word back"]
+  expect tab.texts(css(".hinted")) == ["Shift", "Shift", "End"]
+  tab.type("Keystrokes replayed", "2")
+  expect tab.texts(css(".waiting")) == ["Ctrl Shift ←", "Backspace"]
+}
+
 // Presses the keys that a tape shows, as someone reading it would.
 fn follow(tab: BrowserTab, tape: [Text]) {
   for shown in tape {
