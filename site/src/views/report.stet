@@ -38,7 +38,11 @@ view RecentJobs(scores: [Score]) {
         <span class="eyebrow">
           if scores.size == 1 { "Your last job" } else { "Your last {scores.size} jobs" }
         </span>
-        <p class="needed"><b>"{scores.sum(score => score.needed)}"</b>" keystrokes needed"</p>
+        needed = scores.sum(score => score.needed)
+        <p class="needed">
+          <b>"{needed}"</b>
+          if needed == 1 { " keystroke needed" } else { " keystrokes needed" }
+        </p>
         <p class="extra">
           <b>"{scores.sum(score => score.used - score.needed)}"</b>" more that you spent"
         </p>

@@ -51,6 +51,7 @@ test "a shortcut that she has learned keeps its history" {
   tab.click("Your shortcuts")
   expect tab.texts(css("tbody tr"))[0]
     == "Delete the word behind Ctrl Backspace In use 1 3 25 Practice"
+  expect tab.texts(css("p.needed")) == ["1 keystroke needed"]
 }
 
 test "she can ask for a job on any shortcut, and it's counted" {
