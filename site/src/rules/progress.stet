@@ -34,12 +34,20 @@ pub fn Tally.standing(self) -> Standing {
 // A shortcut is counted as overlooked once if the review has a lesson on it, and otherwise never.
 spec fn is_tallied(earlier: Tally, now: Tally, review: Review, shortcut: Shortcut) -> Bool {
   opaque
+  was_pressed = review.keys.has(shortcut.keystroke)
   if review.advice is some(advice)
       and any lesson in advice.lessons { lesson.shortcut == shortcut } {
-    now.overlooked == earlier.overlooked + 1 and now.misses == earlier.misses + 1
+    now.used == earlier.used
+      and now.overlooked == earlier.overlooked + 1
+      and now.misses == earlier.misses + 1
+      and any lesson in advice.lessons {
+        lesson.shortcut == shortcut
+          and now.keystrokes_lost == earlier.keystrokes_lost + lesson.saving
+      }
   } else {
-    now.overlooked == earlier.overlooked
-      and now.misses <= earlier.misses
+    now.used == earlier.used + (if was_pressed { 1 } else { 0 })
+      and now.overlooked == earlier.overlooked
+      and now.misses == (if was_pressed { 0 } else { earlier.misses })
       and now.keystrokes_lost == earlier.keystrokes_lost
   }
 }
@@ -72,7 +80,12 @@ pub data Progress is Json {
 
 pub fn Progress.tally(self, shortcut: Shortcut) -> Tally { @tallies.get(shortcut) else Tally {} }
 
+// The shortcuts that she has used, and hasn't overlooked since.
 pub fn Progress.known(self) -> List<Shortcut> {
+  claim every shortcut: Shortcut {
+    result.has(shortcut) == (@tally(shortcut).used > 0 and @tally(shortcut).misses == 0)
+  }
+
   Shortcut.all.filter(shortcut => @tally(shortcut).standing() == :in_use)
 }
 
@@ -80,15 +93,33 @@ pub fn Progress.known(self) -> List<Shortcut> {
 pub fn Progress.finish(edit self, job_number: Size, review: Review) -> Bool {
   claim result == (job_number == old @job_number)
   claim if result { @job_number == job_number + 1 } else { identical(self, old self) }
+  claim if result {
+    @jobs_done == old @jobs_done + 1 and @has_fair_focus(old @focus)
+  }
+
+  claim if result {
+    every shortcut: Shortcut {
+      is_tallied((old self).tally(shortcut), @tally(shortcut), review, shortcut)
+    }
+  }
 
   if job_number != @job_number { return false }
   @record(review)
+  spec recorded = self
   @advance()
+  prove every shortcut: Shortcut {
+    is_tallied((old self).tally(shortcut), @tally(shortcut), review, shortcut)
+  } by {
+    prove is_tallied((old self).tally(shortcut), recorded.tally(shortcut), review, shortcut)
+    prove @tally(shortcut)
+      == Tally { ..recorded.tally(shortcut), last_job: @tally(shortcut).last_job }
+  }
+
   true
 }
 
 fn Progress.record(edit self, review: Review) {
-  claim every shortcut in Shortcut.all {
+  claim every shortcut: Shortcut {
     is_tallied((old self).tally(shortcut), @tally(shortcut), review, shortcut)
   }
 
@@ -109,13 +140,43 @@ fn Progress.record(edit self, review: Review) {
 
 // Does nothing if that job has already been finished or skipped.
 pub fn Progress.skip(edit self, job_number: Size) {
+  claim @counts_the_same_as(old self)
+  claim if job_number == old @job_number {
+    @job_number == job_number + 1 and @has_fair_focus(old @focus)
+  } else {
+    identical(self, old self)
+  }
+
   if job_number == @job_number { @advance() }
 }
 
-fn Progress.advance(edit self) {
-  claim every shortcut: Shortcut {
-    @tally(shortcut) == Tally { ..(old self).tally(shortcut), last_job: @tally(shortcut).last_job }
+spec fn Progress.counts_the_same_as(self, earlier: Progress) -> Bool {
+  @jobs_done == earlier.jobs_done
+    and @recent_scores == earlier.recent_scores
+    and every shortcut: Shortcut {
+      @tally(shortcut) == Tally { ..earlier.tally(shortcut), last_job: @tally(shortcut).last_job }
+    }
+}
+
+// No shortcut gets two jobs running. Of the others, none is more urgent than the one in focus, or
+// as urgent and kept waiting for longer.
+spec fn Progress.has_fair_focus(self, previous: Shortcut) -> Bool {
+  @focus != previous and every other: Shortcut {
+    other == previous or goes_before(@tally(@focus), @tally(other), @job_number)
   }
+}
+
+spec fn goes_before(chosen: Tally, other: Tally, job_number: Int) -> Bool {
+  opaque
+  if job_number % 3 != 0 and min(chosen.misses, 2) != min(other.misses, 2) {
+    chosen.misses > other.misses
+  } else {
+    (chosen.last_job else -1) <= (other.last_job else -1)
+  }
+}
+
+fn Progress.advance(edit self) {
+  claim @counts_the_same_as(old self) and @has_fair_focus(old @focus)
 
   @tallies[@focus] = Tally { ..@tally(@focus), last_job: @job_number }
   @job_number += 1
@@ -126,9 +187,7 @@ fn Progress.advance(edit self) {
 // shortcuts, so that one which she can't or won't use doesn't keep her from meeting the rest.
 fn Progress.most_due(self, others: [Shortcut]) -> Shortcut {
   claim others.has(result)
-  claim if @job_number % 3 != 0 and any other in others { @tally(other).misses >= 2 } {
-    @tally(result).misses >= 2
-  }
+  claim every other in others { goes_before(@tally(result), @tally(other), @job_number) }
 
   slipping = others.filter(shortcut => @tally(shortcut).standing() == :keeps_slipping)
   overlooked = others.filter(shortcut => @tally(shortcut).standing() == :overlooked)

@@ -3,13 +3,14 @@ import ./keys { Keystroke, typing }
 
 fn finish(edit progress: Progress, travel: [Keystroke]) {
   attempt = attempted(job_of("|see you soon", "see you soon."), travel + typing("."))
-  progress.record(Review.of(attempt) else panic("those keys don't do the job"))
+  review = Review.of(attempt) else panic("those keys don't do the job")
+  expect progress.finish(progress.job_number, review)
 }
 
 fn next_foci(take progress: Progress, count: Size) -> List<Shortcut> {
   var foci = List<Shortcut>()
   for _ in 0..count {
-    progress.advance()
+    progress.skip(progress.job_number)
     foci.push(progress.focus)
   }
 
@@ -25,7 +26,8 @@ test "a shortcut's standing follows what she does with it" {
   expect progress.tally(:line_end).standing() == :keeps_slipping
   finish(edit progress, [:move(:line_end)])
   expect progress.known() == [:line_end]
-  expect progress.tally(:line_end) == Tally { used: 1, overlooked: 2, keystrokes_lost: 22 }
+  expect progress.tally(:line_end)
+    == Tally { used: 1, overlooked: 2, keystrokes_lost: 22, last_job: 1 }
   expect progress.recent_scores.map(score => (score.used, score.needed))
     == [(13, 2), (21, 2), (2, 2)]
   finish(edit progress, held(:move(:right), 12))
