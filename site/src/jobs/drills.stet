@@ -6,7 +6,7 @@ import ../rules/buffer { Buffer, max_letters }
 import ../rules/job { Job }
 import ../rules/keys { Keyboard }
 import ../rules/places { letters_of }
-import ../rules/shortcut { Shortcut }
+import ../rules/shortcut { Shortcut, keystrokes_of }
 import ./memos
 import ./slips { Draft, Slip }
 
@@ -43,7 +43,7 @@ fn best_of(jobs: [Job], shortcut: Shortcut, known: [Shortcut]) -> Drill? {
 
 // This is 0 unless a review would recommend the shortcut to someone who used all that she knows.
 fn saving_in(job: Job, shortcut: Shortcut, known: [Shortcut]) -> Size {
-  found = advise(job, known, max_letters) else return 0
+  found = advise(job, keystrokes_of(known), max_letters) else return 0
   found.lessons.first_where(lesson => lesson.shortcut == shortcut)?.saving else 0
 }
 

@@ -1,9 +1,10 @@
-import ../rules/advice { Advice, all_but }
+import ../rules/advice { Advice }
 import ../rules/brute_force { can_be_done }
 import ../rules/helpers { attempted, marked }
 import ../rules/review { Review }
 import ../rules/search { shortest_route }
 import ../rules/shortcut { plain_keys }
+import ../rules/toolkit { all_but }
 
 test "of the words that could be doubled or added, the longest is the one to delete" {
   drill = drill_for(:erase_word_left, [], :windows, 8)
@@ -29,14 +30,21 @@ test "every shortcut gets a job where it saves something, however many others sh
 test "doing a drill with plain keys overlooks its shortcut" {
   (shortcut, keyboard) = (each(Shortcut.all), each(Keyboard.all))
   job = drill_for(shortcut, [], keyboard, Int(shortcut)).job
-  long_way = shortest_route(job, [], max_letters) else panic("plain keys can do any job")
+  long_way = shortest_route(job, plain_keys, max_letters) else panic("plain keys can do any job")
   review = Review.of(attempted(job, long_way)) else panic("that route does the job")
   expect review.lessons().any(lesson => lesson.shortcut == shortcut)
 }
 
+test "a shortcut isn't overlooked where an untaught key of her own does better" {
+  job = drill_for(:select_line_start, [], :mac, 0).job
+  attempt =
+    attempted(job, [:move(:left), :move(:right), :move(:left), :move(:right), :erase(:line_start)])
+  expect Review.of(attempt)?.advice == Advice { route: [:erase(:line_start)], lessons: [] }
+}
+
 fn expect_no_way_around(job: Job, found: Advice) {
   for lesson in found.lessons {
-    without = plain_keys + all_but(lesson.shortcut, [], found.route).map(other => other.keystroke)
+    without = all_but(lesson.shortcut, [], found.route)
     expect not can_be_done(job, without, found.route.size)
     expect can_be_done(job, without + [lesson.shortcut.keystroke], found.route.size)
   }

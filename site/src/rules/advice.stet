@@ -3,35 +3,36 @@ import ./job { Job }
 import ./keys { Keystroke }
 import ./search { needs_at_least, shortest_route }
 import ./shortcut { Shortcut, shortcuts_in }
+import ./toolkit { all_but, full_toolkit }
 
 pub data Lesson { key shortcut: Shortcut, saving: Size }
 pub data Advice { route: List<Keystroke>, lessons: List<Lesson> }
 
-// A lesson is fair if its shortcut really earns its saving. With every other shortcut that she
-// knows or that the route uses, the job would still take that many keystrokes more.
-pub spec fn is_fair(lesson: Lesson, job: Job, known: [Shortcut], route: [Keystroke]) -> Bool {
+// A lesson is fair if its shortcut really earns its saving. With every other key that she
+// pressed or that the route uses, the job would still take that many keystrokes more.
+pub spec fn is_fair(lesson: Lesson, job: Job, pressed: [Keystroke], route: [Keystroke]) -> Bool {
   lesson.saving > 0
     and route.has(lesson.shortcut.keystroke)
-    and not known.has(lesson.shortcut)
-    and needs_at_least(job, all_but(lesson.shortcut, known, route), route.size + lesson.saving)
+    and not pressed.has(lesson.shortcut.keystroke)
+    and needs_at_least(job, all_but(lesson.shortcut, pressed, route), route.size + lesson.saving)
 }
 
 // Returns none unless there's a route of fewer than `to_beat` keystrokes.
-pub fn advise(job: Job, known: [Shortcut], to_beat: Size) -> Advice? {
-  claim needs_at_least(job, Shortcut.all, result?.route.size else to_beat)
+pub fn advise(job: Job, pressed: [Keystroke], to_beat: Size) -> Advice? {
+  claim needs_at_least(job, full_toolkit(pressed), result?.route.size else to_beat)
   claim if result is some(advice) {
     job.is_done_by(advice.route)
       and advice.route.size < to_beat
       and every lesson in advice.lessons {
-        is_fair(lesson, job, known, advice.route) and lesson.saving <= to_beat - advice.route.size
+        is_fair(lesson, job, pressed, advice.route) and lesson.saving <= to_beat - advice.route.size
       }
   }
 
-  route = simplified(job, known, try shortest_route(job, Shortcut.all, to_beat))
+  route = simplified(job, pressed, try shortest_route(job, full_toolkit(pressed), to_beat))
   var lessons = List<Lesson>()
   for shortcut in shortcuts_in(route) {
-    if known.has(shortcut) { continue }
-    without = shortest_route(job, all_but(shortcut, known, route), to_beat)?.size else to_beat
+    if pressed.has(shortcut.keystroke) { continue }
+    without = shortest_route(job, all_but(shortcut, pressed, route), to_beat)?.size else to_beat
     if without > route.size {
       lessons.push(Lesson { shortcut, saving: without - route.size })
     }
@@ -42,28 +43,16 @@ pub fn advise(job: Job, known: [Shortcut], to_beat: Size) -> Advice? {
 }
 
 // Does without each unfamiliar shortcut that the route can lose and be no longer.
-fn simplified(job: Job, known: [Shortcut], take route: List<Keystroke>) -> List<Keystroke> {
+fn simplified(job: Job, pressed: [Keystroke], take route: List<Keystroke>) -> List<Keystroke> {
   proved require job.is_done_by(route)
   claim job.is_done_by(result) and result.size <= (old route).size
 
   var simplest = route
   for shortcut in Shortcut.all {
-    if known.has(shortcut) or not simplest.has(shortcut.keystroke) { continue }
-    others = all_but(shortcut, known, simplest)
+    if pressed.has(shortcut.keystroke) or not simplest.has(shortcut.keystroke) { continue }
+    others = all_but(shortcut, pressed, simplest)
     if shortest_route(job, others, simplest.size + 1) is some(simpler) { simplest = simpler }
   }
 
   simplest
-}
-
-// The shortcuts that she knows or that the route uses, with one left out.
-pub fn all_but(left_out: Shortcut, known: [Shortcut], route: [Keystroke]) -> List<Shortcut> {
-  claim every shortcut: Shortcut {
-    result.has(shortcut)
-      == (shortcut != left_out and (known.has(shortcut) or route.has(shortcut.keystroke)))
-  }
-
-  Shortcut.all.filter(
-    other => other != left_out and (known.has(other) or route.has(other.keystroke))
-  )
 }

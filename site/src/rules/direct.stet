@@ -4,29 +4,28 @@ import ./buffer { Buffer }
 import ./editor { played }
 import ./job { Job }
 import ./keys { Keystroke }
-import ./shortcut { Shortcut, plain_keys }
 
-// Whether this is a direct route that has no shortcuts but those in the toolkit.
-pub spec fn is_direct(job: Job, toolkit: [Shortcut], route: [Keystroke]) -> Bool {
+// Whether this is a direct route that has no keys but letters and those in the toolkit.
+pub spec fn is_direct(job: Job, toolkit: [Keystroke], route: [Keystroke]) -> Bool {
   last = route.last() else return true
   before = route[..route.size - 1]
   is_direct(job, toolkit, before)
     and direct_keys(job, toolkit, played(job.start, before).buffer).has(last)
 }
 
-// The keys that a direct route may press next. Plain ones come first, so that they win a tie.
-pub fn direct_keys(job: Job, toolkit: [Shortcut], buffer: Buffer) -> List<Keystroke> {
+// The keys that a direct route may press next.
+pub fn direct_keys(job: Job, toolkit: [Keystroke], buffer: Buffer) -> List<Keystroke> {
   claim never panics
   claim terminates
   claim every key in result { key is not :cut_text | :paste | :undo | :redo }
 
   spot = survey(buffer, job.target)
   is_traveling = buffer.text == job.start.text
-  shortcuts = Shortcut.all.filter(shortcut => toolkit.has(shortcut))
-  known = plain_keys + shortcuts.map(shortcut => shortcut.keystroke)
-  selects_in_bulk = shortcuts.any(shortcut => shortcut.keystroke is :select(_) | :select_all)
+  selects_in_bulk = toolkit.any(
+    key => key is :select(_) | :select_all and key is not :select(:left) | :select(:right)
+  )
 
-  var keys = known.filter(key => match key {
+  var keys = toolkit.filter(key => match key {
     :move(_) => is_traveling
     // It does the same from anywhere, so nothing need come before it.
     :select_all => buffer == job.start
@@ -34,9 +33,9 @@ pub fn direct_keys(job: Job, toolkit: [Shortcut], buffer: Buffer) -> List<Keystr
     // selection.
     :select(:left) | :select(:right) => is_traveling and spot.may_select and selects_in_bulk
     // Away from the change, a selection is only of use in place of a jump that she doesn't know.
-    :select(motion) =>
-      is_traveling and (spot.may_select or not (buffer.has_selection() or known.has(:move(motion))))
-    :erase(:left) | :erase(:word_left) => spot.may_erase_behind
+    :select(motion) => is_traveling
+      and (spot.may_select or not (buffer.has_selection() or toolkit.has(:move(motion))))
+    :erase(:left | :word_left | :line_start | :up | :top) => spot.may_erase_behind
     :erase(_) => spot.may_erase_ahead
     else => false
   })

@@ -4,7 +4,7 @@ import ./advice { Advice, Lesson, advise, is_fair }
 import ./job { Attempt, Job }
 import ./keys { Keystroke }
 import ./search { needs_at_least }
-import ./shortcut { Shortcut, shortcuts_in }
+import ./toolkit { full_toolkit }
 
 pub type Review {
   pub readonly job: Job,
@@ -18,7 +18,7 @@ pub type Review {
   }
   // A shortcut is never counted as overlooked where it would have saved nothing.
   claim if @advice is some(advice) {
-    every lesson in advice.lessons { is_fair(lesson, @job, shortcuts_in(@keys), advice.route) }
+    every lesson in advice.lessons { is_fair(lesson, @job, @keys, advice.route) }
   }
   // She's never blamed for a shortcut that she pressed, or for more keystrokes than she lost.
   claim if @advice is some(advice) {
@@ -27,7 +27,7 @@ pub type Review {
     }
   }
   // No direct route beats the one that's suggested, or her own if there's no suggestion.
-  claim needs_at_least(@job, Shortcut.all, @advice?.route.size else @keys.size)
+  claim needs_at_least(@job, full_toolkit(@keys), @advice?.route.size else @keys.size)
 
 pub fn Review.of(attempt: Attempt) -> Review? {
   // Any keys that produce exactly the target text complete the job, and no others do.
@@ -35,7 +35,7 @@ pub fn Review.of(attempt: Attempt) -> Review? {
   claim if result is some(review) { review.job == attempt.job and review.keys == attempt.keys }
 
   if not attempt.is_done() { return none }
-  advice = advise(attempt.job, shortcuts_in(attempt.keys), attempt.keys.size)
+  advice = advise(attempt.job, attempt.keys, attempt.keys.size)
   Review { job: attempt.job, keys: attempt.keys, advice }
 }
 

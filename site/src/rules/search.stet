@@ -4,7 +4,6 @@ import ./direct { direct_keys, is_direct }
 import ./editor { played }
 import ./job { Job }
 import ./keys { Keystroke }
-import ./shortcut { Shortcut }
 
 part search_proof
 
@@ -12,14 +11,14 @@ part search_proof
 type Trail { route: List<Keystroke>, end: Buffer }
 
 // Whether every direct route that does the job with this toolkit has at least `count` keystrokes.
-pub spec fn needs_at_least(job: Job, toolkit: [Shortcut], count: Int) -> Bool {
+pub spec fn needs_at_least(job: Job, toolkit: [Keystroke], count: Int) -> Bool {
   every route: List<Keystroke> {
     if is_direct(job, toolkit, route) and job.is_done_by(route) { route.size >= count }
   }
 }
 
 // Returns none unless there's a route of fewer than `limit` keystrokes.
-export fn shortest_route(job: Job, toolkit: [Shortcut], limit: Size) -> List<Keystroke>? {
+export fn shortest_route(job: Job, toolkit: [Keystroke], limit: Size) -> List<Keystroke>? {
   claim if result is some(route) { job.is_done_by(route) and route.size < limit }
   claim needs_at_least(job, toolkit, result?.size else limit)
 
@@ -44,7 +43,7 @@ export fn shortest_route(job: Job, toolkit: [Shortcut], limit: Size) -> List<Key
 }
 
 // Adds one keystroke to these trails in every way that leads somewhere new.
-fn extend(job: Job, toolkit: [Shortcut], trails: [Trail], edit seen: Set<Buffer>) -> List<Trail> {
+fn extend(job: Job, toolkit: [Keystroke], trails: [Trail], edit seen: Set<Buffer>) -> List<Trail> {
   claim every length: Size {
     if are_trails(job, trails, length) { are_trails(job, result, length + 1) }
   }
@@ -59,7 +58,7 @@ fn extend(job: Job, toolkit: [Shortcut], trails: [Trail], edit seen: Set<Buffer>
   longer
 }
 
-fn branches(job: Job, toolkit: [Shortcut], trail: Trail, edit seen: Set<Buffer>) -> List<Trail> {
+fn branches(job: Job, toolkit: [Keystroke], trail: Trail, edit seen: Set<Buffer>) -> List<Trail> {
   claim if played(job.start, trail.route).buffer == trail.end {
     are_trails(job, result, trail.route.size + 1)
   }

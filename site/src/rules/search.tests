@@ -1,8 +1,10 @@
 import ./helpers { held, job_of }
 import ./keys { typing }
+import ./shortcut { Shortcut, keystrokes_of, plain_keys }
+import ./toolkit { toolkit_of }
 
-fn best(start: Str, target: Str, toolkit: [Shortcut]) -> List<Keystroke>? {
-  shortest_route(job_of(start, target), toolkit, 100)
+fn best(start: Str, target: Str, known: [Shortcut]) -> List<Keystroke>? {
+  shortest_route(job_of(start, target), toolkit_of(keystrokes_of(known)), 100)
 }
 
 test "with no shortcuts, the shortest route is the long way around" {
@@ -33,6 +35,6 @@ test "either copy of a doubled word may go" {
 
 test "a route has to beat the limit, and not just match it" {
   job = job_of("|ab", "ab.")
-  expect shortest_route(job, [], 4)?.size == 3
-  expect shortest_route(job, [], each(0, 3)) is none
+  expect shortest_route(job, plain_keys, 4)?.size == 3
+  expect shortest_route(job, plain_keys, each(0, 3)) is none
 }

@@ -11,12 +11,12 @@ spec fn ends_at(trails: [Trail], buffer: Buffer) -> Bool {
   any trail in trails { trail.end == buffer }
 }
 
-spec fn is_expanded(job: Job, toolkit: [Shortcut], seen: Set<Buffer>, buffer: Buffer) -> Bool {
+spec fn is_expanded(job: Job, toolkit: [Keystroke], seen: Set<Buffer>, buffer: Buffer) -> Bool {
   every key in direct_keys(job, toolkit, buffer) { seen.has(buffer.after(key)) }
 }
 
 // Whatever has been seen is either still waiting, or was the wrong text and has been followed up.
-spec fn is_explored(job: Job, toolkit: [Shortcut], seen: Set<Buffer>, waiting: [Trail]) -> Bool {
+spec fn is_explored(job: Job, toolkit: [Keystroke], seen: Set<Buffer>, waiting: [Trail]) -> Bool {
   every buffer in seen {
     ends_at(waiting, buffer)
       or (buffer.text != job.target and is_expanded(job, toolkit, seen, buffer))
@@ -24,7 +24,7 @@ spec fn is_explored(job: Job, toolkit: [Shortcut], seen: Set<Buffer>, waiting: [
 }
 
 // The search has seen where every direct route of up to this length ends.
-spec fn has_every_end(job: Job, toolkit: [Shortcut], seen: Set<Buffer>, length: Int) -> Bool {
+spec fn has_every_end(job: Job, toolkit: [Keystroke], seen: Set<Buffer>, length: Int) -> Bool {
   every route: List<Keystroke> {
     if route.size <= length and is_direct(job, toolkit, route) {
       seen.has(played(job.start, route).buffer)

@@ -30,6 +30,10 @@ pub const plain_keys: List<Keystroke> = [
   :select(:left), :select(:right),
 ]
 
+pub fn keystrokes_of(shortcuts: [Shortcut]) -> List<Keystroke> {
+  shortcuts.map(shortcut => shortcut.keystroke)
+}
+
 pub fn shortcuts_in(route: [Keystroke]) -> List<Shortcut> {
   claim every shortcut: Shortcut { result.has(shortcut) == route.has(shortcut.keystroke) }
 

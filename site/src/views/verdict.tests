@@ -3,7 +3,7 @@ import ../display/chords { chord_for }
 import ../jobs/drills { drill_for }
 import ../rules/progress { Progress }
 import ../rules/search { shortest_route }
-import ../rules/shortcut { Shortcut }
+import ../rules/shortcut { Shortcut, plain_keys }
 import ../steps { open_with, press_times }
 
 with test_tabs
@@ -107,7 +107,7 @@ test "for every shortcut, the short way as it's printed does the job in as few k
   focus = each(Shortcut.all)
   tab = open_with(Progress { focus, job_number: Int(focus) })
   job = drill_for(focus, [], :windows, Int(focus)).job
-  for key in shortest_route(job, [], 100) else panic("plain keys can do any job") {
+  for key in shortest_route(job, plain_keys, 100) else panic("plain keys can do any job") {
     tab.press(chord_for(key, :windows).key)
   }
 

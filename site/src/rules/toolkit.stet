@@ -1,0 +1,47 @@
+// A toolkit is the keys that a route may press, besides letters.
+import ./keys { Keystroke }
+import ./shortcut { Shortcut, keystrokes_of, plain_keys }
+
+// The editor takes these too, such as a Mac's ⌘+⌫, but the page doesn't teach them.
+const untaught_keys: List<Keystroke> = [
+  :erase(:line_start), :erase(:line_end), :erase(:up), :erase(:down), :erase(:top), :erase(:bottom),
+  :cut_text, :copy_text, :paste, :undo, :redo,
+]
+
+// The search tries keys in this order, so plain ones win a tie.
+const all_keys: List<Keystroke> = plain_keys + keystrokes_of(Shortcut.all) + untaught_keys
+
+// The plain keys, and these.
+pub fn toolkit_of(keys: [Keystroke]) -> List<Keystroke> {
+  claim every key: Keystroke {
+    result.has(key) == (key is not :letter(_) and (plain_keys.has(key) or keys.has(key)))
+  } by {
+    lists_all_but_letters(key)
+  }
+
+  all_keys.filter(key => plain_keys.has(key) or keys.has(key))
+}
+
+proof fn lists_all_but_letters(key: Keystroke) {
+  claim all_keys.has(key) == (key is not :letter(_))
+}
+
+// The plain keys, the keys that she pressed, and all of the page's shortcuts.
+pub fn full_toolkit(pressed: [Keystroke]) -> List<Keystroke> {
+  claim every shortcut: Shortcut { result.has(shortcut.keystroke) }
+  claim every key in toolkit_of(pressed) { result.has(key) }
+
+  toolkit_of(pressed + keystrokes_of(Shortcut.all))
+}
+
+// The plain keys, the keys that she pressed, and those of a route, with one shortcut left out.
+pub fn all_but(left_out: Shortcut, pressed: [Keystroke], route: [Keystroke]) -> List<Keystroke> {
+  claim every key: Keystroke {
+    result.has(key)
+      == (key is not :letter(_)
+        and key != left_out.keystroke
+        and (plain_keys.has(key) or pressed.has(key) or route.has(key)))
+  }
+
+  toolkit_of(pressed + route).filter(key => key != left_out.keystroke)
+}
