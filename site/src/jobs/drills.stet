@@ -1,7 +1,7 @@
 // Sets a job for a shortcut. It drafts several, measures what the shortcut would save her in each,
 // and keeps the one where it saves the most.
 import random
-import ../rules/advice { advise }
+import ../rules/advice { direct_saving, suggest }
 import ../rules/buffer { Buffer, max_letters }
 import ../rules/job { Job }
 import ../rules/keys { Keyboard }
@@ -43,8 +43,9 @@ fn best_of(jobs: [Job], shortcut: Shortcut, known: [Shortcut]) -> Drill? {
 
 // This is 0 unless a review would recommend the shortcut to someone who used all that she knows.
 fn saving_in(job: Job, shortcut: Shortcut, known: [Shortcut]) -> Size {
-  found = advise(job, keystrokes_of(known), max_letters) else return 0
-  found.lessons.first_where(lesson => lesson.shortcut == shortcut)?.saving else 0
+  pressed = keystrokes_of(known)
+  route = suggest(job, pressed, max_letters) else return 0
+  direct_saving(shortcut, job, pressed, route, max_letters)
 }
 
 // Where the caret begins.

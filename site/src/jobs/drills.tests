@@ -1,4 +1,4 @@
-import ../rules/advice { Advice }
+import ../rules/advice { Advice, advise }
 import ../rules/brute_force { can_be_done }
 import ../rules/helpers { attempted, marked }
 import ../rules/review { Review }

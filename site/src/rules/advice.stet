@@ -1,7 +1,8 @@
 // Chooses a route to suggest, and works out what each unfamiliar shortcut in it is worth.
+import ./direct { needs_at_least }
 import ./job { Job }
 import ./keys { Keystroke }
-import ./search { needs_at_least, shortest_route }
+import ./search { shortest_route }
 import ./shortcut { Shortcut, shortcuts_in }
 import ./toolkit { all_but, full_toolkit }
 
@@ -28,18 +29,34 @@ pub fn advise(job: Job, pressed: [Keystroke], to_beat: Size) -> Advice? {
       }
   }
 
-  route = simplified(job, pressed, try shortest_route(job, full_toolkit(pressed), to_beat))
+  route = try suggest(job, pressed, to_beat)
   var lessons = List<Lesson>()
   for shortcut in shortcuts_in(route) {
-    if pressed.has(shortcut.keystroke) { continue }
-    without = shortest_route(job, all_but(shortcut, pressed, route), to_beat)?.size else to_beat
-    if without > route.size {
-      lessons.push(Lesson { shortcut, saving: without - route.size })
-    }
+    saving = direct_saving(shortcut, job, pressed, route, to_beat)
+    if saving > 0 { lessons.push(Lesson { shortcut, saving }) }
   }
 
   lessons.sort_by(lesson => -lesson.saving)
   Advice { route, lessons }
+}
+
+// A shortest direct route, if one has fewer than `to_beat` keystrokes.
+pub fn suggest(job: Job, pressed: [Keystroke], to_beat: Size) -> List<Keystroke>? {
+  simplified(job, pressed, try shortest_route(job, full_toolkit(pressed), to_beat))
+}
+
+// How much longer than `route` a direct route is without this shortcut, counting no further than
+// `to_beat`.
+pub fn direct_saving(
+  shortcut: Shortcut,
+  job: Job,
+  pressed: [Keystroke],
+  route: [Keystroke],
+  to_beat: Size,
+) -> Size {
+  if pressed.has(shortcut.keystroke) or not route.has(shortcut.keystroke) { return 0 }
+  without = shortest_route(job, all_but(shortcut, pressed, route), to_beat)?.size else to_beat
+  max(without - route.size, 0)
 }
 
 // Does without each unfamiliar shortcut that the route can lose and be no longer.

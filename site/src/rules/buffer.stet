@@ -23,19 +23,35 @@ pub fn Buffer.new(take text: List<Char>, caret: Int, keyboard: Keyboard) -> Buff
   Buffer { keyboard, caret, anchor: caret, text }
 }
 
+// All of a buffer that moving and selecting can change.
+pub data Cursor { caret: Int, anchor: Int, wanted_column: Column? }
+
+pub fn Buffer.cursor(self) -> Cursor {
+  Cursor { caret: @caret, anchor: @anchor, wanted_column: @wanted_column }
+}
+
+pub fn Buffer.at(self, cursor: Cursor) -> Buffer {
+  require 0 <= cursor.caret <= @text.size and 0 <= cursor.anchor <= @text.size
+
+  Buffer { ..self, caret: cursor.caret, anchor: cursor.anchor, wanted_column: cursor.wanted_column }
+}
+
 pub fn Buffer.from(self) -> Int { min(@anchor, @caret) }
 pub fn Buffer.to(self) -> Int { max(@anchor, @caret) }
 pub fn Buffer.has_selection(self) -> Bool { @anchor != @caret }
 
 // The clipboard and Undo belong to the Editor, so their keys do nothing here.
 pub fn Buffer.after(self, key: Keystroke) -> Buffer {
-  claim if key is :move(_) | :select(_) | :select_all { result.text == @text }
+  claim result.keyboard == @keyboard
+  claim if key.is_travel() { result.text == @text }
 
   match key {
-    :move(motion) => @moved(motion)
-    :select(motion) => @extended(motion)
-    :erase(motion) => if @has_selection() { @replaced([]) } else { @extended(motion).replaced([]) }
-    :select_all => Buffer { ..self, anchor: 0, caret: @text.size, wanted_column: none }
+    :move(_) | :select(_) | :select_all => @at(@cursor_after(key))
+    :erase(motion) => if @has_selection() {
+      @replaced([])
+    } else {
+      @at(@extended(motion)).replaced([])
+    }
     :letter(letter) => @replaced([letter])
     :cut_text | :copy_text | :paste | :undo | :redo => self
   }
@@ -49,7 +65,17 @@ pub fn Buffer.replaced(self, letters: [Char]) -> Buffer {
   Buffer { keyboard: @keyboard, caret, anchor: caret, text }
 }
 
-fn Buffer.moved(self, motion: Motion) -> Buffer {
+pub fn Buffer.cursor_after(self, key: Keystroke) -> Cursor {
+  require key.is_travel()
+
+  match key {
+    :move(motion) => @moved(motion)
+    :select(motion) => @extended(motion)
+    else => Cursor { anchor: 0, caret: @text.size, wanted_column: none }
+  }
+}
+
+fn Buffer.moved(self, motion: Motion) -> Cursor {
   // Left and Right leave a selection by its edge, and go no further.
   (caret, wanted_column) = match motion {
     :left if @has_selection() => (@from(), none)
@@ -57,12 +83,12 @@ fn Buffer.moved(self, motion: Motion) -> Buffer {
     else => @destination(motion)
   }
 
-  Buffer { ..self, caret, anchor: caret, wanted_column }
+  Cursor { caret, anchor: caret, wanted_column }
 }
 
-fn Buffer.extended(self, motion: Motion) -> Buffer {
+fn Buffer.extended(self, motion: Motion) -> Cursor {
   (caret, wanted_column) = @destination(motion)
-  Buffer { ..self, caret, wanted_column }
+  Cursor { caret, anchor: @anchor, wanted_column }
 }
 
 // Where a motion takes the caret, and the column that it still wants when it gets there.

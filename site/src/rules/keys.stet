@@ -33,6 +33,9 @@ pub type Keystroke =
   | undo
   | redo
 
+// Whether it only moves the caret or selects.
+pub fn Keystroke.is_travel(self) -> Bool { self is :move(_) | :select(_) | :select_all }
+
 // The keystrokes that type this text.
 pub fn typing(text: Str) -> List<Keystroke> {
   var keys = List<Keystroke>()

@@ -1,9 +1,9 @@
 // The verdict on a finished job. Only this file can make one, and the page shows and counts no
 // other.
 import ./advice { Advice, Lesson, advise, is_fair }
+import ./direct { needs_at_least }
 import ./job { Attempt, Job }
 import ./keys { Keystroke }
-import ./search { needs_at_least }
 import ./toolkit { full_toolkit }
 
 pub type Review {

@@ -1,8 +1,9 @@
 import ./helpers { attempted, held, job_of }
-import ./keys { typing }
+import ./keys { Keyboard, typing }
 
-fn reviewed(start: Str, target: Str, route: [Keystroke]) -> Review {
-  Review.of(attempted(job_of(start, target), route)) else panic("those keys don't do the job")
+fn reviewed(start: Str, target: Str, route: [Keystroke], keyboard: Keyboard = :windows) -> Review {
+  Review.of(attempted(job_of(start, target, keyboard), route))
+    else panic("those keys don't do the job")
 }
 
 test "an unfinished job has no review" {
@@ -63,4 +64,22 @@ test "selecting a word isn't overlooked where selecting a letter does as well" {
   expect review.advice?.route
     == [:move(:bottom), :select(:line_start), :select(:left), :select(:down), :letter('.')]
   expect not review.lessons().any(lesson => lesson.shortcut == :select_word_left)
+}
+
+test "a jump isn't overlooked where selections, far from the change, travel as well" {
+  above = "January expenses are due this afternoon.\nEvery claim must include its receipt.\nDrawings of receipts are unacceptable.\n"
+  review = reviewed(
+    "{above}Finance er, |hm, oh, yes, would like the trombone explained.",
+    "{above}Finance would like the trombone explained.",
+    held(:move(:right), 13) + held(:erase(:left), 17),
+    :mac,
+  )
+  expect review.fewest_keystrokes() == 7
+  expect review.lessons().map(lesson => lesson.shortcut) == [:select_word_right, :select_line_start]
+}
+
+test "a jump's saving allows for traveling by a selection that she knows" {
+  route = [Keystroke.select(:word_left)] + held(:move(:left), 11) + typing("a")
+  review = reviewed("We ppreciate your| patience.", "We appreciate your patience.", route, :mac)
+  expect review.lessons() == [Lesson { shortcut: :word_left, saving: 1 }]
 }

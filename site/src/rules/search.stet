@@ -1,32 +1,26 @@
 // A breadth-first search for the shortest direct route through a job.
 import ./buffer { Buffer }
-import ./direct { direct_keys, is_direct }
+import ./choices { direct_keys }
+import ./direct { is_direct, is_direct_step, needs_at_least }
 import ./editor { played }
 import ./job { Job }
 import ./keys { Keystroke }
+import ./seen { Seen }
 
 part search_proof
 
 // A route, and the buffer that it leads to.
 type Trail { route: List<Keystroke>, end: Buffer }
 
-// Whether every direct route that does the job with this toolkit has at least `count` keystrokes.
-pub spec fn needs_at_least(job: Job, toolkit: [Keystroke], count: Int) -> Bool {
-  every route: List<Keystroke> {
-    if is_direct(job, toolkit, route) and job.is_done_by(route) { route.size >= count }
-  }
-}
-
 // Returns none unless there's a route of fewer than `limit` keystrokes.
 export fn shortest_route(job: Job, toolkit: [Keystroke], limit: Size) -> List<Keystroke>? {
   claim if result is some(route) { job.is_done_by(route) and route.size < limit }
   claim needs_at_least(job, toolkit, result?.size else limit)
 
-  var seen = Set<Buffer>()
-  seen.add(job.start)
+  var seen = Seen(job.start)
   var frontier: List<Trail> = [Trail { route: [], end: job.start }]
   for length in 0..limit {
-    invariant are_trails(job, frontier, length)
+    invariant seen.start == job.start and are_trails(job, frontier, length)
     invariant is_explored(job, toolkit, seen, frontier)
     invariant has_every_end(job, toolkit, seen, length)
     invariant needs_at_least(job, toolkit, length)
@@ -35,7 +29,10 @@ export fn shortest_route(job: Job, toolkit: [Keystroke], limit: Size) -> List<Ke
       return trail.route
     }
 
-    prove every buffer in seen { buffer.text != job.target }
+    prove every buffer: Buffer {
+      if seen.has(buffer) { buffer.text != job.target }
+    }
+
     frontier = extend(job, toolkit, frontier, edit seen)
   }
 
@@ -43,13 +40,22 @@ export fn shortest_route(job: Job, toolkit: [Keystroke], limit: Size) -> List<Ke
 }
 
 // Adds one keystroke to these trails in every way that leads somewhere new.
-fn extend(job: Job, toolkit: [Keystroke], trails: [Trail], edit seen: Set<Buffer>) -> List<Trail> {
+fn extend(job: Job, toolkit: [Keystroke], trails: [Trail], edit seen: Seen) -> List<Trail> {
+  proved require seen.start == job.start
+  proved require every trail in trails { trail.end.keyboard == job.start.keyboard }
+  claim seen.start == job.start
   claim every length: Size {
     if are_trails(job, trails, length) { are_trails(job, result, length + 1) }
   }
 
-  claim every buffer in old seen { seen.has(buffer) }
-  claim every buffer in seen { (old seen).has(buffer) or ends_at(result, buffer) }
+  claim every buffer: Buffer {
+    if (old seen).has(buffer) { seen.has(buffer) }
+  }
+
+  claim every buffer: Buffer {
+    if seen.has(buffer) { (old seen).has(buffer) or ends_at(result, buffer) }
+  }
+
   claim every trail in trails { is_expanded(job, toolkit, seen, trail.end) }
 
   var longer = List<Trail>()
@@ -58,13 +64,21 @@ fn extend(job: Job, toolkit: [Keystroke], trails: [Trail], edit seen: Set<Buffer
   longer
 }
 
-fn branches(job: Job, toolkit: [Keystroke], trail: Trail, edit seen: Set<Buffer>) -> List<Trail> {
+fn branches(job: Job, toolkit: [Keystroke], trail: Trail, edit seen: Seen) -> List<Trail> {
+  proved require seen.start == job.start and trail.end.keyboard == job.start.keyboard
+  claim seen.start == job.start
   claim if played(job.start, trail.route).buffer == trail.end {
     are_trails(job, result, trail.route.size + 1)
   }
 
-  claim every buffer in old seen { seen.has(buffer) }
-  claim every buffer in seen { (old seen).has(buffer) or ends_at(result, buffer) }
+  claim every buffer: Buffer {
+    if (old seen).has(buffer) { seen.has(buffer) }
+  }
+
+  claim every buffer: Buffer {
+    if seen.has(buffer) { (old seen).has(buffer) or ends_at(result, buffer) }
+  }
+
   claim is_expanded(job, toolkit, seen, trail.end)
 
   var found = List<Trail>()
@@ -72,8 +86,9 @@ fn branches(job: Job, toolkit: [Keystroke], trail: Trail, edit seen: Set<Buffer>
   for at, key in choices {
     invariant every tried in choices[..at] { seen.has(trail.end.after(tried)) }
 
-    end = trail.end.after(key)
-    if seen.add(end) { found.push(Trail { route: trail.route + [key], end }) }
+    if seen.follow(trail.end, key) is some(end) {
+      found.push(Trail { route: trail.route + [key], end })
+    }
   }
 
   found
