@@ -40,8 +40,10 @@ pub fn Buffer.from(self) -> Int { min(@anchor, @caret) }
 pub fn Buffer.to(self) -> Int { max(@anchor, @caret) }
 pub fn Buffer.has_selection(self) -> Bool { @anchor != @caret }
 
-// The clipboard and Undo belong to the Editor, so their keys do nothing here.
+// The clipboard and Undo belong to the Editor, so Cut only erases here, and the rest do nothing.
 pub fn Buffer.after(self, key: Keystroke) -> Buffer {
+  claim never panics
+  claim terminates
   claim result.keyboard == @keyboard
   claim if key.is_travel() { result.text == @text }
 
@@ -53,7 +55,8 @@ pub fn Buffer.after(self, key: Keystroke) -> Buffer {
       @at(@extended(motion)).replaced([])
     }
     :letter(letter) => @replaced([letter])
-    :cut_text | :copy_text | :paste | :undo | :redo => self
+    :cut_text => @replaced([])
+    :copy_text | :paste | :undo | :redo => self
   }
 }
 

@@ -14,11 +14,20 @@ pub type Editor {
 
 pub fn Editor.new(take buffer: Buffer) -> Editor { Editor { buffer } }
 
+pub spec fn Editor.remembers(self, buffer: Buffer) -> Bool {
+  buffer == @buffer or @earlier.has(buffer) or @undone.has(buffer)
+}
+
 pub fn Editor.after(take self, key: Keystroke) -> Editor {
   claim never panics
   claim terminates
-  claim if key is not :cut_text | :paste | :undo | :redo {
-    result.buffer == (old @buffer).after(key)
+  claim if key is not :paste | :undo | :redo { result.buffer == (old @buffer).after(key) }
+
+  // Undo and Redo only lead where it has already been.
+  claim every buffer: Buffer {
+    if key != :paste and result.remembers(buffer) {
+      (old self).remembers(buffer) or buffer == (old @buffer).after(key)
+    }
   }
 
   var editor = self
@@ -26,7 +35,7 @@ pub fn Editor.after(take self, key: Keystroke) -> Editor {
     :copy_text => editor.copy_selection()
     :cut_text => {
       editor.copy_selection()
-      editor.change_to(editor.buffer.replaced([]))
+      editor.change_to(editor.buffer.after(key))
     }
     :paste => if not editor.clipboard.is_empty() {
       editor.change_to(editor.buffer.replaced(editor.clipboard))

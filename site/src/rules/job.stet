@@ -1,9 +1,11 @@
 // An editing job, and someone's attempt at it.
+import ./blanks { is_blank }
 import ./buffer { Buffer }
 import ./editor { Editor, played }
 import ./keys { Keystroke }
 
 pub data Job { instruction: Text, subject: Text, start: Buffer, target: List<Char> }
+  where not start.text.any(is_blank)
 
 // Whether these keys produce exactly the target text.
 pub spec fn Job.is_done_by(self, route: [Keystroke]) -> Bool {

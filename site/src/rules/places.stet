@@ -12,9 +12,9 @@ pub fn text_of(letters: [Char]) -> Text {
   text
 }
 
-type Kind = word | space | line_break | punctuation
+pub type Kind = word | space | line_break | punctuation
 
-fn kind_of(letter: Char) -> Kind {
+pub fn kind_of(letter: Char) -> Kind {
   match letter {
     ' ' => :space
     '\n' => :line_break
@@ -23,9 +23,25 @@ fn kind_of(letter: Char) -> Kind {
   }
 }
 
+// Whether two texts have the same kind of letter in every place.
+pub spec fn have_same_shape(one: [Char], other: [Char]) -> Bool {
+  one.size == other.size and every at in 0..one.size { kind_of(one[at]) == kind_of(other[at]) }
+}
+
+pub proof fn edges_follow_shape(one: [Char], other: [Char], from: Int) {
+  require have_same_shape(one, other) and 0 <= from <= one.size
+  claim line_start(one, from) == line_start(other, from)
+  claim line_end(one, from) == line_end(other, from)
+  claim word_start(one, from) == word_start(other, from)
+  claim word_end(one, from) == word_end(other, from)
+  claim next_word_start(one, from) == next_word_start(other, from)
+}
+
 fn skip_back(text: [Char], from: Int, kind: Kind) -> Int {
   require 0 <= from <= text.size
   claim 0 <= result <= from
+  claim every at in result..from { kind_of(text[at]) == kind }
+  claim result == 0 or kind_of(text[result - 1]) != kind
 
   for at in reverse 0..from {
     if kind_of(text[at]) != kind { return at + 1 }
@@ -37,6 +53,8 @@ fn skip_back(text: [Char], from: Int, kind: Kind) -> Int {
 fn skip_forward(text: [Char], from: Int, kind: Kind) -> Int {
   require 0 <= from <= text.size
   claim from <= result <= text.size
+  claim every at in from..result { kind_of(text[at]) == kind }
+  claim result == text.size or kind_of(text[result]) != kind
 
   for at in from..text.size {
     if kind_of(text[at]) != kind { return at }

@@ -11,6 +11,10 @@ const untaught_keys: List<Keystroke> = [
 // The search tries keys in this order, so plain ones win a tie.
 const all_keys: List<Keystroke> = plain_keys + keystrokes_of(Shortcut.all) + untaught_keys
 
+pub spec fn is_made_of(route: [Keystroke], toolkit: [Keystroke]) -> Bool {
+  every key in route { key is :letter(_) or toolkit.has(key) }
+}
+
 // The plain keys, and these.
 pub fn toolkit_of(keys: [Keystroke]) -> List<Keystroke> {
   claim every key: Keystroke {
