@@ -7,7 +7,7 @@ import ./views/report { Report }
 import ./views/verdict { Verdict }
 
 // Setting a job takes dozens of searches, which are ten times quicker as Wasm.
-const config = site.Config { wasm: ["site/src/rules/search"] }
+const config = site.Config { wasm: ["site/src/rules/search", "site/src/rules/exhaustive"] }
 
 view Page() {
   <div class="page">

@@ -1,10 +1,10 @@
 // Sets a job for a shortcut. It drafts several, measures what the shortcut would save her in each,
 // and keeps the one where it saves the most.
 import random
-import ../rules/advice { direct_saving, suggest }
+import ../rules/advice { confirmed, estimate, suggest }
 import ../rules/buffer { Buffer, max_letters }
 import ../rules/job { Job }
-import ../rules/keys { Keyboard }
+import ../rules/keys { Keyboard, Keystroke }
 import ../rules/places { letters_of }
 import ../rules/shortcut { Shortcut, keystrokes_of }
 import ./memos
@@ -15,25 +15,40 @@ pub data Drill { job: Job, saving: Size }
 // Once she knows this many shortcuts, she has to find her own way to some of the changes.
 const shortcuts_to_roam = 4
 
+// No job needs more keystrokes than this. A lesson is checked against every route that's as short
+// as the suggested one, and beyond this she'd be kept waiting.
+const longest_job = 6
+
 // The same number always gives the same job, so a reload doesn't change it.
 pub fn drill_for(shortcut: Shortcut, known: [Shortcut], keyboard: Keyboard, number: Size) -> Drill {
   others = known.filter(other => other != shortcut)
   is_roaming = others.size >= shortcuts_to_roam and number % 2 == 1
-  best_of(candidates(shortcut, keyboard, number, is_roaming), shortcut, others)
-    else panic("every shortcut has a recipe")
+  best_of(candidates(shortcut, keyboard, number, is_roaming), shortcut, keystrokes_of(others))
+    else panic("every shortcut has a recipe for a short job")
 }
 
-fn best_of(jobs: [Job], shortcut: Shortcut, known: [Shortcut]) -> Drill? {
-  claim (result is none) == jobs.is_empty()
+fn best_of(jobs: [Job], shortcut: Shortcut, known: [Keystroke]) -> Drill? {
+  claim (result is none) == every job in jobs { saving_in(job, shortcut, known) is none }
   claim if result is some(best) {
     jobs.has(best.job)
-      and best.saving == saving_in(best.job, shortcut, known)
-      and every job in jobs { saving_in(job, shortcut, known) <= best.saving }
+      and saving_in(best.job, shortcut, known) == best.saving
+      and every job in jobs { (saving_in(job, shortcut, known) else 0) <= best.saving }
   }
 
   var best: Drill? = none
-  for job in jobs {
-    saving = saving_in(job, shortcut, known)
+  for at, job in jobs {
+    invariant every tried in jobs[..at] {
+      if saving_in(tried, shortcut, known) is some(measured) {
+        best is some(drill) and measured <= drill.saving
+      }
+    }
+
+    route = suggest(job, known, longest_job + 1) else continue
+    estimated = estimate(shortcut, job, known, route, max_letters)
+
+    // Confirming is slow, and never raises a saving.
+    if best is some(drill) and drill.saving >= estimated.saving { continue }
+    saving = confirmed(estimated, job, known, route).saving
     if best is some(drill) and drill.saving >= saving { continue }
     best = Drill { job, saving }
   }
@@ -41,11 +56,11 @@ fn best_of(jobs: [Job], shortcut: Shortcut, known: [Shortcut]) -> Drill? {
   best
 }
 
-// This is 0 unless a review would recommend the shortcut to someone who used all that she knows.
-fn saving_in(job: Job, shortcut: Shortcut, known: [Shortcut]) -> Size {
-  pressed = keystrokes_of(known)
-  route = suggest(job, pressed, max_letters) else return 0
-  direct_saving(shortcut, job, pressed, route, max_letters)
+// This is 0 unless a review would recommend the shortcut to someone who used all that she knows,
+// and none if the job is too long to set.
+fn saving_in(job: Job, shortcut: Shortcut, known: [Keystroke]) -> Size? {
+  route = try suggest(job, known, longest_job + 1)
+  confirmed(estimate(shortcut, job, known, route, max_letters), job, known, route).saving
 }
 
 // Where the caret begins.

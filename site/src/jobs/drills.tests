@@ -1,6 +1,6 @@
 import ../rules/advice { Advice, advise }
 import ../rules/brute_force { can_be_done }
-import ../rules/helpers { attempted, marked }
+import ../rules/helpers { attempted, job_of, marked }
 import ../rules/review { Review }
 import ../rules/search { shortest_route }
 import ../rules/shortcut { plain_keys }
@@ -40,6 +40,12 @@ test "a shortcut isn't overlooked where an untaught key of her own does better" 
   attempt =
     attempted(job, [:move(:left), :move(:right), :move(:left), :move(:right), :erase(:line_start)])
   expect Review.of(attempt)?.advice == Advice { route: [:erase(:line_start)], lessons: [] }
+}
+
+test "a job that needs six keystrokes can be set, but not one that needs seven" {
+  (six, seven) = (job_of("a long| reply", "Sure!"), job_of("a much longer| reply", "Maybe!"))
+  expect best_of([seven, six], :select_all, [])?.job == six
+  expect best_of([seven], :select_all, []) is none
 }
 
 fn expect_no_way_around(job: Job, found: Advice) {

@@ -1,39 +1,85 @@
 // Chooses a route to suggest, and works out what each unfamiliar shortcut in it is worth.
 import ./direct { needs_at_least }
+import ./exhaustive { can_be_done, has_solution, is_solution }
 import ./job { Job }
 import ./keys { Keystroke }
 import ./search { shortest_route }
 import ./shortcut { Shortcut, shortcuts_in }
 import ./toolkit { all_but, full_toolkit }
 
+// A saving's size allows for every route of up to this many keystrokes, and for all direct ones.
+const exhaustive_reach = 5
+
 pub data Lesson { key shortcut: Shortcut, saving: Size }
 pub data Advice { route: List<Keystroke>, lessons: List<Lesson> }
 
-// A lesson is fair if its shortcut really earns its saving. With every other key that she
-// pressed or that the route uses, the job would still take that many keystrokes more.
+// A lesson is fair if its shortcut really earns its saving. With every other key that she pressed
+// or that the route uses, the job would still take that many keystrokes more.
 pub spec fn is_fair(lesson: Lesson, job: Job, pressed: [Keystroke], route: [Keystroke]) -> Bool {
+  others = all_but(lesson.shortcut, pressed, route)
   lesson.saving > 0
     and route.has(lesson.shortcut.keystroke)
     and not pressed.has(lesson.shortcut.keystroke)
-    and needs_at_least(job, all_but(lesson.shortcut, pressed, route), route.size + lesson.saving)
+    and not has_solution(job, others, route.size)
+    and not has_solution(job, others, min(route.size + lesson.saving - 1, 5))
+    and needs_at_least(job, others, route.size + lesson.saving)
+}
+
+// Whether a shortcut saves no more than this, because some route that's so much longer does
+// without it. Her own is one, and has `to_beat` keystrokes.
+pub spec fn is_in_full(
+  lesson: Lesson,
+  job: Job,
+  pressed: [Keystroke],
+  route: [Keystroke],
+  to_beat: Int,
+) -> Bool {
+  without = route.size + lesson.saving
+  without == to_beat or has_solution(job, all_but(lesson.shortcut, pressed, route), without)
+}
+
+// Whether a shortcut has its lesson, or there's a good reason why not.
+pub spec fn is_settled(
+  shortcut: Shortcut,
+  job: Job,
+  pressed: [Keystroke],
+  route: [Keystroke],
+  lessons: [Lesson],
+) -> Bool {
+  pressed.has(shortcut.keystroke)
+    or has_solution(job, all_but(shortcut, pressed, route), route.size)
+    or any lesson in lessons { lesson.shortcut == shortcut }
 }
 
 // Returns none unless there's a route of fewer than `to_beat` keystrokes.
 pub fn advise(job: Job, pressed: [Keystroke], to_beat: Size) -> Advice? {
   claim needs_at_least(job, full_toolkit(pressed), result?.route.size else to_beat)
   claim if result is some(advice) {
-    job.is_done_by(advice.route)
+    is_solution(job, full_toolkit(pressed), advice.route)
       and advice.route.size < to_beat
       and every lesson in advice.lessons {
-        is_fair(lesson, job, pressed, advice.route) and lesson.saving <= to_beat - advice.route.size
+        is_fair(lesson, job, pressed, advice.route)
+          and is_in_full(lesson, job, pressed, advice.route, to_beat)
+          and lesson.saving <= to_beat - advice.route.size
       }
+  }
+
+  claim if result is some(advice) {
+    every shortcut: Shortcut {
+      if advice.route.has(shortcut.keystroke) {
+        is_settled(shortcut, job, pressed, advice.route, advice.lessons)
+      }
+    }
   }
 
   route = try suggest(job, pressed, to_beat)
   var lessons = List<Lesson>()
-  for shortcut in shortcuts_in(route) {
-    saving = direct_saving(shortcut, job, pressed, route, to_beat)
-    if saving > 0 { lessons.push(Lesson { shortcut, saving }) }
+  shortcuts = shortcuts_in(route)
+  for at, shortcut in shortcuts {
+    invariant every done in shortcuts[..at] { is_settled(done, job, pressed, route, lessons) }
+
+    lesson = confirmed(estimate(shortcut, job, pressed, route, to_beat), job, pressed, route)
+    if lesson.saving > 0 { lessons.push(lesson) }
   }
 
   lessons.sort_by(lesson => -lesson.saving)
@@ -42,27 +88,18 @@ pub fn advise(job: Job, pressed: [Keystroke], to_beat: Size) -> Advice? {
 
 // A shortest direct route, if one has fewer than `to_beat` keystrokes.
 pub fn suggest(job: Job, pressed: [Keystroke], to_beat: Size) -> List<Keystroke>? {
-  simplified(job, pressed, try shortest_route(job, full_toolkit(pressed), to_beat))
-}
+  claim needs_at_least(job, full_toolkit(pressed), result?.size else to_beat)
+  claim if result is some(route) {
+    is_solution(job, full_toolkit(pressed), route) and route.size < to_beat
+  }
 
-// How much longer than `route` a direct route is without this shortcut, counting no further than
-// `to_beat`.
-pub fn direct_saving(
-  shortcut: Shortcut,
-  job: Job,
-  pressed: [Keystroke],
-  route: [Keystroke],
-  to_beat: Size,
-) -> Size {
-  if pressed.has(shortcut.keystroke) or not route.has(shortcut.keystroke) { return 0 }
-  without = shortest_route(job, all_but(shortcut, pressed, route), to_beat)?.size else to_beat
-  max(without - route.size, 0)
+  simplified(job, pressed, try shortest_route(job, full_toolkit(pressed), to_beat))
 }
 
 // Does without each unfamiliar shortcut that the route can lose and be no longer.
 fn simplified(job: Job, pressed: [Keystroke], take route: List<Keystroke>) -> List<Keystroke> {
-  proved require job.is_done_by(route)
-  claim job.is_done_by(result) and result.size <= (old route).size
+  proved require is_solution(job, full_toolkit(pressed), route)
+  claim is_solution(job, full_toolkit(pressed), result) and result.size <= (old route).size
 
   var simplest = route
   for shortcut in Shortcut.all {
@@ -72,4 +109,43 @@ fn simplified(job: Job, pressed: [Keystroke], take route: List<Keystroke>) -> Li
   }
 
   simplest
+}
+
+// What a shortcut in the route saves over any direct route that does without it. That may be 0.
+pub fn estimate(
+  shortcut: Shortcut,
+  job: Job,
+  pressed: [Keystroke],
+  route: [Keystroke],
+  to_beat: Size,
+) -> Lesson {
+  require route.size < to_beat
+
+  if pressed.has(shortcut.keystroke) or not route.has(shortcut.keystroke) {
+    return Lesson { shortcut, saving: 0 }
+  }
+
+  without = shortest_route(job, all_but(shortcut, pressed, route), to_beat)?.size else to_beat
+  Lesson { shortcut, saving: max(without - route.size, 0) }
+}
+
+// Lowers an estimate for as long as an indirect route shows that it's too high.
+pub fn confirmed(estimated: Lesson, job: Job, pressed: [Keystroke], route: [Keystroke]) -> Lesson {
+  spec toolkit = all_but(estimated.shortcut, pressed, route)
+  claim result.shortcut == estimated.shortcut and result.saving <= estimated.saving
+  claim result == estimated or has_solution(job, toolkit, route.size + result.saving)
+  claim if result.saving > 0 {
+    not has_solution(job, toolkit, route.size)
+      and not has_solution(job, toolkit, min(route.size + result.saving - 1, exhaustive_reach))
+  }
+
+  others = all_but(estimated.shortcut, pressed, route)
+  var saving = estimated.saving
+  while saving > 0 {
+    less = min(saving - 1, max(exhaustive_reach - route.size, 0))
+    if not can_be_done(job, others, u8(route.size + less)) { break }
+    saving = less
+  }
+
+  Lesson { ..estimated, saving }
 }

@@ -6,6 +6,7 @@ import ./buffer { Buffer }
 import ./editor { played }
 import ./job { Job }
 import ./keys { Keystroke }
+import ./toolkit { is_made_of }
 
 // Whether every direct route that does the job with this toolkit has at least `count` keystrokes.
 pub spec fn needs_at_least(job: Job, toolkit: [Keystroke], count: Int) -> Bool {
@@ -16,6 +17,8 @@ pub spec fn needs_at_least(job: Job, toolkit: [Keystroke], count: Int) -> Bool {
 
 // Whether this is a direct route that has no keys but letters and those in the toolkit.
 pub spec fn is_direct(job: Job, toolkit: [Keystroke], route: [Keystroke]) -> Bool {
+  claim if result { is_made_of(route, toolkit) and not route.has(:paste) }
+
   last = route.last() else return true
   before = route[..route.size - 1]
   is_direct(job, toolkit, before)

@@ -2,9 +2,11 @@
 // other.
 import ./advice { Advice, Lesson, advise, is_fair }
 import ./direct { needs_at_least }
+import ./exhaustive { is_solution }
 import ./job { Attempt, Job }
 import ./keys { Keystroke }
-import ./toolkit { full_toolkit }
+import ./shortcut { Shortcut, plain_keys }
+import ./toolkit { all_but, full_toolkit }
 
 pub type Review {
   pub readonly job: Job,
@@ -18,6 +20,37 @@ pub type Review {
   }
   // A shortcut is never counted as overlooked where it would have saved nothing.
   claim if @advice is some(advice) {
+    every lesson in advice.lessons {
+      every rival: List<Keystroke> {
+        if does_without(rival, lesson.shortcut, @job, @keys, advice.route)
+            and not rival.has(:paste) {
+          rival.size > advice.route.size
+        }
+      }
+    }
+  }
+  // A shortcut that she didn't press always gets its lesson, unless it would have saved nothing.
+  claim if @advice is some(advice) {
+    every shortcut: Shortcut {
+      @keys.has(shortcut.keystroke)
+        or (any lesson in advice.lessons { lesson.shortcut == shortcut })
+        or any rival: List<Keystroke> {
+          does_without(rival, shortcut, @job, @keys, advice.route)
+            and rival.size <= advice.route.size
+        }
+    }
+  }
+  // No saving is too small.
+  claim if @advice is some(advice) {
+    every lesson in advice.lessons {
+      any rival: List<Keystroke> {
+        does_without(rival, lesson.shortcut, @job, @keys, advice.route)
+          and rival.size <= advice.route.size + lesson.saving
+      }
+    }
+  }
+  // No direct route, and no short one of any kind, shows that a saving is too large.
+  claim if @advice is some(advice) {
     every lesson in advice.lessons { is_fair(lesson, @job, @keys, advice.route) }
   }
   // She's never blamed for a shortcut that she pressed, or for more keystrokes than she lost.
@@ -28,6 +61,24 @@ pub type Review {
   }
   // No direct route beats the one that's suggested, or her own if there's no suggestion.
   claim needs_at_least(@job, full_toolkit(@keys), @advice?.route.size else @keys.size)
+
+// Whether a rival route does the job without this shortcut. It may go any way at all, and has
+// letters, plain keys, her own keys and the suggestion's other keys to do it with.
+spec fn does_without(
+  rival: [Keystroke],
+  shortcut: Shortcut,
+  job: Job,
+  hers: [Keystroke],
+  suggested: [Keystroke],
+) -> Bool {
+  claim if not rival.has(:paste) {
+    result == is_solution(job, all_but(shortcut, hers, suggested), rival)
+  }
+
+  job.is_done_by(rival) and not rival.has(shortcut.keystroke) and every key in rival {
+    key is :letter(_) or plain_keys.has(key) or hers.has(key) or suggested.has(key)
+  }
+}
 
 pub fn Review.of(attempt: Attempt) -> Review? {
   // Any keys that produce exactly the target text complete the job, and no others do.

@@ -83,3 +83,22 @@ test "a jump's saving allows for traveling by a selection that she knows" {
   review = reviewed("We ppreciate your| patience.", "We appreciate your patience.", route, :mac)
   expect review.lessons() == [Lesson { shortcut: :word_left, saving: 1 }]
 }
+
+// Enter, Shift+↓ and Backspace take three keystrokes, which no direct route comes near.
+test "a saving allows for a short route that edits twice" {
+  fumble: List<Keystroke> = [:select(:down), :move(:left)]
+  review = reviewed(
+    "Park here.| Yes, really.\nThe goose has left.",
+    "Park here.\nThe goose has left.",
+    fumble + held(:erase(:right), 13),
+  )
+  expect review.lessons() == [Lesson { shortcut: :select_line_end, saving: 1 }]
+}
+
+// A direct route can't travel between the two slips, so it retypes all that lies between them.
+test "a shortcut isn't overlooked where only an indirect route does as well" {
+  review = reviewed("|xa\nx", "a\n", held(:erase(:right), 4) + typing("a\n"))
+  expect review.advice?.route == [Keystroke.select_all] + typing("a\n")
+  expect attempted(review.job, [:erase(:right), :move(:down), :erase(:right)]).is_done()
+  expect review.lessons().is_empty()
+}

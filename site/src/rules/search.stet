@@ -14,13 +14,16 @@ type Trail { route: List<Keystroke>, end: Buffer }
 
 // Returns none unless there's a route of fewer than `limit` keystrokes.
 export fn shortest_route(job: Job, toolkit: [Keystroke], limit: Size) -> List<Keystroke>? {
-  claim if result is some(route) { job.is_done_by(route) and route.size < limit }
+  claim if result is some(route) {
+    is_direct(job, toolkit, route) and job.is_done_by(route) and route.size < limit
+  }
+
   claim needs_at_least(job, toolkit, result?.size else limit)
 
   var seen = Seen(job.start)
   var frontier: List<Trail> = [Trail { route: [], end: job.start }]
   for length in 0..limit {
-    invariant seen.start == job.start and are_trails(job, frontier, length)
+    invariant seen.start == job.start and are_trails(job, toolkit, frontier, length)
     invariant is_explored(job, toolkit, seen, frontier)
     invariant has_every_end(job, toolkit, seen, length)
     invariant needs_at_least(job, toolkit, length)
@@ -45,7 +48,7 @@ fn extend(job: Job, toolkit: [Keystroke], trails: [Trail], edit seen: Seen) -> L
   proved require every trail in trails { trail.end.keyboard == job.start.keyboard }
   claim seen.start == job.start
   claim every length: Size {
-    if are_trails(job, trails, length) { are_trails(job, result, length + 1) }
+    if are_trails(job, toolkit, trails, length) { are_trails(job, toolkit, result, length + 1) }
   }
 
   claim every buffer: Buffer {
@@ -67,8 +70,9 @@ fn extend(job: Job, toolkit: [Keystroke], trails: [Trail], edit seen: Seen) -> L
 fn branches(job: Job, toolkit: [Keystroke], trail: Trail, edit seen: Seen) -> List<Trail> {
   proved require seen.start == job.start and trail.end.keyboard == job.start.keyboard
   claim seen.start == job.start
-  claim if played(job.start, trail.route).buffer == trail.end {
-    are_trails(job, result, trail.route.size + 1)
+  claim if is_direct(job, toolkit, trail.route)
+      and played(job.start, trail.route).buffer == trail.end {
+    are_trails(job, toolkit, result, trail.route.size + 1)
   }
 
   claim every buffer: Buffer {

@@ -1,9 +1,10 @@
 // The terms in which the search is proved to miss no shorter route.
 part of search
 
-spec fn are_trails(job: Job, trails: [Trail], length: Int) -> Bool {
+spec fn are_trails(job: Job, toolkit: [Keystroke], trails: [Trail], length: Int) -> Bool {
   every trail in trails {
     trail.route.size == length
+      and is_direct(job, toolkit, trail.route)
       and played(job.start, trail.route).buffer == trail.end
       and trail.end.keyboard == job.start.keyboard
   }

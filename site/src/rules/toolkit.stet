@@ -45,7 +45,11 @@ pub fn all_but(left_out: Shortcut, pressed: [Keystroke], route: [Keystroke]) -> 
       == (key is not :letter(_)
         and key != left_out.keystroke
         and (plain_keys.has(key) or pressed.has(key) or route.has(key)))
+  } by {
+    lists_all_but_letters(key)
   }
 
-  toolkit_of(pressed + route).filter(key => key != left_out.keystroke)
+  all_keys.filter(
+    key => key != left_out.keystroke and (plain_keys.has(key) or pressed.has(key) or route.has(key))
+  )
 }
