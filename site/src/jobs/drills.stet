@@ -1,7 +1,7 @@
 // Sets a job for a shortcut. It drafts several, measures what the shortcut would save her in each,
 // and keeps the one where it saves the most.
 import random
-import ../rules/advice { confirmed, estimate, suggest }
+import ../rules/advice { Lesson, confirmed, estimate, is_fair, is_in_full, suggest }
 import ../rules/buffer { Buffer, max_letters }
 import ../rules/job { Job }
 import ../rules/keys { Keyboard, Keystroke }
@@ -21,10 +21,43 @@ const longest_job = 6
 
 // The same number always gives the same job, so a reload doesn't change it.
 pub fn drill_for(shortcut: Shortcut, known: [Shortcut], keyboard: Keyboard, number: Size) -> Drill {
-  others = known.filter(other => other != shortcut)
-  is_roaming = others.size >= shortcuts_to_roam and number % 2 == 1
-  best_of(candidates(shortcut, keyboard, number, is_roaming), shortcut, keystrokes_of(others))
+  spec jobs = drafts(shortcut, known, keyboard, number)
+  spec keys = other_keys(shortcut, known)
+  claim jobs.has(result.job) and saving_in(result.job, shortcut, keys) == result.saving
+  claim every job in jobs { (saving_in(job, shortcut, keys) else 0) <= result.saving }
+  claim is_as_promised(result, shortcut, keys)
+
+  best_of(drafts(shortcut, known, keyboard, number), shortcut, other_keys(shortcut, known))
     else panic("every shortcut has a recipe for a short job")
+}
+
+// The job is a short one, and the saving that its hint shows is held to the same rules as a
+// lesson's.
+spec fn is_as_promised(drill: Drill, shortcut: Shortcut, known: [Keystroke]) -> Bool {
+  opaque
+  lesson = Lesson { shortcut, saving: drill.saving }
+  any route: List<Keystroke> {
+    drill.job.is_done_by(route)
+      and route.size <= 6
+      and if drill.saving > 0 {
+        is_fair(lesson, drill.job, known, route)
+          and is_in_full(lesson, drill.job, known, route, max_letters)
+      }
+  }
+}
+
+// What a shortcut is measured against.
+fn other_keys(shortcut: Shortcut, known: [Shortcut]) -> List<Keystroke> {
+  claim every key: Keystroke {
+    result.has(key) == any other in known { other != shortcut and other.keystroke == key }
+  }
+
+  keystrokes_of(known.filter(other => other != shortcut))
+}
+
+fn drafts(shortcut: Shortcut, known: [Shortcut], keyboard: Keyboard, number: Size) -> List<Job> {
+  is_roaming = other_keys(shortcut, known).size >= shortcuts_to_roam and number % 2 == 1
+  candidates(shortcut, keyboard, number, is_roaming)
 }
 
 fn best_of(jobs: [Job], shortcut: Shortcut, known: [Keystroke]) -> Drill? {
@@ -35,8 +68,11 @@ fn best_of(jobs: [Job], shortcut: Shortcut, known: [Keystroke]) -> Drill? {
       and every job in jobs { (saving_in(job, shortcut, known) else 0) <= best.saving }
   }
 
+  claim if result is some(best) { is_as_promised(best, shortcut, known) }
+
   var best: Drill? = none
   for at, job in jobs {
+    invariant if best is some(drill) { is_as_promised(drill, shortcut, known) }
     invariant every tried in jobs[..at] {
       if saving_in(tried, shortcut, known) is some(measured) {
         best is some(drill) and measured <= drill.saving
