@@ -49,11 +49,7 @@ pub fn Buffer.after(self, key: Keystroke) -> Buffer {
 
   match key {
     :move(_) | :select(_) | :select_all => @at(@cursor_after(key))
-    :erase(motion) => if @has_selection() {
-      @replaced([])
-    } else {
-      @at(@extended(motion)).replaced([])
-    }
+    :erase(motion) => if @has_selection() { @replaced([]) } else { @spliced(@extended(motion), []) }
     :letter(letter) => @replaced([letter])
     :cut_text => @replaced([])
     :copy_text | :paste | :undo | :redo => self
@@ -61,10 +57,20 @@ pub fn Buffer.after(self, key: Keystroke) -> Buffer {
 }
 
 // Puts these letters in place of the selection, unless there's no room for them.
-pub fn Buffer.replaced(self, letters: [Char]) -> Buffer {
-  if letters.size > max_letters - @text.size + (@to() - @from()) { return self }
-  caret = @from() + letters.size
-  text = @text[..@from()] + letters + @text[@to()..]
+pub fn Buffer.replaced(self, letters: [Char]) -> Buffer { @spliced(@cursor(), letters) }
+
+fn Buffer.spliced(self, selection: Cursor, letters: [Char]) -> Buffer {
+  (from, to) = (min(selection.anchor, selection.caret), max(selection.anchor, selection.caret))
+  kept = @text.size - (to - from)
+  if letters.size > max_letters - kept { return self }
+
+  // The searches spend much of their time here, so the text is allocated just once.
+  var text = List<Char>()
+  text.reserve(kept + letters.size)
+  text.extend(@text[..from])
+  text.extend(letters)
+  caret = text.size
+  text.extend(@text[to..])
   Buffer { keyboard: @keyboard, caret, anchor: caret, text }
 }
 

@@ -91,7 +91,11 @@ fn branches(job: Job, toolkit: [Keystroke], trail: Trail, edit seen: Seen) -> Li
     invariant every tried in choices[..at] { seen.has(trail.end.after(tried)) }
 
     if seen.follow(trail.end, key) is some(end) {
-      found.push(Trail { route: trail.route + [key], end })
+      var route = List<Keystroke>()
+      route.reserve(trail.route.size + 1)
+      route.extend(trail.route)
+      route.push(key)
+      found.push(Trail { route, end })
     }
   }
 
