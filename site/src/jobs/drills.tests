@@ -1,6 +1,6 @@
 import ../rules/advice { Advice, advise }
 import ../rules/brute_force { can_be_done }
-import ../rules/helpers { attempted, job_of, marked }
+import ../rules/helpers { attempted, held, job_of, marked }
 import ../rules/review { Review }
 import ../rules/search { shortest_route }
 import ../rules/shortcut { plain_keys }
@@ -70,4 +70,52 @@ test "nor is one when the caret starts anywhere" {
     // Brute force takes too long beyond six keystrokes.
     if advise(job, [], 7) is some(found) { expect_no_way_around(job, found) }
   }
+}
+
+// She tries a few keys, then clears the whole text a letter at a time and types it afresh.
+fn reviewed_after(tried: [Keystroke], job: Job) -> Review {
+  clearing = held(:erase(:left), max_letters) + held(:erase(:right), max_letters)
+  route = tried + clearing + job.target.map(letter => Keystroke.letter(letter))
+  Review.of(attempted(job, route)) else panic("that route does any job")
+}
+
+fn drawn<T: Copy>(choices: [T], count: Size, edit rng: random.Rng) -> List<T> {
+  var shuffled = choices.list()
+  rng.shuffle(edit shuffled)
+  shuffled.first_items(count).list()
+}
+
+test "brute force agrees with the review of any real job, whichever keys she tried" (seed: u32) {
+  set_time_limit(120s)
+  var rng = random.new(seed)
+  (shortcut, keyboard) = (drawn(Shortcut.all, 1, edit rng)[0], drawn(Keyboard.all, 1, edit rng)[0])
+  known = drawn(Shortcut.all, rng.below(Shortcut.all.size + 1), edit rng)
+  drill = drill_for(shortcut, known, keyboard, rng.below(10_000))
+  expect drill.saving > 0 and drill.job.start.keyboard == keyboard
+
+  editing_keys = keystrokes_of(Shortcut.all) + [Keystroke.erase(:line_start), :erase(:line_end)]
+  review = reviewed_after(drawn(editing_keys, rng.below(5), edit rng), drill.job)
+  found = review.advice else return
+  expect found.route.size <= 6
+  for lesson in found.lessons {
+    without = Set.of(plain_keys + review.keys + found.route)
+      .into_list()
+      .filter(key => key != lesson.shortcut.keystroke and key is not :letter(_))
+
+    // The proofs leave out pasting.
+    expect not can_be_done(
+      drill.job,
+      without + [Keystroke.cut_text, :copy_text, :paste],
+      found.route.size,
+    )
+    expect not can_be_done(drill.job, without, min(found.route.size + lesson.saving - 1, 5))
+  }
+}
+
+test "once she knows four other shortcuts, every second job may start anywhere" {
+  four: List<Shortcut> = [:top, :bottom, :select_up, :select_down]
+  usual = drafts(:line_end, [], :windows, 3)
+  expect drafts(:line_end, four, :windows, 3).size > usual.size
+  expect drafts(:line_end, four[..3] + [Shortcut.line_end], :windows, 3) == usual
+  expect drafts(:line_end, four, :windows, 2) == drafts(:line_end, [], :windows, 2)
 }

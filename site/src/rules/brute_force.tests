@@ -1,27 +1,39 @@
-// A slow search that knows nothing about direct routes. It tries its keys in every order, anywhere
-// in the text, to see whether the real search's narrower view ever costs it a better route.
+// A slow search that knows nothing about direct routes or blanks. It tries its keys in every order,
+// anywhere in the text, and unlike the page's searches it has a clipboard.
 import ./buffer { Buffer }
+import ./helpers { job_of }
 import ./job { Job }
 import ./keys { Keystroke }
 
+type State { buffer: Buffer, clipboard: List<Char> = [] }
+
+fn State.after(self, key: Keystroke) -> State {
+  if key == :paste and not @clipboard.is_empty() {
+    return State { ..self, buffer: @buffer.replaced(@clipboard) }
+  }
+
+  is_copying = key is :cut_text | :copy_text and @buffer.has_selection()
+  clipboard = if is_copying { @buffer.text[@buffer.from()..@buffer.to()] } else { @clipboard[..] }
+  State { buffer: @buffer.after(key), clipboard }
+}
+
 // Besides `keys`, it may type whichever letter the target has at the caret.
 pub fn can_be_done(job: Job, keys: [Keystroke], budget: Int) -> Bool {
-  var seen = Set<Buffer>(), layer: List<Buffer> = [job.start]
+  var seen = Set<State>(), layer: List<State> = [State { buffer: job.start }]
   for spent in 1..=budget {
-    var next_layer = List<Buffer>()
-    for buffer in layer {
+    var next_layer = List<State>()
+    for state in layer {
       var choices = keys.list()
-      if job.target.get(buffer.from()) is some(letter) { choices.push(:letter(letter)) }
+      if job.target.get(state.buffer.from()) is some(letter) { choices.push(:letter(letter)) }
       for key in choices {
-        next = buffer.after(key)
-        if next.text == job.target { return true }
+        next = state.after(key)
+        if next.buffer.text == job.target { return true }
+        if spent == budget or not seen.add(next) { continue }
 
-        // Each missing letter takes a keystroke of its own.
-        if not seen.add(next) or spent + missing_letters(next.text, job.target) > budget {
-          continue
+        // Unless it's pasted, each missing letter takes a keystroke of its own.
+        if keys.has(:paste) or spent + missing_letters(next.buffer.text, job.target) <= budget {
+          next_layer.push(next)
         }
-
-        next_layer.push(next)
       }
     }
 
@@ -46,4 +58,10 @@ fn missing_letters(text: [Char], target: [Char]) -> Int {
   }
 
   wanted.size - lengths[wanted.size]
+}
+
+test "it finds a route that pastes" {
+  job = job_of("hear, |", "hear, hear, ")
+  keys: List<Keystroke> = [:select_all, :copy_text, :paste]
+  expect can_be_done(job, keys, 4) and not can_be_done(job, keys, 3)
 }

@@ -102,3 +102,17 @@ test "a shortcut isn't overlooked where only an indirect route does as well" {
   expect attempted(review.job, [:erase(:right), :move(:down), :erase(:right)]).is_done()
   expect review.lessons().is_empty()
 }
+
+// README.md asks the owner about this.
+test "a saving doesn't allow for a longer trick that spoils the text and mends it again" {
+  (start, target) = (
+    "The goose has |claimed space nineteen\nPark behind the bakery.",
+    "The goose has claimed space nineteen.\nPark behind the bakery.",
+  )
+  trick: List<Keystroke> = [
+    :letter('\n'), :move(:down), :move(:left), :letter('.'), :move(:up), :erase(:right),
+  ]
+  expect reviewed(start, target, trick).lessons() == [Lesson { shortcut: :line_end, saving: 4 }]
+  expect reviewed(start, target, held(:move(:right), 22) + typing(".")).lessons()
+    == [Lesson { shortcut: :line_end, saving: 15 }]
+}

@@ -68,6 +68,24 @@ test "a detour with the right shortcut gets a shorter route, and no lesson" {
   expect tab.is_visible(css(".no-lesson")) and tab.count(css(".lessons")) == 0
 }
 
+test "a detour with a Mac's ⌘+⌫ gets her own key back, and no lesson" {
+  tab = open_with(Progress { focus: :select_line_start })
+  tab.click("Mac")
+  for key in ["left", "right", "left", "right", "meta+backspace"] { tab.press(key) }
+  expect tab.texts(css("h1")) == ["5 keystrokes. It can be done in 1."]
+  expect tab.texts(css(".shortest .tape")) == ["⌘ ⌫"] and tab.count(css(".lessons")) == 0
+}
+
+test "a saving allows for the selection that she pressed" {
+  tab = open_with(Progress { focus: :word_left, job_number: 13 })
+  tab.click("Mac")
+  tab.press("alt+shift+left")
+  press_times(tab, "left", 11)
+  tab.press("a")
+  expect tab.texts(css("h1")) == ["13 keystrokes. It can be done in 3."]
+  expect tab.texts(css(".lessons p")) == ["Doing without it costs 1 keystroke."]
+}
+
 test "the tape lights up as it plays, and the keyboard shows the most valuable lesson" {
   tab = open_with(Progress { focus: :select_word_left, job_number: 1 })
   press_times(tab, "delete", 17)
