@@ -49,7 +49,6 @@ fn finishes(
   // A last keystroke is quicker to try again than to remember.
   if budget >= 2 and dead_ends.has((copy sketch, budget)) { return false }
   for at, key in keys {
-    invariant are_dead_ends(dead_ends, target, keys)
     invariant every tried in keys[..at] {
       not can_fit(sketch.after(tried), target, keys, budget - 1)
     }

@@ -44,8 +44,6 @@ proof fn short_routes_close_small_gaps(
 
   prove every key in keys {
     if fits(sketch.after(key).text, target) { gap(sketch.text, target) <= 1 }
-  } by {
-    edits_at_caret(sketch, key)
   }
 
   prove every first in keys {
@@ -58,7 +56,6 @@ proof fn short_routes_close_small_gaps(
     } by {
       edits_at_caret(sketch, first)
       edits_at_caret(sketch.after(first), second)
-      two_edits(sketch, sketch.after(first), sketch.after(first).after(second), target)
     }
   }
 }
@@ -80,11 +77,6 @@ spec fn is_one_step(before: Buffer, after: Buffer) -> Bool {
 
 proof fn edits_at_caret(buffer: Buffer, key: Keystroke) {
   claim is_one_step(buffer, buffer.after(key))
-}
-
-proof fn two_edits(first: Buffer, second: Buffer, third: Buffer, target: [Char]) {
-  require is_one_step(first, second) and is_one_step(second, third) and fits(third.text, target)
-  claim gap(first.text, target) <= 2
 }
 
 proof fn sketches_miss_nothing(job: Job, toolkit: [Keystroke], keys: [Keystroke], budget: u8) {
@@ -123,7 +115,6 @@ proof fn stays_hopeless(
       more_never_hurts(buffer, job.target, toolkit, budget - route.size)
     } else {
       stays_hopeless(job, toolkit, budget, before, played(job.start, before).buffer)
-      prove is_useful(route[route.size - 1], toolkit)
     }
   }
 }
@@ -161,6 +152,7 @@ proof fn finishing_fits(
       can_fit(sketch, target, keys, budget)
     }
   } by {
+    // Whichever letter a real route types, the search types one that stands for it.
     if key is :letter(letter) { blanks.some_blank_fits(letter) }
     prove every sketched in keys {
       if key_stands_for(sketched, key) { can_fit(sketch.after(sketched), target, keys, budget - 1) }

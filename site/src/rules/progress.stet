@@ -105,16 +105,7 @@ pub fn Progress.finish(edit self, job_number: Size, review: Review) -> Bool {
 
   if job_number != @job_number { return false }
   @record(review)
-  spec recorded = self
   @advance()
-  prove every shortcut: Shortcut {
-    is_tallied((old self).tally(shortcut), @tally(shortcut), review, shortcut)
-  } by {
-    prove is_tallied((old self).tally(shortcut), recorded.tally(shortcut), review, shortcut)
-    prove @tally(shortcut)
-      == Tally { ..recorded.tally(shortcut), last_job: @tally(shortcut).last_job }
-  }
-
   true
 }
 

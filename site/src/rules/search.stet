@@ -32,6 +32,7 @@ export fn shortest_route(job: Job, toolkit: [Keystroke], limit: Size) -> List<Ke
       return trail.route
     }
 
+    // So no route of this length does the job either.
     prove every buffer: Buffer {
       if seen.has(buffer) { buffer.text != job.target }
     }
