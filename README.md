@@ -17,28 +17,52 @@ Make the change with the keyboard. Red text has to go, and a green flag shows wh
 
 ## The rules that it keeps
 
-A *direct route* travels to the change and makes all of it there, with no clipboard or Undo. Those are the routes that the page searches, and [direct.stet](site/src/rules/direct.stet) defines them exactly.
+A *direct route* travels to the change, by any moves and selections, and makes all of it there. The page suggests only those, and [direct.stet](site/src/rules/direct.stet) defines them exactly. To *do without* a shortcut is to finish with letters, plain keys, any keys that you pressed, and the suggestion's other keys.
 
-These are **proved**, for every job and every sequence of keystrokes. The first four are in [review.stet](site/src/rules/review.stet).
+### Proved
 
-- **Any keys that produce exactly the target text complete the job,** and no others do.
-- **A suggested route produces that same text, in fewer keystrokes than you used.**
-- **A shortcut is never counted as overlooked where it would have saved nothing.** It counts only if you didn't press it, the suggested route does, and doing without it is longer by at least the saving that's shown. "Doing without it" covers your own route, and every direct route made of plain keys, the shortcuts that you pressed and the suggestion's other shortcuts.
-- No direct route is shorter than the suggested one, or than yours when nothing is suggested.
-- Recording a job adds one miss to each shortcut that was overlooked in it, and to no other. Only the current job can be recorded, and that moves on to the next.
-- Of the jobs that are drafted for a shortcut, the one that's chosen has the greatest measured saving.
+These hold for every job and every sequence of keystrokes. They're in [review.stet](site/src/rules/review.stet).
 
-These are **only tested**.
+| Rule | Where the proof stops |
+|-|-|
+| **Any keys that produce exactly the target text complete the job,** and no others do. | |
+| **A suggested route produces that same text, in fewer keystrokes than you used.** | |
+| **A shortcut is never counted as overlooked where it would have saved nothing.** You didn't press it, the suggestion does, and every way of doing without it is longer, however roundabout. | It leaves out routes that paste, except your own. |
+| A shortcut that you didn't press always gets its lesson, unless some way of doing without it is as short as the suggestion. | There are no lessons if nothing is suggested. |
+| A saving is never too small: some way of doing without the shortcut costs no more than is shown. | |
+| A saving is never too large, next to your own route, any direct route, or any route of up to five keystrokes that doesn't paste. | Other routes can cost less than is shown. See the open question below. |
+| No direct route is shorter than the suggested one, or than yours when nothing is suggested. | An indirect one may be. |
 
-- That no indirect route does as well without an overlooked shortcut. A brute-force search checks that on a sample of real jobs.
-- That the editor's keys do what they would in a word processor, and that each chord is read as the right keystroke. The proofs take the editor as it is.
-- That every shortcut gets a job in which it saves something, and that it's measured against the shortcuts that you already use.
-- That overlooked shortcuts come back in the order below.
-- All that the page draws and saves.
+These are in [progress.stet](site/src/rules/progress.stet) and [drills.stet](site/src/jobs/drills.stet), on the functions that the page calls.
+
+| Rule | Where the proof stops |
+|-|-|
+| Finishing a job adds one miss, and the lesson's saving, to each shortcut that was overlooked. Each one that you pressed gains a use and loses its misses, and no other's counts change. Only the current job can be finished or skipped, which moves on to the next, and skipping counts nothing. | That the page passes in the right job, and changes the counts in no other way but erasing them, is only tested. |
+| The next job's shortcut is chosen in the order that's given below. | Choosing one yourself is only tested. |
+| The job that's set can be done in six keystrokes. Of the drafts that can, it has the greatest measured saving. If that's above 0, it keeps both rules for a saving's size, with the shortcuts that you already use in place of the keys that you pressed. | The drafting is only tested, and so is that some draft is short enough and saves something. |
+
+All of the proofs take the editor as it is, and say nothing about how long a search takes or about a call that panics.
+
+### Only tested
+
+- That no route which pastes does as well without an overlooked shortcut. A brute-force search checks that on drawn jobs, with drawn keys pressed.
+- That the editor's keys do what they would in a word processor, and that each chord is read as the right keystroke.
+- That the most valuable lesson comes first, and that a suggestion prefers plain keys and your own.
+- The recent scores, and all that the page draws and saves.
+
+### Checked as it runs
+
+- That a job's text has neither U+0000 nor U+FFFF, which the search of every route types in place of real letters.
+
+### An open question
+
+Should a saving allow for long tricks that spoil the text and mend it again? From the middle of a line, Enter, ↓, ←, a period, ↑ and Delete add a missing period in six keystrokes. Next to that, End saves 4, where the page may say 19. It gives the larger figure, which is what the arrows really cost. Allowing for every such trick would also take far too long.
 
 ## Choices that the brief left open
 
 - A chord such as Ctrl+Shift+End is one keystroke. So is each repeat of a held key, and an editing key that has no effect.
+- No job needs more than six keystrokes, so that its lessons can be checked against every route without a long wait.
+- A Mac's ⌘+⌫ and ⌘+fn ⌫ aren't among the 17. They're suggested only if you pressed them in that job.
 - The mouse doesn't move the caret. Cut, copy, paste, Undo and Redo work and are counted, but are never suggested. The clipboard is the editor's own, and the editor holds up to 1,000 characters.
 - The arrows, Backspace, Delete, Shift+← and Shift+→ are plain keys, and not shortcuts.
 - Each overlooked shortcut is valued with the help of the others in its route, so their savings needn't add up to the difference between the routes.
@@ -53,7 +77,7 @@ It's all in site/src.
 
 | | |
 |-|-|
-| rules/ | The editor, the search, the review and the tallies, with their claims. The search runs as Wasm. |
+| rules/ | The editor, the review and the tallies, with their claims. search.stet searches direct routes, and exhaustive.stet every route. Both run as Wasm. |
 | jobs/ | The memos, the slips that spoil them, and the choice of a job for a shortcut |
 | display/ | Plain functions behind the drawing: chords, proofreader's marks, trails and the keyboard's layout |
 | trainer.stet | The page's state |
