@@ -46,6 +46,18 @@ test "a hint lights its caps, and its saving allows for the shortcuts that she u
   expect tab.texts(css(".hinted")) == ["Shift", "Shift", "End"]
 }
 
+test "a hint names the other shortcut that its saving depends on, unless she uses it already" {
+  // The caret is before the mumble, so selecting a word back only helps after Shift+End.
+  var earlier = Progress { focus: :select_word_left, job_number: 36 }
+  earlier.tallies[:select_word_left] = Tally { overlooked: 1, misses: 1 }
+  tab = open_with(earlier)
+  expect tab.has_text(css(".hint"), "It saves 8 keystrokes in this job.")
+  expect tab.texts(css(".hint .caps")) == ["Ctrl Shift ←", "Shift End"]
+
+  earlier.tallies[:select_line_end] = Tally { used: 1 }
+  expect open_with(earlier).texts(css(".hint .caps")) == ["Ctrl Shift ←"]
+}
+
 test "a second go at a job isn't counted, and doesn't skip the next" {
   tab = open_tab("/")
   press_times(tab, "backspace", 10)
