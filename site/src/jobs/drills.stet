@@ -6,7 +6,7 @@ import ../rules/buffer { Buffer, max_letters }
 import ../rules/job { Job }
 import ../rules/keys { Keyboard, Keystroke }
 import ../rules/places { letters_of }
-import ../rules/shortcut { Shortcut, keystrokes_of }
+import ../rules/shortcut { Shortcut, keystrokes_of, plain_keys }
 import ./memos
 import ./slips { Draft, Slip }
 
@@ -31,14 +31,17 @@ pub fn drill_for(shortcut: Shortcut, known: [Shortcut], keyboard: Keyboard, numb
     else panic("every shortcut has a recipe for a short job")
 }
 
-// The job is a short one, and the saving that its hint shows is held to the same rules as a
-// lesson's.
+// The job has a short route that she can take with what its hint tells her, and the saving that the
+// hint shows is held to the same rules as a lesson's.
 spec fn is_as_promised(drill: Drill, shortcut: Shortcut, known: [Keystroke]) -> Bool {
   opaque
   lesson = Lesson { shortcut, saving: drill.saving }
   any route: List<Keystroke> {
     drill.job.is_done_by(route)
       and route.size <= 6
+      and (every key in route {
+        key is :letter(_) or plain_keys.has(key) or known.has(key) or key == shortcut.keystroke
+      })
       and if drill.saving > 0 {
         is_fair(lesson, drill.job, known, route)
           and is_in_full(lesson, drill.job, known, route, max_letters)
