@@ -39,7 +39,7 @@ These are in [progress.stet](site/src/rules/progress.stet) and [drills.stet](sit
 |-|-|
 | Finishing a job adds one miss, and the lesson's saving, to each shortcut that was overlooked. Each one that you pressed gains a use and loses its misses, and no other's counts change. Only the current job can be finished or skipped, which moves on to the next, and skipping counts nothing. | That the page passes in the right job, and changes the counts in no other way but erasing them, is only tested. |
 | The next job's shortcut is chosen in the order that's given below. | Choosing one yourself is only tested. |
-| The job that's set can be done in six keystrokes. Of the drafts that can, it has the greatest measured saving. If that's above 0, it keeps both rules for a saving's size, with the shortcuts that you already use in place of the keys that you pressed. | The drafting is only tested, and so is that some draft is short enough and saves something. |
+| The job that's set can be done in six keystrokes, with letters, plain keys, the shortcuts that you already use and those that its hint would name. Of the drafts that are that short, it has the greatest measured saving. If that's above 0, it keeps both rules for a saving's size, with the shortcuts that you already use in place of the keys that you pressed. | The drafting is only tested, and so is that some draft is short enough and saves something. |
 
 All of the proofs take the editor as it is, and say nothing about how long a search takes or about a call that panics.
 
@@ -69,7 +69,7 @@ Should a saving allow for long tricks that spoil the text and mend it again? Fro
 - Only your first finish of a job counts. Starting over before then is free, and changing keyboards starts the job over.
 - Pressing a shortcut in a job that counts clears its misses. One that has two or more "keeps slipping".
 - Two jobs in three go to the shortcuts that keep slipping, or else to those that were overlooked once. The rest go round all 17. Whichever has waited longest goes first, and none gets two jobs running unless you ask.
-- A job gives its shortcut away only if you've overlooked it or asked for it.
+- A job gives its shortcut away only if you've overlooked it or asked for it. That hint also names any other shortcut that its saving depends on, unless you already use it.
 
 ## The code
 

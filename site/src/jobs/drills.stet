@@ -6,11 +6,13 @@ import ../rules/buffer { Buffer, max_letters }
 import ../rules/job { Job }
 import ../rules/keys { Keyboard, Keystroke }
 import ../rules/places { letters_of }
-import ../rules/shortcut { Shortcut, keystrokes_of, plain_keys }
+import ../rules/shortcut { Shortcut, keystrokes_of, plain_keys, shortcuts_in }
+import ../rules/toolkit { full_toolkit, is_made_of }
 import ./memos
 import ./slips { Draft, Slip }
 
-pub data Drill { job: Job, saving: Size }
+// `partners` are the other shortcuts that the saving depends on, and that she doesn't use yet.
+pub data Drill { job: Job, saving: Size, partners: List<Shortcut> }
 
 // Once she knows this many shortcuts, she has to find her own way to some of the changes.
 const shortcuts_to_roam = 4
@@ -39,14 +41,39 @@ spec fn is_as_promised(drill: Drill, shortcut: Shortcut, known: [Keystroke]) -> 
   any route: List<Keystroke> {
     drill.job.is_done_by(route)
       and route.size <= 6
-      and (every key in route {
-        key is :letter(_) or plain_keys.has(key) or known.has(key) or key == shortcut.keystroke
-      })
+      and names_its_keys(route, shortcut, drill.partners, known)
       and if drill.saving > 0 {
         is_fair(lesson, drill.job, known, route)
           and is_in_full(lesson, drill.job, known, route, max_letters)
       }
   }
+}
+
+// Whether a hint names each key of the route that's new to her, and no partner that isn't one.
+spec fn names_its_keys(
+  route: [Keystroke],
+  shortcut: Shortcut,
+  partners: [Shortcut],
+  known: [Keystroke],
+) -> Bool {
+  opaque
+  (every key in route {
+    key is :letter(_)
+      or plain_keys.has(key)
+      or known.has(key)
+      or key == shortcut.keystroke
+      or any partner in partners { partner.keystroke == key }
+  })
+    and every partner in partners {
+      partner != shortcut and route.has(partner.keystroke) and not known.has(partner.keystroke)
+    }
+}
+
+fn partners_in(route: [Keystroke], shortcut: Shortcut, known: [Keystroke]) -> List<Shortcut> {
+  proved require is_made_of(route, full_toolkit(known))
+  claim names_its_keys(route, shortcut, result, known)
+
+  shortcuts_in(route).filter(other => other != shortcut and not known.has(other.keystroke))
 }
 
 // What a shortcut is measured against.
@@ -89,7 +116,7 @@ fn best_of(jobs: [Job], shortcut: Shortcut, known: [Keystroke]) -> Drill? {
     if best is some(drill) and drill.saving >= estimated.saving { continue }
     saving = confirmed(estimated, job, known, route).saving
     if best is some(drill) and drill.saving >= saving { continue }
-    best = Drill { job, saving }
+    best = Drill { job, saving, partners: partners_in(route, shortcut, known) }
   }
 
   best

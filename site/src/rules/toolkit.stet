@@ -34,6 +34,9 @@ proof fn lists_all_but_letters(key: Keystroke) {
 pub fn full_toolkit(pressed: [Keystroke]) -> List<Keystroke> {
   claim every shortcut: Shortcut { result.has(shortcut.keystroke) }
   claim every key in toolkit_of(pressed) { result.has(key) }
+  claim every key in result {
+    plain_keys.has(key) or pressed.has(key) or any shortcut: Shortcut { shortcut.keystroke == key }
+  }
 
   toolkit_of(pressed + keystrokes_of(Shortcut.all))
 }

@@ -82,6 +82,12 @@ view Hint() {
       <strong>"{focus.title}."</strong>
       " It saves {trainer.round.drill.saving.with_noun("keystroke", "keystrokes")} in this job."
     </p>
+    for partner in trainer.round.drill.partners {
+      <p>
+        "You’ll also need "<ShortcutCaps shortcut={partner} keyboard={trainer.keyboard}/>
+        " to {partner.title.lower_ascii()}."
+      </p>
+    }
   </div>
 }
 
