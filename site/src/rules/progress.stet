@@ -94,7 +94,7 @@ pub fn Progress.finish(edit self, job_number: Size, review: Review) -> Bool {
   claim result == (job_number == old @job_number)
   claim if result { @job_number == job_number + 1 } else { identical(self, old self) }
   claim if result {
-    @jobs_done == old @jobs_done + 1 and @has_fair_focus(old @focus)
+    @jobs_done == old @jobs_done + 1 and @has_fair_focus(old @focus) and @has_noted_job(old self)
   }
 
   claim if result {
@@ -110,14 +110,18 @@ pub fn Progress.finish(edit self, job_number: Size, review: Review) -> Bool {
 }
 
 fn Progress.record(edit self, review: Review) {
+  claim @jobs_done == old @jobs_done + 1
   claim every shortcut: Shortcut {
     is_tallied((old self).tally(shortcut), @tally(shortcut), review, shortcut)
+      and @tally(shortcut).last_job == (old self).tally(shortcut).last_job
   }
 
   var tallies = Map<Shortcut, Tally>()
   for at, shortcut in Shortcut.all {
     invariant every done in Shortcut.all[..at] {
-      tallies.get(done) is some(now) and is_tallied(@tally(done), now, review, done)
+      tallies.get(done) is some(now)
+        and is_tallied(@tally(done), now, review, done)
+        and now.last_job == @tally(done).last_job
     }
 
     tallies[shortcut] = @tally(shortcut).after(review, shortcut)
@@ -133,7 +137,7 @@ fn Progress.record(edit self, review: Review) {
 pub fn Progress.skip(edit self, job_number: Size) {
   claim @counts_the_same_as(old self)
   claim if job_number == old @job_number {
-    @job_number == job_number + 1 and @has_fair_focus(old @focus)
+    @job_number == job_number + 1 and @has_fair_focus(old @focus) and @has_noted_job(old self)
   } else {
     identical(self, old self)
   }
@@ -147,6 +151,17 @@ spec fn Progress.counts_the_same_as(self, earlier: Progress) -> Bool {
     and every shortcut: Shortcut {
       @tally(shortcut) == Tally { ..earlier.tally(shortcut), last_job: @tally(shortcut).last_job }
     }
+}
+
+// The shortcut whose job has just ended starts waiting afresh, and the others go on waiting.
+spec fn Progress.has_noted_job(self, earlier: Progress) -> Bool {
+  every shortcut: Shortcut {
+    if shortcut == earlier.focus {
+      @tally(shortcut).last_job == earlier.job_number
+    } else {
+      @tally(shortcut).last_job == earlier.tally(shortcut).last_job
+    }
+  }
 }
 
 // No shortcut gets two jobs running. Of the others, none is more urgent than the one in focus, or
@@ -167,7 +182,7 @@ spec fn goes_before(chosen: Tally, other: Tally, job_number: Int) -> Bool {
 }
 
 fn Progress.advance(edit self) {
-  claim @counts_the_same_as(old self) and @has_fair_focus(old @focus)
+  claim @counts_the_same_as(old self) and @has_fair_focus(old @focus) and @has_noted_job(old self)
 
   @tallies[@focus] = Tally { ..@tally(@focus), last_job: @job_number }
   @job_number += 1
