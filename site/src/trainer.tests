@@ -37,6 +37,20 @@ test "an overlooked shortcut comes back in a new job, with a hint, until she use
   }
 }
 
+test "a shortcut that keeps slipping gets a new job when it comes back, and not the same one" {
+  // With ten that keep slipping, each comes back at every 15th job.
+  var earlier = Progress { focus: :select_all, job_number: 1 }
+  for shortcut in Shortcut.all[..10] {
+    earlier.tallies[shortcut] = Tally { overlooked: 2, misses: 2, last_job: 0 }
+  }
+
+  tab = open_with(earlier)
+  first = tab.texts(css("#editor"))
+  for _ in 0..15 { tab.click("Skip") }
+  expect tab.texts(css(".hint .chord")) == ["Ctrl A"]
+  expect tab.texts(css("#editor")) != first
+}
+
 test "a hint lights its caps, and its saving allows for the shortcuts that she uses" {
   var earlier = Progress { focus: :select_line_end }
   earlier.tallies[:select_line_end] = Tally { overlooked: 1, misses: 1 }
