@@ -1,5 +1,7 @@
 import json
+import random
 import test_tabs { BrowserTab, css, open_blank_tab, open_tab, wait }
+import ./jobs/memos { memos, rants }
 import ./rules/progress { Tally }
 import ./steps { open_with, press_times }
 
@@ -49,6 +51,27 @@ test "a shortcut that keeps slipping gets a new job when it comes back, and not 
   for _ in 0..15 { tab.click("Skip") }
   expect tab.texts(css(".hint .chord")) == ["Ctrl A"]
   expect tab.texts(css("#editor")) != first
+}
+
+test "however long it waits, a shortcut has every text before it has one again" (seed: u32) {
+  set_time_limit(120s)
+  var rng = random.new(seed)
+  var progress = Progress { job_number: rng.below(10_000) }, targets = Set<List<Char>>()
+
+  // One of these draws on the rants, and the other on the memos, as all the rest do.
+  (shortcut, texts) = each((Shortcut.select_all, rants.size), (Shortcut.select_top, memos.size))
+  for _ in 0..texts {
+    for _ in 0..rng.below(50) {
+      if progress.focus == shortcut { break }
+      progress.skip(progress.job_number)
+    }
+
+    progress.focus = shortcut
+    targets.add(round_for(progress, :windows).drill.job.target)
+    progress.skip(progress.job_number)
+  }
+
+  expect targets.size == texts
 }
 
 test "a hint lights its caps, and its saving allows for the shortcuts that she uses" {
