@@ -69,6 +69,7 @@ Should a saving allow for long tricks that spoil the text and mend it again? Fro
 - Only your first finish of a job counts. Starting over before then is free, and changing keyboards starts the job over.
 - Pressing a shortcut in a job that counts clears its misses. One that has two or more "keeps slipping".
 - Two jobs in three go to the shortcuts that keep slipping, or else to those that were overlooked once. The rest go round all 17. Whichever has waited longest goes first, and none gets two jobs running unless you ask.
+- Each shortcut goes through all 16 memos before it has one again. "Select everything" has 5 replies of its own instead.
 - A job gives its shortcut away only if you've overlooked it or asked for it. That hint also names any other shortcut that its saving depends on, unless you already use it.
 
 ## The code

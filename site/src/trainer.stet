@@ -9,7 +9,7 @@ import ./rules/review { Review }
 import ./rules/shortcut { Shortcut }
 
 // The job that's on the screen. The saved progress moves on as soon as she finishes it.
-pub data Round { number: Size, focus: Shortcut, drill: Drill, has_hint: Bool }
+pub data Round { number: Size, variant: Size, focus: Shortcut, drill: Drill, has_hint: Bool }
 
 pub table Screen | label: Str {
   practice       | "Practice"
@@ -49,8 +49,9 @@ fn guess_keyboard() -> Keyboard {
 fn round_for(now: Progress, layout: Keyboard) -> Round {
   Round {
     number: now.job_number,
+    variant: now.variant(),
     focus: now.focus,
-    drill: drill_for(now.focus, now.known(), layout, now.job_number),
+    drill: drill_for(now.focus, now.known(), layout, now.variant()),
     has_hint: now.tally(now.focus).misses > 0,
   }
 }
@@ -101,7 +102,7 @@ pub fn choose_keyboard(layout: Keyboard) {
   @chosen_keyboard.set(layout)
   focus_editor()
   if layout == @keyboard { return }
-  begin(Round { ..@round, drill: drill_for(@round.focus, @so_far.known(), layout, @round.number) })
+  begin(Round { ..@round, drill: drill_for(@round.focus, @so_far.known(), layout, @round.variant) })
 }
 
 fn begin(take next: Round) {

@@ -22,7 +22,7 @@ test "an overlooked shortcut comes back in a new job, with a hint, until she use
   expect tab.count(css(".hint")) == 0
   tab.click("Skip")
 
-  expect tab.texts(css("h1")) == ["Take out “absolutely”."]
+  expect tab.texts(css("h1")) == ["One “appreciate” is plenty."]
   expect tab.texts(css(".hint p"))
     == ["Ctrl Backspace", "Delete the word behind. It saves 10 keystrokes in this job."]
   press_times(tab, "backspace", 11)
@@ -30,7 +30,7 @@ test "an overlooked shortcut comes back in a new job, with a hint, until she use
   tab.click("Next job")
   tab.click("Skip")
 
-  expect tab.texts(css("h1")) == ["Take out “technically”."]
+  expect tab.texts(css("h1")) == ["Take out “definitely”."]
   tab.press("ctrl+backspace")
   tab.click("Next job")
   for _ in 0..3 {
@@ -53,9 +53,9 @@ test "a shortcut that keeps slipping gets a new job when it comes back, and not 
   expect tab.texts(css("#editor")) != first
 }
 
-test "however long it waits, a shortcut has every text before it has one again" (seed: u32) {
+test "however long it waits, a shortcut has every text before it has one again" {
   set_time_limit(120s)
-  var rng = random.new(seed)
+  var rng = random.new(each(0..10))
   var progress = Progress { job_number: rng.below(10_000) }, targets = Set<List<Char>>()
 
   // One of these draws on the rants, and the other on the memos, as all the rest do.
@@ -72,6 +72,26 @@ test "however long it waits, a shortcut has every text before it has one again" 
   }
 
   expect targets.size == texts
+}
+
+test "changing keyboards keeps the memo of a job that has come back" {
+  var earlier = Progress { job_number: 2 }
+  earlier.tallies[:erase_word_left] = Tally { last_job: 0, last_variant: 0 }
+  tab = open_with(earlier)
+  expect tab.has_text(css(".subject"), "Software update")
+  tab.click("Mac")
+  expect tab.has_text(css(".subject"), "Software update")
+}
+
+test "progress that was saved with no variants keeps its job and its counts" {
+  tab = open_blank_tab()
+  tally = `{"used":0,"overlooked":1,"misses":1,"keystrokes_lost":9,"last_job":0}`
+  tab.store(:local, "progress", `{"job_number":2,"tallies":[["erase_word_left",` + tally + `]]}`)
+  tab.visit("/")
+  expect tab.texts(css("h1")) == ["Take out “absolutely”."]
+  press_times(tab, "backspace", 11)
+  expect saved_in(tab).tally(:erase_word_left)
+    == Tally { overlooked: 2, misses: 2, keystrokes_lost: 19, last_job: 2, last_variant: 2 }
 }
 
 test "a hint lights its caps, and its saving allows for the shortcuts that she uses" {

@@ -21,15 +21,20 @@ const shortcuts_to_roam = 4
 // as the suggested one, and beyond this she'd be kept waiting.
 const longest_job = 6
 
-// The same number always gives the same job, so a reload doesn't change it.
-pub fn drill_for(shortcut: Shortcut, known: [Shortcut], keyboard: Keyboard, number: Size) -> Drill {
-  spec jobs = drafts(shortcut, known, keyboard, number)
+// The same variant always gives the same job, so a reload doesn't change it.
+pub fn drill_for(
+  shortcut: Shortcut,
+  known: [Shortcut],
+  keyboard: Keyboard,
+  variant: Size,
+) -> Drill {
+  spec jobs = drafts(shortcut, known, keyboard, variant)
   spec keys = other_keys(shortcut, known)
   claim jobs.has(result.job) and saving_in(result.job, shortcut, keys) == result.saving
   claim every job in jobs { (saving_in(job, shortcut, keys) else 0) <= result.saving }
   claim is_as_promised(result, shortcut, keys)
 
-  best_of(drafts(shortcut, known, keyboard, number), shortcut, other_keys(shortcut, known))
+  best_of(drafts(shortcut, known, keyboard, variant), shortcut, other_keys(shortcut, known))
     else panic("every shortcut has a recipe for a short job")
 }
 
@@ -85,9 +90,9 @@ fn other_keys(shortcut: Shortcut, known: [Shortcut]) -> List<Keystroke> {
   keystrokes_of(known.filter(other => other != shortcut))
 }
 
-fn drafts(shortcut: Shortcut, known: [Shortcut], keyboard: Keyboard, number: Size) -> List<Job> {
-  is_roaming = other_keys(shortcut, known).size >= shortcuts_to_roam and number % 2 == 1
-  candidates(shortcut, keyboard, number, is_roaming)
+fn drafts(shortcut: Shortcut, known: [Shortcut], keyboard: Keyboard, variant: Size) -> List<Job> {
+  is_roaming = other_keys(shortcut, known).size >= shortcuts_to_roam and variant % 2 == 1
+  candidates(shortcut, keyboard, variant, is_roaming)
 }
 
 fn best_of(jobs: [Job], shortcut: Shortcut, known: [Keystroke]) -> Drill? {
@@ -162,16 +167,21 @@ table recipe(shortcut: Shortcut) -> (List<Slip>, List<Start>) {
   :select_all        => ([:rant], [:last_line])
 }
 
-fn candidates(shortcut: Shortcut, keyboard: Keyboard, number: Size, is_roaming: Bool) -> List<Job> {
+fn candidates(
+  shortcut: Shortcut,
+  keyboard: Keyboard,
+  variant: Size,
+  is_roaming: Bool,
+) -> List<Job> {
   (kinds, usual_starts) = recipe(shortcut)
 
   // The first of two equal jobs is kept, so the one with more travel goes first.
   starts: List<Start> = if is_roaming { [Start.anywhere] + usual_starts } else { usual_starts }
-  var rng = random.new(number), jobs = Set<Job>()
+  var rng = random.new(variant), jobs = Set<Job>()
   for start in starts {
     for slip in kinds {
-      for row in number..number + memos.lines_per_memo {
-        jobs.add(job_from(slips.draft(slip, number, row), start, keyboard, edit rng))
+      for row in variant..variant + memos.lines_per_memo {
+        jobs.add(job_from(slips.draft(slip, variant, row), start, keyboard, edit rng))
       }
     }
   }

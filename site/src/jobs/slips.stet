@@ -27,15 +27,15 @@ pub data Draft {
   after: Text = "",
 }
 
-// The job's number chooses the memo and the clutter. Most slips go on the line that `row` gives.
-pub fn draft(slip: Slip, number: Size, row: Size) -> Draft {
-  memo = in_turn(memos.memos, number)
+// The job's variant chooses the memo and the clutter. Most slips go on the line that `row` gives.
+pub fn draft(slip: Slip, variant: Size, row: Size) -> Draft {
+  memo = in_turn(memos.memos, variant)
   text = memo.lines.join("\n").replace("~", "")
   line = line_of(memo, row % memo.lines.size)
   (word_start, word) = line.longest_inner_word()
   change = match slip {
     :filler => {
-      filler = in_turn(memos.fillers, number)
+      filler = in_turn(memos.fillers, variant)
       added(line.filler_spot, filler, "Take out “{filler.trim()}”.")
     }
     :doubled_word => added(word_start, "{word} ", "One “{word}” is plenty.")
@@ -49,17 +49,17 @@ pub fn draft(slip: Slip, number: Size, row: Size) -> Draft {
       small = line.text[..1].lower_ascii()
       Change { ..dropped(line.start, "Start the sentence with a capital."), wrong: small }
     }
-    :opener => added(line.start, in_turn(memos.openers, number), "Cut the weary opening.")
-    :aside => added(line.end(), in_turn(memos.asides, number), "Cut the muttered aside.")
+    :opener => added(line.start, in_turn(memos.openers, variant), "Cut the weary opening.")
+    :aside => added(line.end(), in_turn(memos.asides, variant), "Cut the muttered aside.")
     :early_mumble =>
-      added(line.word_starts()[1], in_turn(memos.mumbles, number), "Cut the mumbling.")
+      added(line.word_starts()[1], in_turn(memos.mumbles, variant), "Cut the mumbling.")
     :late_mumble =>
-      added(line.word_starts().reversed()[0], in_turn(memos.mumbles, number), "Cut the mumbling.")
+      added(line.word_starts().reversed()[0], in_turn(memos.mumbles, variant), "Cut the mumbling.")
     :stray_line =>
-      added(line.start, "{in_turn(memos.stray_lines, number)}\n", "Remove the stray line.")
-    :header => added(0, "{in_turn(memos.headers, number)}\n", "Clear the clutter off the top.")
-    :footer => added(text.size, "\n{in_turn(memos.footers, number)}", "Lose the sign-off.")
-    :rant => return rant_draft(in_turn(memos.rants, number))
+      added(line.start, "{in_turn(memos.stray_lines, variant)}\n", "Remove the stray line.")
+    :header => added(0, "{in_turn(memos.headers, variant)}\n", "Clear the clutter off the top.")
+    :footer => added(text.size, "\n{in_turn(memos.footers, variant)}", "Lose the sign-off.")
+    :rant => return rant_draft(in_turn(memos.rants, variant))
   }
 
   end = change.at + change.lost
@@ -78,7 +78,7 @@ fn rant_draft(rant: memos.Rant) -> Draft {
   Draft { subject: rant.subject, instruction, wrong: rant.draft, right: rant.reply }
 }
 
-fn in_turn<T: Copy>(choices: [T], number: Size) -> T { choices[number % choices.size] }
+fn in_turn<T: Copy>(choices: [T], variant: Size) -> T { choices[variant % choices.size] }
 
 // At the place `at`, the clean text loses `lost` characters and gains `wrong`.
 type Change { at: Int, lost: Int, wrong: Text, instruction: Text }

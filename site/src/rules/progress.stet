@@ -5,6 +5,10 @@ import ./shortcut { Shortcut }
 
 pub const max_scores = 30
 
+// This shares no factor with the size of any list in memos.stet, so all of their words get a turn.
+// With 1, a shortcut would often get the memo that she had just seen in another's job.
+const variant_step = 13
+
 pub data Tally is Json {
   // These two count jobs.
   used: Size = 0,
@@ -12,8 +16,9 @@ pub data Tally is Json {
   // How often she has overlooked it since she last used it.
   misses: Size = 0,
   keystrokes_lost: Size = 0,
-  // The number of the latest job that was set for it.
+  // The number and the variant of the latest job that was set for it.
   last_job: Size? = none,
+  last_variant: Size? = none,
 }
 
 pub table Standing | label: Str {
@@ -79,6 +84,12 @@ pub data Progress is Json {
 }
 
 pub fn Progress.tally(self, shortcut: Shortcut) -> Tally { @tallies.get(shortcut) else Tally {} }
+
+// The variant chooses the current job's words. Each shortcut steps through the variants by itself,
+// so that its jobs are new however long it waits between them.
+pub fn Progress.variant(self) -> Size {
+  if @tally(@focus).last_variant is some(last) { last + variant_step } else { @job_number }
+}
 
 // The shortcuts that she has used, and hasn't overlooked since.
 pub fn Progress.known(self) -> List<Shortcut> {
@@ -149,7 +160,11 @@ spec fn Progress.counts_the_same_as(self, earlier: Progress) -> Bool {
   @jobs_done == earlier.jobs_done
     and @recent_scores == earlier.recent_scores
     and every shortcut: Shortcut {
-      @tally(shortcut) == Tally { ..earlier.tally(shortcut), last_job: @tally(shortcut).last_job }
+      @tally(shortcut) == Tally {
+        ..earlier.tally(shortcut),
+        last_job: @tally(shortcut).last_job,
+        last_variant: @tally(shortcut).last_variant,
+      }
     }
 }
 
@@ -184,7 +199,7 @@ spec fn goes_before(chosen: Tally, other: Tally, job_number: Int) -> Bool {
 fn Progress.advance(edit self) {
   claim @counts_the_same_as(old self) and @has_fair_focus(old @focus) and @has_noted_job(old self)
 
-  @tallies[@focus] = Tally { ..@tally(@focus), last_job: @job_number }
+  @tallies[@focus] = Tally { ..@tally(@focus), last_job: @job_number, last_variant: @variant() }
   @job_number += 1
   @focus = @most_due(Shortcut.all.filter(shortcut => shortcut != @focus))
 }

@@ -27,7 +27,7 @@ test "a shortcut's standing follows what she does with it" {
   finish(edit progress, [:move(:line_end)])
   expect progress.known() == [:line_end]
   expect progress.tally(:line_end)
-    == Tally { used: 1, overlooked: 2, keystrokes_lost: 22, last_job: 1 }
+    == Tally { used: 1, overlooked: 2, keystrokes_lost: 22, last_job: 1, last_variant: 1 }
   expect progress.recent_scores.map(score => (score.used, score.needed))
     == [(13, 2), (21, 2), (2, 2)]
   finish(edit progress, held(:move(:right), 12))
