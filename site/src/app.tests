@@ -1,4 +1,4 @@
-import test_tabs { css, open_tab, wait }
+import test_tabs { BrowserTab, css, open_tab, wait }
 import ./rules/progress { Progress }
 import ./steps { open_with, press_times }
 
@@ -88,4 +88,17 @@ test "two lines that are joined by mistake still fit, so the caret stays in sigh
   for key in ["end", "delete", "end"] { tab.press(key) }
   expect tab.attribute(css("#editor ins"), "data-missing") == "↵"
   expect not tab.overflows_horizontally(css(".sheet"))
+}
+
+fn shows_caret(tab: BrowserTab, holder: Str) -> Bool {
+  sheet = tab.bounding_box(css("{holder} .sheet"))
+  sheet.x <= tab.bounding_box(css("{holder} .caret")).x < sheet.x + sheet.width
+}
+
+test "the caret stays in sight on a line that's too long to fit" {
+  set_time_limit(120s)
+  tab = open_tab("/")
+  tab.resize(390, 800)
+  for key in ["end", "delete", "end"] { tab.press(key) }
+  expect shows_caret(tab, "#editor")
 }
