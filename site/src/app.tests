@@ -1,3 +1,4 @@
+import random
 import test_tabs { BrowserTab, css, open_tab, wait }
 import ./rules/progress { Progress }
 import ./steps { open_with, press_times }
@@ -101,4 +102,26 @@ test "the caret stays in sight on a line that's too long to fit" {
   tab.resize(390, 800)
   for key in ["end", "delete", "end"] { tab.press(key) }
   expect shows_caret(tab, "#editor")
+}
+
+test "wherever drawn keys take the caret, it's in sight in the editor and in the replay" {
+  set_time_limit(120s)
+  width = each(320, 700, 1280)
+  var rng = random.new(width)
+  tab = open_tab("/")
+  tab.resize(width, 800)
+  lengthening: List<Text> = ["shift+home", "ctrl+c"] + List.filled(7, "ctrl+v")
+  choices = ["home", "end", "up", "down", "ctrl+left", "shift+end", "ctrl+v", "backspace"]
+  route = lengthening + List.filled_by(12, _ => "{choices[rng.below(choices.size)]}")
+  for key in route {
+    tab.press(key)
+    expect shows_caret(tab, "#editor")
+  }
+
+  press_times(tab, "ctrl+z", route.size)
+  tab.press("ctrl+backspace")
+  for step in 1..=route.size {
+    tab.type("Keystrokes replayed", "{step}")
+    expect shows_caret(tab, ".lane:not(.shortest)")
+  }
 }
