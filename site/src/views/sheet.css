@@ -4,9 +4,11 @@
   padding: 1.25rem clamp(0.75rem, 2vw, 1.5rem) 1rem;
 }
 
-/* Lines never wrap, since Up, Down, Home and End go by them. So the type shrinks to fit instead. */
+/* Lines never wrap, since Up, Down, Home and End go by them. So the type shrinks to fit instead,
+   and once it can shrink no more, the lines slide left to keep the caret in sight. */
 .lines {
   position: relative;
+  margin-left: min(0px, 100cqi - (var(--caret-column) + 2) * 1ch);
   font: clamp(0.5rem, 162cqi / (var(--columns) + 2), 1.2rem) / 2.1 var(--font-typed);
   font-variant-ligatures: none;
   white-space: pre;

@@ -2,6 +2,7 @@
 import ../display/marks { Piece }
 import ../rules/buffer { Buffer }
 import ../rules/job { Job }
+import ../rules/places
 
 // The children are laid over the text, whose characters are each 1ch wide and 1lh high.
 pub view Sheet(job: Job, buffer: Buffer, children: view()) {
@@ -11,7 +12,7 @@ pub view Sheet(job: Job, buffer: Buffer, children: view()) {
   columns = (@widths + line_widths(buffer)).max() else 0
 
   <div class="sheet">
-    <div class="lines" style.min-height="{@widths.size}lh" style.--columns={columns}>
+    <div class="lines" style.min-height="{@widths.size}lh" style.--columns={columns} style.--caret-column={buffer.caret - places.line_start(buffer.text, buffer.caret)}>
       for i, piece in marks.pieces(buffer, job.target) key i { <Marked piece={piece}/> }
       children()
     </div>
