@@ -43,6 +43,12 @@ test "the table and the chart add up what she did" {
   expect heights == [9.0, 1.0, 4.0, 10.0, 1.0]
 }
 
+test "the chart prints what each job took and what it needed, in a window of any width" {
+  tab = after_three_jobs()
+  tab.resize(each(1280, 390), 800)
+  expect tab.texts(css(".bars small")) == ["10", "1", "4", "4", "11", "1"]
+}
+
 test "a shortcut that she has learned keeps its history" {
   var earlier = Progress {}
   earlier.tallies[:erase_word_left] = Tally { overlooked: 3, misses: 2, keystrokes_lost: 25 }
