@@ -77,6 +77,19 @@ test "every screen fits a phone, even with a long line and a long tape" {
   expect not tab.overflows_horizontally(css("html"))
 }
 
+test "no screen keeps anything in a tooltip, which only a mouse can bring up" {
+  tab = open_tab("/")
+  always(
+    () => tab.count(css("body [title], svg title")) == 0,
+    () => {
+      press_times(tab, "backspace", 10)
+      tab.click("Try it again")
+      tab.click("Your shortcuts")
+      tab.click("Practice: Select a word back")
+    },
+  )
+}
+
 test "the page survives someone who clicks and types at random" {
   set_time_limit(120s)
   tab = open_tab("/")
