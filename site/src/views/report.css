@@ -9,9 +9,10 @@ figcaption b { font: 700 2rem var(--font-heading) }
 .needed { --tone: var(--short) }
 .extra { --tone: var(--long) }
 
-.bars { display: flex; flex: 1 20rem; align-items: end; gap: 0.6%; min-width: 0; margin: 0; padding: 0; border-bottom: 1px solid var(--rule) }
-.bars li { display: grid; flex: 0 1 2.5rem; min-width: 0; margin: 0; text-align: center }
+.bars { display: flex; flex: 1 20rem; align-items: end; gap: 0.6%; min-width: 0; margin: 0; padding: 0 }
+.bars li { display: grid; grid-template-columns: minmax(0, 1fr); flex: 0 1 2.5rem; min-width: 0; margin: 0; text-align: center }
 .bars small { color: var(--muted-foreground); font-size: 0.7rem }
+.bars small:last-child { color: var(--short) }
 .bars .needed { background: var(--short) }
 .bars .extra { border-radius: 4px 4px 0 0; background: light-dark(#eb9a52, var(--long)) }
 
@@ -22,5 +23,5 @@ figcaption b { font: 700 2rem var(--font-heading) }
 footer { display: flex; flex-wrap: wrap; align-items: center; justify-content: space-between }
 
 @media (max-width: 40rem) {
-  .bars small { display: none }
+  .bars small:first-child { justify-self: center; margin-bottom: 0.2rem; line-height: 1; writing-mode: vertical-lr }
 }

@@ -49,13 +49,14 @@ view RecentJobs(scores: [Score]) {
       </figcaption>
       <ol class="bars" aria-label="Keystrokes in each job">
         for i, score in scores key i {
-          <li title="{score.used} used, {score.needed} needed">
+          <li aria-label="{score.used} used, {score.needed} needed">
             <small>"{score.used}"</small>
             <span
               class="extra"
               style.height="{bar_height(score.used - score.needed, most)}rem"
             ></span>
             <span class="needed" style.height="{bar_height(score.needed, most)}rem"></span>
+            <small>"{score.needed}"</small>
           </li>
         }
       </ol>

@@ -34,7 +34,7 @@ test "the table and the chart add up what she did" {
     "Jump to the end of the line End Not met yet 0 0 0 Practice",
   ]
   expect tab.texts(css("figcaption p")) == ["6 keystrokes needed", "19 more that you spent"]
-  expect tab.texts(css(".bars li")) == ["10", "4", "11"]
+  expect tab.texts(css(".bars li")) == ["10 1", "4 4", "11 1"]
   expect tab.has_text(css("footer"), "3 jobs done.")
 
   // The tallest bar is 96 pixels, for 11 keystrokes.
