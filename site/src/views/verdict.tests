@@ -51,6 +51,13 @@ test "the replay can be paused, scrubbed and played again" {
   expect tab.texts(css(".score")) == ["0 of 10", "0 of 1"]
 }
 
+test "Enter still gives the next job after she has scrubbed the replay" {
+  tab = finished_the_long_way()
+  tab.type("Keystrokes replayed", "7")
+  tab.press("enter")
+  expect tab.texts(css("hgroup p")) == ["Job 2"]
+}
+
 test "the shortest route is replayed alone" {
   tab = finished_the_long_way()
   tab.click("Try it again")
