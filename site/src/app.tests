@@ -77,6 +77,48 @@ test "every screen fits a phone, even with a long line and a long tape" {
   expect not tab.overflows_horizontally(css("html"))
 }
 
+// She clicks on the page's name, which leaves nothing focused, and goes on from there with Tab.
+fn wander(tab: BrowserTab, tabs: Int) {
+  tab.click(css(".name"))
+  press_times(tab, "tab", tabs)
+}
+
+test "Esc starts a job over wherever the focus is, whether or not it's finished" {
+  tab = open_tab("/")
+  press_times(tab, "backspace", each(3, 10))
+  wander(tab, each(0..=8))
+  tab.press("escape")
+  expect tab.texts(css("hgroup p, .count")) == ["Job 1", "0 keystrokes"]
+  expect tab.is_focused("Practice editor")
+}
+
+test "Enter gives the next job wherever the focus is, unless that's on a button" {
+  tab = open_tab("/")
+  press_times(tab, "backspace", 10)
+  wander(tab, each(0..=8))
+  button = tab.texts(css("button:focus")).first()
+  tab.press("enter")
+  is_leaving = button is none or button == "Next job Enter"
+  expect (tab.texts(css("hgroup p, .count")) == ["Job 2", "0 keystrokes"]) == is_leaving
+}
+
+test "an Enter that finishes a job doesn't leave its replay too" {
+  tab = open_with(Progress { focus: :select_line_end })
+  for key in ["shift+end", "shift+right", "enter"] { tab.press(key) }
+  expect tab.texts(css("h1")) == ["3 keystrokes. It can be done in 2."]
+}
+
+test "Enter and Esc leave a job alone while she looks at the table" {
+  tab = open_tab("/")
+  press_times(tab, "backspace", each(3, 10))
+  before = tab.texts(css("hgroup, .count"))
+  tab.click("Your shortcuts")
+  wander(tab, 0)
+  tab.press(each("enter", "escape"))
+  tab.click(css("[role=tab]", text: "Practice"))
+  expect tab.texts(css("hgroup, .count")) == before
+}
+
 test "no screen keeps anything in a tooltip, which only a mouse can bring up" {
   tab = open_tab("/")
   always(
