@@ -12,7 +12,12 @@ pub view Sheet(job: Job, buffer: Buffer, children: view()) {
   columns = (@widths + line_widths(buffer)).max() else 0
 
   <div class="sheet">
-    <div class="lines" style.min-height="{@widths.size}lh" style.--columns={columns} style.--caret-column={buffer.caret - places.line_start(buffer.text, buffer.caret)}>
+    <div
+      class="lines"
+      style.min-height="{@widths.size}lh"
+      style.--columns={columns}
+      style.--caret-column={buffer.caret - places.line_start(buffer.text, buffer.caret)}
+    >
       for i, piece in marks.pieces(buffer, job.target) key i { <Marked piece={piece}/> }
       children()
     </div>
