@@ -10,7 +10,18 @@ import ./views/verdict { Verdict }
 const config = site.Config { wasm: ["site/src/rules/search", "site/src/rules/exhaustive"] }
 
 view Page() {
-  <div class="page">
+  fn hear_enter(event: KeyEvent) {
+    if trainer.screen != :practice or trainer.review is none or event.repeat { return }
+
+    // On a button, Enter presses that button.
+    if Window.find("button:focus", "").is_empty() { trainer.next_job() }
+  }
+
+  <div
+    class="page"
+    on.keydown.enter={hear_enter(event)}
+    on.keydown.escape={if trainer.screen == :practice { trainer.start_over() }}
+  >
     <header>
       <p class="name"><img src="/icon.svg" alt=""/>"Shortcuts for Real Edits"</p>
       <tabs.Tabs

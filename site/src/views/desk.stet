@@ -104,6 +104,9 @@ view PracticeEditor() {
     key = chord.meaning(trainer.keyboard) else return
     event.prevent_default()
 
+    // Otherwise the page would take an Enter that finishes this job as asking for the next.
+    event.stop_propagation()
+
     // The Enter that opened this job may still be down.
     if event.repeat and trainer.attempt.keys.is_empty() { return }
     trainer.press(key)
@@ -118,7 +121,6 @@ view PracticeEditor() {
     tabindex="0"
     autofocus
     on.keydown={hear(event)}
-    on.keydown.escape={trainer.start_over()}
   >
     <Sheet job={trainer.attempt.job} buffer={trainer.attempt.editor.buffer}/>
   </div>

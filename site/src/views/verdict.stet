@@ -10,19 +10,13 @@ import ./caps { ShortcutCaps }
 import ./race { Race }
 
 pub view Verdict(review: Review) {
-  fn hear(event: KeyEvent) {
-    // She may still be typing when the job ends, and that shouldn't scroll or leave this screen.
-    if event.key == " " { event.prevent_default() }
-    if event.key == "Enter" and not event.repeat { trainer.next_job() }
-  }
-
+  // She may still be typing when the job ends, and a space shouldn't scroll this screen.
   <section
     class="verdict"
     tabindex="-1"
     aria-labelledby="headline"
     autofocus
-    on.keydown={if event.target_is_self { hear(event) }}
-    on.keydown.escape={trainer.start_over()}
+    on.keydown={if event.target_is_self and event.key == " " { event.prevent_default() }}
   >
     <header>
       <hgroup>
