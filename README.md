@@ -30,15 +30,15 @@ These hold for every job and every sequence of keystrokes. They're in [review.st
 | **A shortcut is never counted as overlooked where it would have saved nothing.** You didn't press it, the suggestion does, and every way of doing without it is longer, however roundabout. | It leaves out routes that paste, except your own. |
 | A shortcut that you didn't press always gets its lesson, unless some way of doing without it is as short as the suggestion. | There are no lessons if nothing is suggested. |
 | A saving is never too small: some way of doing without the shortcut costs no more than is shown. | |
-| A saving is never too large, next to your own route, any direct route, or any route of up to five keystrokes that doesn't paste. | Other routes can cost less than is shown. See the open question below. |
-| No direct route is shorter than the suggested one, or than yours when nothing is suggested. | An indirect one may be. |
+| A saving is never too large, next to your own route, or any way of doing without the shortcut that's direct, or that has up to five keystrokes and doesn't paste. | Other routes can cost less than is shown. See the open questions below. |
+| No direct route of letters, plain keys, the 17 shortcuts and your own keys is shorter than the suggested one, or than yours when nothing is suggested. | An indirect one may be, and so may one with a Mac's ⌘+⌫ or ⌘+fn ⌫. |
 
 These are in [progress.stet](site/src/rules/progress.stet) and [drills.stet](site/src/jobs/drills.stet), on the functions that the page calls.
 
 | Rule | Where the proof stops |
 |-|-|
 | Finishing a job adds one miss, and the lesson's saving, to each shortcut that was overlooked. Each one that you pressed gains a use and loses its misses, and no other's counts change. Only the current job can be finished or skipped, which moves on to the next, and skipping counts nothing. | That the page passes in the right job, and changes the counts in no other way but erasing them, is only tested. |
-| The next job's shortcut is chosen in the order that's given below. | Choosing one yourself is only tested. |
+| The next job's shortcut is chosen in the order that's given below. | Choosing one yourself is only tested, and so is that a shortcut's next job is a new one. |
 | The job that's set can be done in six keystrokes, with letters, plain keys, the shortcuts that you already use and those that its hint would name. Of the drafts that are that short, it has the greatest measured saving. If that's above 0, it keeps both rules for a saving's size, with the shortcuts that you already use in place of the keys that you pressed. | The drafting is only tested, and so is that some draft is short enough and saves something. |
 
 All of the proofs take the editor as it is, and say nothing about how long a search takes or about a call that panics.
@@ -46,7 +46,7 @@ All of the proofs take the editor as it is, and say nothing about how long a sea
 ### Only tested
 
 - That no route which pastes does as well without an overlooked shortcut. A brute-force search checks that on drawn jobs, with drawn keys pressed.
-- That the editor's keys do what they would in a word processor, and that each chord is read as the right keystroke.
+- What each of the editor's keys does, by examples, and that each chord is read as the right keystroke. No test compares it with a real word processor.
 - That the most valuable lesson comes first, and that a suggestion prefers plain keys and your own.
 - The recent scores, and all that the page draws and saves.
 
@@ -54,9 +54,14 @@ All of the proofs take the editor as it is, and say nothing about how long a sea
 
 - That a job's text has neither U+0000 nor U+FFFF, which the search of every route types in place of real letters.
 
-### An open question
+## Open questions
 
-Should a saving allow for long tricks that spoil the text and mend it again? From the middle of a line, Enter, ↓, ←, a period, ↑ and Delete add a missing period in six keystrokes. Next to that, End saves 4, where the page may say 19. It gives the larger figure, which is what the arrows really cost. Allowing for every such trick would also take far too long.
+1. **Is a shortcut overlooked if it only helps along with another that you also missed?** Shift+End, Shift+←, Ctrl+Shift+← and Backspace cut a mumble before a line's last word. Both shortcuts count as overlooked, even where Ctrl+Shift+← alone shortens no direct route. If each had to help by itself, a pair that only works together would get no lesson.
+2. **Should a press that achieves nothing count as using a shortcut?** Ctrl+Backspace, Undo and ten Backspaces get no lesson, clear its misses and mark it "In use". It could instead count only when your route beats every direct one without it.
+3. **Should a saving allow for long tricks that spoil the text and mend it again?** From the middle of a line, Enter, ↓, ←, a period, ↑ and Delete add a missing period in six keystrokes. Next to that, End saves 4, where the page may say 19. It gives the larger figure, which is what the arrows really cost. Allowing for every such trick would also take far too long.
+4. **Should the editor copy one real program?** Here ↑ on the first line and ↓ on the last do nothing, where many programs go to the edge of the text, and would tie with Home or End. Apart from ← and →, a move leaves a selection from its caret. Programs differ on that, and about 1 suggestion in 50 moves out of a selection. Shift+Delete deletes without cutting, and Insert, Page Up, Page Down, Ctrl+↑, Ctrl+↓ and a Mac's Ctrl keys aren't editing keys.
+5. **Should a job count when the page has already moved past it?** It doesn't, and is called "done again", even if you only skipped it in another tab. The same goes if you change keyboards during a replay, which may set another slip in the same memo. That could go on to the next job instead.
+6. **Should a hint that you asked for outlast a reload?** The job does, but the request isn't saved.
 
 ## Choices that the brief left open
 
