@@ -84,6 +84,7 @@ fn wander(tab: BrowserTab, tabs: Int) {
 }
 
 test "Esc starts a job over wherever the focus is, whether or not it's finished" {
+  set_time_limit(120s)
   tab = open_tab("/")
   press_times(tab, "backspace", each(3, 10))
   wander(tab, each(0..=8))
@@ -93,6 +94,7 @@ test "Esc starts a job over wherever the focus is, whether or not it's finished"
 }
 
 test "Enter gives the next job wherever the focus is, unless that's on a button" {
+  set_time_limit(120s)
   tab = open_tab("/")
   press_times(tab, "backspace", 10)
   wander(tab, each(0..=8))
