@@ -83,6 +83,7 @@ pub fn advise(job: Job, pressed: [Keystroke], to_beat: Size) -> Advice? {
   }
 
   lessons.sort_by(lesson => -lesson.saving)
+  prove every shortcut in shortcuts { is_settled(shortcut, job, pressed, route, lessons) }
   Advice { route, lessons }
 }
 
