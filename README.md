@@ -56,26 +56,27 @@ All of the proofs take the editor as it is, and say nothing about how long a sea
 
 ## Open questions
 
-1. **Is a shortcut overlooked if it only helps along with another that you also missed?** Shift+End, Shift+←, Ctrl+Shift+← and Backspace cut a mumble before a line's last word. Both shortcuts count as overlooked, even where Ctrl+Shift+← alone shortens no direct route. If each had to help by itself, a pair that only works together would get no lesson.
-2. **Should a press that achieves nothing count as using a shortcut?** Ctrl+Backspace, Undo and ten Backspaces get no lesson, clear its misses and mark it "In use". It could instead count only when your route beats every direct one without it.
-3. **Should a saving allow for long tricks that spoil the text and mend it again?** From the middle of a line, Enter, ↓, ←, a period, ↑ and Delete add a missing period in six keystrokes. Next to that, End saves 4, where the page may say 19. It gives the larger figure, which is what the arrows really cost. Allowing for every such trick would also take far too long.
-4. **Should the editor copy one real program?** Here ↑ on the first line and ↓ on the last do nothing, where many programs go to the edge of the text, and would tie with Home or End. Apart from ← and →, a move leaves a selection from its caret. Programs differ on that, and about 1 suggestion in 50 moves out of a selection. Shift+Delete deletes without cutting, and Insert, Page Up, Page Down, Ctrl+↑, Ctrl+↓ and a Mac's Ctrl keys aren't editing keys.
-5. **Should a job count when the page has already moved past it?** It doesn't, and is called "done again", even if you only skipped it in another tab. The same goes if you change keyboards during a replay, which may set another slip in the same memo. That could go on to the next job instead.
-6. **Should a hint that you asked for outlast a reload?** The job does, but the request isn't saved.
+1. **Should a press that achieves nothing count as using a shortcut?** Ctrl+Backspace, Undo and ten Backspaces get no lesson, clear its misses and mark it "In use". It could instead count only when your route beats every direct one without it.
+2. **Should a saving allow for long tricks that spoil the text and mend it again?** From the middle of a line, Enter, ↓, ←, a period, ↑ and Delete add a missing period in six keystrokes. Next to that, End saves 4, where the page may say 19. It gives the larger figure, which is what the arrows really cost. Allowing for every such trick would also take far too long.
+3. **Should a job count when the page has already moved past it?** It doesn't, and is called "done again", even if you only skipped it in another tab. The same goes if you change keyboards during a replay, which may set another slip in the same memo. That could go on to the next job instead.
 
 ## Choices that the brief left open
 
 - A chord such as Ctrl+Shift+End is one keystroke. So is each repeat of a held key, and an editing key that has no effect.
-- No job needs more than six keystrokes, so that its lessons can be checked against every route without a long wait.
+- A shortcut gets the drafted job where it saves the most, whatever its length. When savings tie, a job of up to six keystrokes goes before a longer one.
+- Where a suggestion has over six keystrokes, its lessons and a hint's saving are checked against direct routes, your own, and every route of up to six keystrokes. Trying longer ones would keep you waiting.
 - A Mac's ⌘+⌫ and ⌘+fn ⌫ aren't among the 17. They're suggested only if you pressed them in that job.
+- The editor copies no one program. ↑ on the first line and ↓ on the last do nothing. Apart from ← and →, a move leaves a selection from its caret. Shift+Delete deletes without cutting, and Insert, Page Up, Page Down, Ctrl+↑, Ctrl+↓ and a Mac's Ctrl keys aren't editing keys.
 - The mouse doesn't move the caret. Cut, copy, paste, Undo and Redo work and are counted, but are never suggested. The clipboard is the editor's own, and the editor holds up to 1,000 characters.
 - The arrows, Backspace, Delete, Shift+← and Shift+→ are plain keys, and not shortcuts.
+- A shortcut that only helps along with another that you missed is overlooked, since it does save keystrokes in the route that you're shown.
 - Each overlooked shortcut is valued with the help of the others in its route, so their savings needn't add up to the difference between the routes.
 - Only your first finish of a job counts. Starting over before then is free, and changing keyboards starts the job over.
 - Pressing a shortcut in a job that counts clears its misses. One that has two or more "keeps slipping".
 - Two jobs in three go to the shortcuts that keep slipping, or else to those that were overlooked once. The rest go round all 17. Whichever has waited longest goes first, and none gets two jobs running unless you ask.
 - Each shortcut goes through all 16 memos before it has one again. "Select everything" has 5 replies of its own instead.
 - A job gives its shortcut away only if you've overlooked it or asked for it. That hint also names any other shortcut that its saving depends on, unless you already use it.
+- A hint that you asked for doesn't outlast a reload, though its job does.
 
 ## The code
 
