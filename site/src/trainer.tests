@@ -176,3 +176,15 @@ test "the page works when its saved progress is damaged, or nothing can be saved
   tab.click("Next job")
   expect job_label(tab) == "Job 2"
 }
+
+test "a shortcut that she undid and gave up on keeps its misses, and gets no tick" {
+  var earlier = Progress {}
+  earlier.tallies[:erase_word_left] = Tally { overlooked: 2, misses: 2, keystrokes_lost: 18 }
+  tab = open_with(earlier)
+  for key in ["left", "ctrl+backspace", "ctrl+z", "right"] { tab.press(key) }
+  press_times(tab, "backspace", 10)
+  expect tab.texts(css("h1")) == ["14 keystrokes. It can be done in 1."]
+  expect saved_in(tab).tally(:erase_word_left)
+    == Tally { overlooked: 2, misses: 2, keystrokes_lost: 18, last_job: 0, last_variant: 0 }
+  expect tab.count(css(".lessons li, .used li")) == 0
+}
