@@ -1,5 +1,10 @@
+import random
+import ./editor { frames_of }
 import ./helpers { attempted, held, job_of }
-import ./keys { Keystroke, typing }
+import ./job { Job }
+import ./keys { Keyboard, Keystroke, typing }
+import ./search { shortest_route }
+import ./shortcut { plain_keys, shortcuts_in }
 
 fn finish(edit progress: Progress, travel: [Keystroke]) {
   attempt = attempted(job_of("|see you soon", "see you soon."), travel + typing("."))
@@ -58,4 +63,60 @@ test "shortcuts that keep slipping take turns, however often each has slipped" {
   progress.tallies[:select_up] = Tally { misses: 9 }
   progress.tallies[:select_top] = Tally { misses: 9 }
   expect next_foci(progress, 5) == [:top, :select_up, :word_right, :select_top, :top]
+}
+
+// A model of the rule, which works out what each Undo took back from how the text changed.
+fn finishes_without(shortcut: Shortcut, job: Job, keys: [Keystroke]) -> Bool {
+  frames = frames_of(job.start, keys)
+  var done = List<Keystroke>(), undone = List<Keystroke>(), rest = List<Keystroke>()
+  for at, key in keys {
+    var culprit = key
+    if frames[at].text != frames[at + 1].text {
+      match key {
+        :undo => {
+          culprit = done.pop() else panic("there was nothing to undo")
+          undone.push(culprit)
+        }
+        :redo => done.push(undone.pop() else panic("there was nothing to redo"))
+        else => done.push(key)
+      }
+    }
+
+    if culprit != shortcut.keystroke { rest.push(key) }
+  }
+
+  attempted(job, rest).is_done()
+}
+
+// She fumbles with three shortcuts and some other keys, and then finishes with plain ones.
+fn fumbled(job: Job, edit rng: random.Rng) -> Review {
+  shortcuts = List.filled_by(3, _ => Shortcut.all[rng.below(Shortcut.all.size)].keystroke)
+  others: List<Keystroke> = [
+    :undo, :undo, :undo, :redo, :cut_text, :paste, :move(:left), :erase(:left), :letter('x'),
+  ]
+  choices = shortcuts + shortcuts + others
+  fumbles = List.filled_by(rng.below(12), _ => choices[rng.below(choices.size)])
+  left_to_do = Job { ..job, start: attempted(job, fumbles).editor.buffer }
+  rest = shortest_route(left_to_do, plain_keys, 100) else panic("plain keys can do any job")
+  Review.of(attempted(job, fumbles + rest)) else panic("those keys don't do the job")
+}
+
+test "whatever she presses, only a shortcut that made a difference changes its counts" (seed: u32) {
+  set_time_limit(120s)
+  var rng = random.new(seed)
+  job = job_of("we so| do\nok", "we do\nok", Keyboard.all[rng.below(2)])
+  before = Tally { used: 3, overlooked: 4, misses: 2, keystrokes_lost: 20 }
+  for _ in 0..10 {
+    review = fumbled(job, edit rng)
+    var progress = Progress { tallies: Map.of(Shortcut.all, shortcut => (shortcut, before)) }
+    expect progress.finish(0, review)
+    for shortcut in shortcuts_in(review.keys) {
+      now = Tally { ..progress.tally(shortcut), last_job: none, last_variant: none }
+      if finishes_without(shortcut, job, review.keys) {
+        expect now == before
+      } else {
+        expect now == Tally { ..before, used: 4, misses: 0 }
+      }
+    }
+  }
 }
