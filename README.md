@@ -19,6 +19,12 @@ Make the change with the keyboard. Red text has to go, and a green flag shows wh
 
 A *direct route* travels to the change, by any moves and selections, and makes all of it there. The page suggests only those, and [direct.stet](site/src/rules/direct.stet) defines them exactly. To *do without* a shortcut is to finish with letters, plain keys, any keys that you pressed, and the suggestion's other keys.
 
+A shortcut that you pressed *made no difference* if your same keys would also have finished the job with every press of it left out, along with any Undo that took one of those presses back. It's then neither used nor overlooked: it gets no tick and no lesson, none of its counts change, and the verdict lists it apart. For the suggestion and for other lessons, it's still one of your own keys. Any other that you pressed is used. That rule has limits:
+
+- It asks whether your keys needed the shortcut, and not whether it saved any. A jump the wrong way is used, if the arrows that brought you back would overshoot without it.
+- Each shortcut is judged by itself. If either of two would have done, as with End and then Ctrl+End on the last line, neither is used. Two that cancel out can both be.
+- All of a shortcut's presses are judged together. The keys that are left may finish the job early, and every Redo is among them.
+
 ### Proved
 
 These hold for every job and every sequence of keystrokes. They're in [review.stet](site/src/rules/review.stet).
@@ -28,6 +34,7 @@ These hold for every job and every sequence of keystrokes. They're in [review.st
 | **Any keys that produce exactly the target text complete the job,** and no others do. | |
 | **A suggested route produces that same text, in fewer keystrokes than you used.** | |
 | **A shortcut is never counted as overlooked where it would have saved nothing.** You didn't press it, the suggestion does, and every way of doing without it is longer, however roundabout. | It leaves out routes that paste, except your own. |
+| A shortcut counts as used just if you pressed it and it made a difference. | Every other key is proved to be replayed, in order, but which Undos are left out is only tested. |
 | A shortcut that you didn't press always gets its lesson, unless some way of doing without it is as short as the suggestion. | There are no lessons if nothing is suggested. |
 | A saving is never too small: some way of doing without the shortcut costs no more than is shown. | |
 | A saving is never too large, next to your own route, or any way of doing without the shortcut that's direct, or that has up to five keystrokes and doesn't paste. | Other routes can cost less than is shown. See the open questions below. |
@@ -37,7 +44,7 @@ These are in [progress.stet](site/src/rules/progress.stet) and [drills.stet](sit
 
 | Rule | Where the proof stops |
 |-|-|
-| Finishing a job adds one miss, and the lesson's saving, to each shortcut that was overlooked. Each one that you pressed gains a use and loses its misses, and no other's counts change. Only the current job can be finished or skipped, which moves on to the next, and skipping counts nothing. | That the page passes in the right job, and changes the counts in no other way but erasing them, is only tested. |
+| Finishing a job adds one miss, and the lesson's saving, to each shortcut that was overlooked. Each one that made a difference gains a use and loses its misses, and no other's counts change. Only the current job can be finished or skipped, which moves on to the next, and skipping counts nothing. | That the page passes in the right job, and changes the counts in no other way but erasing them, is only tested. |
 | The next job's shortcut is chosen in the order that's given below. | Choosing one yourself is only tested, and so is that a shortcut's next job is a new one. |
 | The job that's set can be done in six keystrokes, with letters, plain keys, the shortcuts that you already use and those that its hint would name. Of the drafts that are that short, it has the greatest measured saving. If that's above 0, it keeps both rules for a saving's size, with the shortcuts that you already use in place of the keys that you pressed. | The drafting is only tested, and so is that some draft is short enough and saves something. |
 
@@ -47,6 +54,7 @@ All of the proofs take the editor as it is, and say nothing about how long a sea
 
 - That no route which pastes does as well without an overlooked shortcut. A brute-force search checks that on drawn jobs, with drawn keys pressed.
 - What each of the editor's keys does, by examples, and that each chord is read as the right keystroke. No test compares it with a real word processor.
+- Which press an Undo took back, against a model, with drawn keys.
 - That the most valuable lesson comes first, and that a suggestion prefers plain keys and your own.
 - The recent scores, and all that the page draws and saves.
 
@@ -56,9 +64,8 @@ All of the proofs take the editor as it is, and say nothing about how long a sea
 
 ## Open questions
 
-1. **Should a press that achieves nothing count as using a shortcut?** Ctrl+Backspace, Undo and ten Backspaces get no lesson, clear its misses and mark it "In use". It could instead count only when your route beats every direct one without it.
-2. **Should a saving allow for long tricks that spoil the text and mend it again?** From the middle of a line, Enter, ↓, ←, a period, ↑ and Delete add a missing period in six keystrokes. Next to that, End saves 4, where the page may say 19. It gives the larger figure, which is what the arrows really cost. Allowing for every such trick would also take far too long.
-3. **Should a job count when the page has already moved past it?** It doesn't, and is called "done again", even if you only skipped it in another tab. The same goes if you change keyboards during a replay, which may set another slip in the same memo. That could go on to the next job instead.
+1. **Should a saving allow for long tricks that spoil the text and mend it again?** From the middle of a line, Enter, ↓, ←, a period, ↑ and Delete add a missing period in six keystrokes. Next to that, End saves 4, where the page may say 19. It gives the larger figure, which is what the arrows really cost. Allowing for every such trick would also take far too long.
+2. **Should a job count when the page has already moved past it?** It doesn't, and is called "done again", even if you only skipped it in another tab. The same goes if you change keyboards during a replay, which may set another slip in the same memo. That could go on to the next job instead.
 
 ## Choices that the brief left open
 
@@ -72,7 +79,7 @@ All of the proofs take the editor as it is, and say nothing about how long a sea
 - A shortcut that only helps along with another that you missed is overlooked, since it does save keystrokes in the route that you're shown.
 - Each overlooked shortcut is valued with the help of the others in its route, so their savings needn't add up to the difference between the routes.
 - Only your first finish of a job counts. Starting over before then is free, and changing keyboards starts the job over.
-- Pressing a shortcut in a job that counts clears its misses. One that has two or more "keeps slipping".
+- Using a shortcut in a job that counts clears its misses. One that has two or more "keeps slipping".
 - Two jobs in three go to the shortcuts that keep slipping, or else to those that were overlooked once. The rest go round all 17. Whichever has waited longest goes first, and none gets two jobs running unless you ask.
 - Each shortcut goes through all 16 memos before it has one again. "Select everything" has 5 replies of its own instead.
 - A job gives its shortcut away only if you've overlooked it or asked for it. That hint also names any other shortcut that its saving depends on, unless you already use it.

@@ -187,4 +187,6 @@ test "a shortcut that she undid and gave up on keeps its misses, and gets no tic
   expect saved_in(tab).tally(:erase_word_left)
     == Tally { overlooked: 2, misses: 2, keystrokes_lost: 18, last_job: 0, last_variant: 0 }
   expect tab.count(css(".lessons li, .used li")) == 0
+  expect tab.texts(css(".notes h2, .wasted li"))
+    == ["What made no difference", "Ctrl Backspace Delete the word behind"]
 }

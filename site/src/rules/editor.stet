@@ -4,19 +4,27 @@ import ./keys { Keystroke }
 
 const max_undo_steps = 500
 
+// An edit that can be undone or redone: the key that made it, and the buffer on its far side.
+type Step { key: Keystroke, buffer: Buffer }
+
 pub type Editor {
   pub readonly buffer: Buffer,
   clipboard: List<Char> = [],
-  earlier: List<Buffer> = [],
-  undone: List<Buffer> = [],
+  earlier: List<Step> = [],
+  undone: List<Step> = [],
 }
   claim @earlier.size + @undone.size <= max_undo_steps
 
 pub fn Editor.new(take buffer: Buffer) -> Editor { Editor { buffer } }
 
 pub spec fn Editor.remembers(self, buffer: Buffer) -> Bool {
-  buffer == @buffer or @earlier.has(buffer) or @undone.has(buffer)
+  buffer == @buffer
+    or (any step in @earlier { step.buffer == buffer })
+    or any step in @undone { step.buffer == buffer }
 }
+
+// The key whose edit Undo would take back.
+pub fn Editor.key_to_undo(self) -> Keystroke? { @earlier.last()?.key }
 
 pub fn Editor.after(take self, key: Keystroke) -> Editor {
   claim never panics
@@ -35,18 +43,18 @@ pub fn Editor.after(take self, key: Keystroke) -> Editor {
     :copy_text => editor.copy_selection()
     :cut_text => {
       editor.copy_selection()
-      editor.change_to(editor.buffer.after(key))
+      editor.change_to(editor.buffer.after(key), key)
     }
     :paste => if not editor.clipboard.is_empty() {
-      editor.change_to(editor.buffer.replaced(editor.clipboard))
+      editor.change_to(editor.buffer.replaced(editor.clipboard), key)
     }
-    :undo => if editor.earlier.pop() is some(buffer) {
-      editor.undone.push(replace(edit editor.buffer, buffer))
+    :undo => if editor.earlier.pop() is some(step) {
+      editor.undone.push(Step { key: step.key, buffer: replace(edit editor.buffer, step.buffer) })
     }
-    :redo => if editor.undone.pop() is some(buffer) {
-      editor.earlier.push(replace(edit editor.buffer, buffer))
+    :redo => if editor.undone.pop() is some(step) {
+      editor.earlier.push(Step { key: step.key, buffer: replace(edit editor.buffer, step.buffer) })
     }
-    else => editor.change_to(editor.buffer.after(key))
+    else => editor.change_to(editor.buffer.after(key), key)
   }
 
   editor
@@ -58,12 +66,12 @@ fn Editor.copy_selection(edit self) {
   }
 }
 
-fn Editor.change_to(edit self, take next: Buffer) {
+fn Editor.change_to(edit self, take next: Buffer, key: Keystroke) {
   previous = replace(edit @buffer, next)
   if previous.text == @buffer.text { return }
   @undone.clear()
   if @earlier.size == max_undo_steps { _ = @earlier.remove(0) }
-  @earlier.push(previous)
+  @earlier.push(Step { key, buffer: previous })
 }
 
 // The editor as these keys leave it. Every claim about what a route produces rests on this.

@@ -1,5 +1,6 @@
 // What the page remembers about her, and how it chooses the shortcut for her next job.
 import json { Json }
+import ./credit { made_a_difference }
 import ./review { Review }
 import ./shortcut { Shortcut }
 
@@ -37,9 +38,10 @@ pub fn Tally.standing(self) -> Standing {
 }
 
 // A shortcut is counted as overlooked once if the review has a lesson on it, and otherwise never.
+// It gains a use and loses its misses just if it made a difference.
 spec fn is_tallied(earlier: Tally, now: Tally, review: Review, shortcut: Shortcut) -> Bool {
   opaque
-  was_pressed = review.keys.has(shortcut.keystroke)
+  was_used = made_a_difference(shortcut, review.job, review.keys)
   if review.advice is some(advice)
       and any lesson in advice.lessons { lesson.shortcut == shortcut } {
     now.used == earlier.used
@@ -50,9 +52,9 @@ spec fn is_tallied(earlier: Tally, now: Tally, review: Review, shortcut: Shortcu
           and now.keystrokes_lost == earlier.keystrokes_lost + lesson.saving
       }
   } else {
-    now.used == earlier.used + (if was_pressed { 1 } else { 0 })
+    now.used == earlier.used + (if was_used { 1 } else { 0 })
       and now.overlooked == earlier.overlooked
-      and now.misses == (if was_pressed { 0 } else { earlier.misses })
+      and now.misses == (if was_used { 0 } else { earlier.misses })
       and now.keystrokes_lost == earlier.keystrokes_lost
   }
 }
@@ -60,7 +62,7 @@ spec fn is_tallied(earlier: Tally, now: Tally, review: Review, shortcut: Shortcu
 fn Tally.after(self, review: Review, shortcut: Shortcut) -> Tally {
   claim is_tallied(self, result, review, shortcut)
 
-  if review.keys.has(shortcut.keystroke) { return Tally { ..self, used: @used + 1, misses: 0 } }
+  if review.used.has(shortcut) { return Tally { ..self, used: @used + 1, misses: 0 } }
   lessons = review.lessons()
   lesson = lessons.first_where(it => it.shortcut == shortcut) else return self
   Tally {

@@ -1,19 +1,23 @@
 // The verdict on a finished job. Only this file can make one, and the page shows and counts no
 // other.
 import ./advice { Advice, Lesson, advise, is_fair }
+import ./credit { made_a_difference }
 import ./direct { needs_at_least }
 import ./exhaustive { is_solution }
 import ./job { Attempt, Job }
 import ./keys { Keystroke }
-import ./shortcut { Shortcut, plain_keys }
+import ./shortcut { Shortcut, plain_keys, shortcuts_in }
 import ./toolkit { all_but, full_toolkit }
 
 pub type Review {
   pub readonly job: Job,
   pub readonly keys: List<Keystroke>,
   pub readonly advice: Advice?,
+  pub readonly used: List<Shortcut>,
 }
   claim @job.is_done_by(@keys)
+  // A shortcut counts as used just if she pressed it and it made a difference.
+  claim every shortcut: Shortcut { @used.has(shortcut) == made_a_difference(shortcut, @job, @keys) }
   // A suggested route always produces that same text, in fewer keystrokes than she used.
   claim if @advice is some(advice) {
     @job.is_done_by(advice.route) and advice.route.size < @keys.size
@@ -87,7 +91,13 @@ pub fn Review.of(attempt: Attempt) -> Review? {
 
   if not attempt.is_done() { return none }
   advice = advise(attempt.job, attempt.keys, attempt.keys.size)
-  Review { job: attempt.job, keys: attempt.keys, advice }
+  used = Shortcut.all.filter(shortcut => made_a_difference(shortcut, attempt.job, attempt.keys))
+  Review { job: attempt.job, keys: attempt.keys, advice, used }
+}
+
+// The shortcuts that she pressed, but that made no difference.
+pub fn Review.wasted(self) -> List<Shortcut> {
+  shortcuts_in(@keys).filter(shortcut => not @used.has(shortcut))
 }
 
 // The shortcuts that she overlooked, with the most valuable first.

@@ -13,10 +13,11 @@ p { margin: 0 }
 }
 
 .notes, figure, ul { display: grid; align-content: start; gap: 0.6rem; margin: 0; padding: 0 }
-ul + h2.eyebrow { margin-top: 0.6rem }
+:is(ul, .no-lesson) + h2.eyebrow { margin-top: 0.6rem }
 
 li { display: flex; flex-wrap: wrap; align-items: center; gap: 0.5rem 0.75rem; margin: 0 }
 .used li { color: var(--short); font-weight: 600 }
+.wasted li { color: var(--muted-foreground) }
 .lessons li { padding: 0.9rem 1.25rem }
 .lessons li > div { flex: 1 14rem }
 .lessons p { color: var(--muted-foreground); font-size: 0.9rem }

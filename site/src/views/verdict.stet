@@ -3,7 +3,6 @@ import icons { Icon }
 import ../rules/advice { Lesson }
 import ../rules/keys { Keyboard }
 import ../rules/review { Review }
-import ../rules/shortcut { shortcuts_in }
 import ../trainer
 import ./board { Board }
 import ./caps { ShortcutCaps }
@@ -51,7 +50,7 @@ pub view Verdict(review: Review) {
 
 view Takeaways(review: Review) {
   keyboard = review.job.start.keyboard
-  (lessons, used) = (review.lessons(), shortcuts_in(review.keys))
+  (lessons, wasted) = (review.lessons(), review.wasted())
 
   <div class="takeaways">
     <div class="notes">
@@ -65,15 +64,23 @@ view Takeaways(review: Review) {
           "There was a more direct route, but no shortcut counts as overlooked."
         </p>
       }
-      if not used.is_empty() {
+      if not review.used.is_empty() {
         <h2 class="eyebrow">"What you used"</h2>
         <ul class="used">
-          for shortcut in used {
+          for shortcut in review.used {
             <li>
               <Icon name={icons.circle_check}/>
               <ShortcutCaps shortcut={shortcut} keyboard={keyboard}/>
               {shortcut.title}
             </li>
+          }
+        </ul>
+      }
+      if not wasted.is_empty() {
+        <h2 class="eyebrow">"What made no difference"</h2>
+        <ul class="wasted">
+          for shortcut in wasted {
+            <li><ShortcutCaps shortcut={shortcut} keyboard={keyboard}/>{shortcut.title}</li>
           }
         </ul>
       }

@@ -75,6 +75,39 @@ test "a detour with the right shortcut gets a shorter route, and no lesson" {
   expect tab.is_visible(css(".no-lesson")) and tab.count(css(".lessons")) == 0
 }
 
+test "a shortcut that made no difference stays unmet, and another still gets its lesson" {
+  tab = open_tab("/")
+  for key in ["backspace", "ctrl+delete", "ctrl+z"] { tab.press(key) }
+  press_times(tab, "backspace", 9)
+  expect tab.texts(css("h1")) == ["12 keystrokes. It can be done in 1."]
+  expect tab.texts(css(".lessons li"))
+    == ["Ctrl Backspace Delete the word behind It’ll be back Doing without it costs 9 keystrokes."]
+  expect tab.texts(css(".wasted .caps")) == ["Ctrl Delete"] and tab.count(css(".used")) == 0
+  tab.click("Your shortcuts")
+  expect tab.texts(css("tbody tr"))
+    .has("Delete the word ahead Ctrl Delete Not met yet 0 0 0 Practice")
+}
+
+test "a jump that she went back on made no difference, and is listed apart from the one back" {
+  tab = open_tab("/")
+  tab.click("Skip")
+  for key in ["ctrl+right", "home"] { tab.press(key) }
+  press_times(tab, "right", 17)
+  tab.press("c")
+  expect tab.texts(css("h1")) == ["20 keystrokes. It can be done in 4."]
+  expect tab.texts(css(".notes h2, .notes .caps"))
+    == ["What you used", "Home", "What made no difference", "Ctrl →"]
+}
+
+test "a jump that got her part of the way is used" {
+  tab = open_tab("/")
+  tab.click("Skip")
+  tab.press("ctrl+right")
+  press_times(tab, "right", 13)
+  tab.press("c")
+  expect tab.texts(css(".notes h2, .notes .caps")) == ["What you used", "Ctrl →"]
+}
+
 test "a detour with a Mac's ⌘+⌫ gets her own key back, and no lesson" {
   tab = open_with(Progress { focus: :select_line_start })
   tab.click("Mac")
