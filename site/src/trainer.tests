@@ -190,3 +190,17 @@ test "a shortcut that she undid and gave up on keeps its misses, and gets no tic
   expect tab.texts(css(".notes h2, .wasted li"))
     == ["What made no difference", "Ctrl Backspace Delete the word behind"]
 }
+
+test "a hint and its lesson give the saving that she'd really see, whatever tricks there are" {
+  // Enter, Shift+↑ and Backspace would do this job too.
+  var earlier = Progress { focus: :select_line_start, job_number: 56 }
+  earlier.tallies[:select_line_start] = Tally { overlooked: 2, misses: 2 }
+  earlier.tallies[:select_up] = Tally { used: 1 }
+  tab = open_with(earlier)
+  expect job_label(tab) == "Job 57" and tab.has_text(css(".subject"), "The thermostat")
+  expect tab.has_text(css("#editor"), "Not to nag, but: The thermostat is staying")
+  expect tab.texts(css(".hint p"))
+    == ["Shift Home", "Select to the start of the line. It saves 15 keystrokes in this job."]
+  press_times(tab, "backspace", 17)
+  expect tab.texts(css(".lessons p")) == ["Doing without it costs 15 keystrokes."]
+}
