@@ -1,5 +1,5 @@
 // Chooses a route to suggest, and works out what each unfamiliar shortcut in it is worth.
-import ./direct { needs_at_least }
+import ./direct { has_direct_route, needs_at_least }
 import ./exhaustive { can_be_done, has_solution, is_solution }
 import ./job { Job }
 import ./keys { Keystroke }
@@ -25,8 +25,8 @@ pub spec fn is_fair(lesson: Lesson, job: Job, pressed: [Keystroke], route: [Keys
     and needs_at_least(job, others, route.size + lesson.saving)
 }
 
-// Whether a shortcut saves no more than this, because some route that's so much longer does
-// without it. Her own is one, and has `to_beat` keystrokes.
+// Whether a shortcut saves no more than this, because a direct route that's so much longer does
+// without it. Her own will do too, and has `to_beat` keystrokes.
 pub spec fn is_in_full(
   lesson: Lesson,
   job: Job,
@@ -35,7 +35,7 @@ pub spec fn is_in_full(
   to_beat: Int,
 ) -> Bool {
   without = route.size + lesson.saving
-  without == to_beat or has_solution(job, all_but(lesson.shortcut, pressed, route), without)
+  without == to_beat or has_direct_route(job, all_but(lesson.shortcut, pressed, route), without)
 }
 
 // Whether a shortcut has its lesson, or there's a good reason why not.

@@ -15,6 +15,13 @@ pub spec fn needs_at_least(job: Job, toolkit: [Keystroke], count: Int) -> Bool {
   }
 }
 
+// Whether some direct route does the job with this toolkit in just `count` keystrokes.
+pub spec fn has_direct_route(job: Job, toolkit: [Keystroke], count: Int) -> Bool {
+  any route: List<Keystroke> {
+    is_direct(job, toolkit, route) and job.is_done_by(route) and route.size == count
+  }
+}
+
 // Whether this is a direct route that has no keys but letters and those in the toolkit.
 pub spec fn is_direct(job: Job, toolkit: [Keystroke], route: [Keystroke]) -> Bool {
   claim if result { is_made_of(route, toolkit) and not route.has(:paste) }

@@ -2,7 +2,7 @@
 // other.
 import ./advice { Advice, Lesson, advise, is_fair }
 import ./credit { made_a_difference }
-import ./direct { needs_at_least }
+import ./direct { has_direct_route, needs_at_least }
 import ./exhaustive { is_solution }
 import ./job { Attempt, Job }
 import ./keys { Keystroke }
@@ -17,7 +17,9 @@ pub type Review {
 }
   claim @job.is_done_by(@keys)
   // A shortcut counts as used just if she pressed it and it made a difference.
-  claim every shortcut: Shortcut { @used.has(shortcut) == made_a_difference(shortcut, @job, @keys) }
+  claim every shortcut: Shortcut {
+    @used.has(shortcut) == made_a_difference(shortcut, @job, @keys)
+  }
   // A suggested route always produces that same text, in fewer keystrokes than she used.
   claim if @advice is some(advice) {
     @job.is_done_by(advice.route) and advice.route.size < @keys.size
@@ -53,6 +55,18 @@ pub type Review {
       }
     }
   }
+  // A saving is exactly how much longer the best way without the shortcut is, among direct routes
+  // and her own.
+  claim if @advice is some(advice) {
+    every lesson in advice.lessons {
+      is_best_way(
+        advice.route.size + lesson.saving,
+        @job,
+        all_but(lesson.shortcut, @keys, advice.route),
+        @keys,
+      )
+    }
+  }
   // No direct route, and no short one of any kind, shows that a saving is too large.
   claim if @advice is some(advice) {
     every lesson in advice.lessons { is_fair(lesson, @job, @keys, advice.route) }
@@ -82,6 +96,14 @@ spec fn does_without(
   job.is_done_by(rival) and not rival.has(shortcut.keystroke) and every key in rival {
     key is :letter(_) or plain_keys.has(key) or hers.has(key) or suggested.has(key)
   }
+}
+
+// Whether the shortest of her own route and the direct ones with this toolkit has `count`
+// keystrokes.
+spec fn is_best_way(count: Int, job: Job, toolkit: [Keystroke], hers: [Keystroke]) -> Bool {
+  count <= hers.size
+    and needs_at_least(job, toolkit, count)
+    and (count == hers.size or has_direct_route(job, toolkit, count))
 }
 
 pub fn Review.of(attempt: Attempt) -> Review? {
