@@ -36,8 +36,7 @@ These hold for every job and every sequence of keystrokes. They're in [review.st
 | **A shortcut is never counted as overlooked where it would have saved nothing.** You didn't press it, the suggestion does, and every way of doing without it is longer, however roundabout. | It leaves out routes that paste, except your own. |
 | A shortcut counts as used just if you pressed it and it made a difference. | Every other key is proved to be replayed, in order, but which Undos are left out is only tested. |
 | A shortcut that you didn't press always gets its lesson, unless some way of doing without it is as short as the suggestion. | There are no lessons if nothing is suggested. |
-| A saving is never too small: some way of doing without the shortcut costs no more than is shown. | |
-| A saving is never too large, next to your own route, or any way of doing without the shortcut that's direct, or that has up to five keystrokes and doesn't paste. | Other routes can cost less than is shown. See the open questions below. |
+| A saving is exactly how much longer the best way of doing without the shortcut is, among direct routes and your own. | |
 | No direct route of letters, plain keys, the 17 shortcuts and your own keys is shorter than the suggested one, or than yours when nothing is suggested. | An indirect one may be, and so may one with a Mac's ⌘+⌫ or ⌘+fn ⌫. |
 
 These are in [progress.stet](site/src/rules/progress.stet) and [drills.stet](site/src/jobs/drills.stet), on the functions that the page calls.
@@ -46,7 +45,7 @@ These are in [progress.stet](site/src/rules/progress.stet) and [drills.stet](sit
 |-|-|
 | Finishing a job adds one miss, and the lesson's saving, to each shortcut that was overlooked. Each one that made a difference gains a use and loses its misses, and no other's counts change. Only the current job can be finished or skipped, which moves on to the next, and skipping counts nothing. | That the page passes in the right job, and changes the counts in no other way but erasing them, is only tested. |
 | The next job's shortcut is chosen in the order that's given below. | Choosing one yourself is only tested, and so is that a shortcut's next job is a new one. |
-| The job that's set can be done in six keystrokes, with letters, plain keys, the shortcuts that you already use and those that its hint would name. Of the drafts that are that short, it has the greatest measured saving. If that's above 0, it keeps both rules for a saving's size, with the shortcuts that you already use in place of the keys that you pressed. | The drafting is only tested, and so is that some draft is short enough and saves something. |
+| The job that's set can be done in six keystrokes, with letters, plain keys, the shortcuts that you already use and those that its hint would name. Of the drafts that are that short, it has the greatest measured saving. If that's above 0, it keeps the rules for a lesson and its saving, with the shortcuts that you already use in place of the keys that you pressed. | The drafting is only tested, and so is that some draft is short enough and saves something. |
 
 All of the proofs take the editor as it is, and say nothing about how long a search takes or about a call that panics.
 
@@ -64,8 +63,7 @@ All of the proofs take the editor as it is, and say nothing about how long a sea
 
 ## Open questions
 
-1. **Should a saving allow for long tricks that spoil the text and mend it again?** From the middle of a line, Enter, ↓, ←, a period, ↑ and Delete add a missing period in six keystrokes. Next to that, End saves 4, where the page may say 19. It gives the larger figure, which is what the arrows really cost. Allowing for every such trick would also take far too long.
-2. **Should a job count when the page has already moved past it?** It doesn't, and is called "done again", even if you only skipped it in another tab. The same goes if you change keyboards during a replay, which may set another slip in the same memo. That could go on to the next job instead.
+1. **Should a job count when the page has already moved past it?** It doesn't, and is called "done again", even if you only skipped it in another tab. The same goes if you change keyboards during a replay, which may set another slip in the same memo. That could go on to the next job instead.
 
 ## Choices that the brief left open
 
@@ -76,6 +74,7 @@ All of the proofs take the editor as it is, and say nothing about how long a sea
 - The editor copies no one program. ↑ on the first line and ↓ on the last do nothing. Apart from ← and →, a move leaves a selection from its caret. Shift+Delete deletes without cutting, and Insert, Page Up, Page Down, Ctrl+↑, Ctrl+↓ and a Mac's Ctrl keys aren't editing keys.
 - The mouse doesn't move the caret. Cut, copy, paste, Undo and Redo work and are counted, but are never suggested. The clipboard is the editor's own, and the editor holds up to 1,000 characters.
 - The arrows, Backspace, Delete, Shift+← and Shift+→ are plain keys, and not shortcuts.
+- A trick that spoils the text and mends it doesn't lower a saving, unless you used it. But one that's as short as the suggestion makes the saving 0, so the shortcut isn't overlooked.
 - A shortcut that only helps along with another that you missed is overlooked, since it does save keystrokes in the route that you're shown.
 - Each overlooked shortcut is valued with the help of the others in its route, so their savings needn't add up to the difference between the routes.
 - Only your first finish of a job counts. Starting over before then is free, and changing keyboards starts the job over.

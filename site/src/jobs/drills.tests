@@ -108,7 +108,8 @@ test "brute force agrees with the review of any real job, whichever keys she tri
       without + [Keystroke.cut_text, :copy_text, :paste],
       found.route.size,
     )
-    expect not can_be_done(drill.job, without, min(found.route.size + lesson.saving - 1, 5))
+    best_without = shortest_route(drill.job, without, review.keys.size)?.size else review.keys.size
+    expect lesson.saving == best_without - found.route.size
   }
 }
 

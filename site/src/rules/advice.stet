@@ -7,21 +7,17 @@ import ./search { shortest_route }
 import ./shortcut { Shortcut, shortcuts_in }
 import ./toolkit { all_but, full_toolkit }
 
-// A saving's size allows for every route of up to this many keystrokes, and for all direct ones.
-const exhaustive_reach = 5
-
 pub data Lesson { key shortcut: Shortcut, saving: Size }
 pub data Advice { route: List<Keystroke>, lessons: List<Lesson> }
 
 // A lesson is fair if its shortcut really earns its saving. With every other key that she pressed
-// or that the route uses, the job would still take that many keystrokes more.
+// or that the route uses, no route is as short, and a direct one takes that many keystrokes more.
 pub spec fn is_fair(lesson: Lesson, job: Job, pressed: [Keystroke], route: [Keystroke]) -> Bool {
   others = all_but(lesson.shortcut, pressed, route)
   lesson.saving > 0
     and route.has(lesson.shortcut.keystroke)
     and not pressed.has(lesson.shortcut.keystroke)
     and not has_solution(job, others, route.size)
-    and not has_solution(job, others, min(route.size + lesson.saving - 1, 5))
     and needs_at_least(job, others, route.size + lesson.saving)
 }
 
@@ -130,23 +126,12 @@ pub fn estimate(
   Lesson { shortcut, saving: max(without - route.size, 0) }
 }
 
-// Lowers an estimate for as long as an indirect route shows that it's too high.
+// An estimate stands, unless an indirect route does without its shortcut and is no longer.
 pub fn confirmed(estimated: Lesson, job: Job, pressed: [Keystroke], route: [Keystroke]) -> Lesson {
-  spec toolkit = all_but(estimated.shortcut, pressed, route)
-  claim result.shortcut == estimated.shortcut and result.saving <= estimated.saving
-  claim result == estimated or has_solution(job, toolkit, route.size + result.saving)
-  claim if result.saving > 0 {
-    not has_solution(job, toolkit, route.size)
-      and not has_solution(job, toolkit, min(route.size + result.saving - 1, exhaustive_reach))
-  }
+  spec has_rival = has_solution(job, all_but(estimated.shortcut, pressed, route), route.size)
+  claim result == Lesson { ..estimated, saving: if has_rival { 0 } else { estimated.saving } }
 
   others = all_but(estimated.shortcut, pressed, route)
-  var saving = estimated.saving
-  while saving > 0 {
-    less = min(saving - 1, max(exhaustive_reach - route.size, 0))
-    if not can_be_done(job, others, u8(route.size + less)) { break }
-    saving = less
-  }
-
-  Lesson { ..estimated, saving }
+  is_needless = estimated.saving == 0 or can_be_done(job, others, u8(route.size))
+  if is_needless { Lesson { ..estimated, saving: 0 } } else { estimated }
 }

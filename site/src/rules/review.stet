@@ -67,7 +67,7 @@ pub type Review {
       )
     }
   }
-  // No direct route, and no short one of any kind, shows that a saving is too large.
+  // A lesson is on a shortcut that the suggestion uses, and that saves something.
   claim if @advice is some(advice) {
     every lesson in advice.lessons { is_fair(lesson, @job, @keys, advice.route) }
   }

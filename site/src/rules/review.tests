@@ -84,15 +84,15 @@ test "a jump's saving allows for traveling by a selection that she knows" {
   expect review.lessons() == [Lesson { shortcut: :word_left, saving: 1 }]
 }
 
-// Enter, Shift+↓ and Backspace take three keystrokes, which no direct route comes near.
-test "a saving allows for a short route that edits twice" {
+// Enter, Shift+↓ and Backspace take three keystrokes, where the best direct route takes twelve.
+test "a saving doesn't allow for a short route that edits twice" {
   fumble: List<Keystroke> = [:select(:down), :move(:left)]
   review = reviewed(
     "Park here.| Yes, really.\nThe goose has left.",
     "Park here.\nThe goose has left.",
     fumble + held(:erase(:right), 13),
   )
-  expect review.lessons() == [Lesson { shortcut: :select_line_end, saving: 1 }]
+  expect review.lessons() == [Lesson { shortcut: :select_line_end, saving: 10 }]
 }
 
 // A direct route can't travel between the two slips, so it retypes all that lies between them.
@@ -103,8 +103,18 @@ test "a shortcut isn't overlooked where only an indirect route does as well" {
   expect review.lessons().is_empty()
 }
 
-// README.md asks the owner about this.
-test "a saving doesn't allow for a longer trick that spoils the text and mends it again" {
+test "a trick that's as short as the suggestion keeps one shortcut from being overlooked" {
+  memo = "The northern lot is closed for painting.\nVisitors should park behind the bakery.\nThe goose has claimed space nineteen.\nSecurity will not challenge the goose."
+  start = "-- Forwarded --\nFrom: Dave\nRe: Re: Fwd|: hi\n{memo}"
+  review = reviewed(start, memo, held(:move(:right), 5) + held(:erase(:left), 43))
+  expect review.keys.size == 48 and review.fewest_keystrokes() == 4
+  expect review.advice is some(advice) and advice.route.has(:move(:line_start))
+  expect attempted(review.job, [:letter('\n'), :move(:down), :select(:top), :erase(:left)])
+    .is_done()
+  expect review.lessons() == [Lesson { shortcut: :select_top, saving: 39 }]
+}
+
+test "a saving allows for a trick that spoils the text and mends it, only if it's her own" {
   (start, target) = (
     "The goose has |claimed space nineteen\nPark behind the bakery.",
     "The goose has claimed space nineteen.\nPark behind the bakery.",
