@@ -204,3 +204,28 @@ test "a hint and its lesson give the saving that she'd really see, whatever tric
   press_times(tab, "backspace", 17)
   expect tab.texts(css(".lessons p")) == ["Doing without it costs 15 keystrokes."]
 }
+
+test "changing keyboards after a finish goes on to the next job, which counts" {
+  tab = open_tab("/")
+  press_times(tab, "backspace", 10)
+  if each(false, true) { tab.press("escape") }
+  tab.click("Mac")
+  expect job_label(tab) == "Job 2" and tab.attribute("Mac", "aria-pressed") == "true"
+  expect tab.texts(css("h1")) == ["Fix the typo in “unlabeledd”."]
+  press_times(tab, "right", 18)
+  tab.press("delete")
+  expect job_label(tab) == "Job 2 done" and saved_in(tab).jobs_done == 2
+  expect tab.has_text(css(".shortest .tape"), "Option")
+}
+
+test "a job that another tab has skipped is done just for practice, and only later done again" {
+  (first, second) = (open_tab("/"), open_tab("/"))
+  first.click("Skip")
+  after_skip = saved_in(first)
+  press_times(second, "backspace", 10)
+  expect job_label(second) == "Job 1 done, just for practice"
+  second.press("escape")
+  press_times(second, "backspace", 10)
+  expect job_label(second) == "Job 1 done again, just for practice"
+  expect saved_in(second) == after_skip
+}
