@@ -1,8 +1,11 @@
 import json
 import random
 import test_tabs { BrowserTab, css, open_blank_tab, open_tab, wait }
+import ./display/chords { chord_for }
 import ./jobs/memos { memos, rants }
 import ./rules/progress { Tally }
+import ./rules/search { shortest_route }
+import ./rules/shortcut { plain_keys }
 import ./steps { open_with, press_times }
 
 with test_tabs
@@ -228,4 +231,65 @@ test "a job that another tab has skipped is done just for practice, and only lat
   press_times(second, "backspace", 10)
   expect job_label(second) == "Job 1 done again, just for practice"
   expect saved_in(second) == after_skip
+}
+
+type Action = finish | start_over | go_on | change_keyboards
+
+// A model of one tab. `heading` is what follows the job's number, and is empty except in a replay.
+data Sitting { round: Round, has_finished: Bool = false, heading: Text = "" }
+
+fn Sitting.act(edit self, action: Action, tab: BrowserTab) {
+  before = saved_in(tab)
+  layout = @round.drill.job.start.keyboard
+  is_current = before.job_number == @round.number
+  is_finishing = action == :finish and @heading.is_empty()
+  match action {
+    :finish => if is_finishing {
+      route = shortest_route(@round.drill.job, plain_keys, 200) else panic("plain keys can do it")
+      for key in route { tab.press(chord_for(key, layout).key) }
+      @heading = match (is_current, @has_finished) {
+        (true, _) => " done"
+        (false, false) => " done, just for practice"
+        (false, true) => " done again, just for practice"
+      }
+
+      @has_finished = true
+    }
+    :start_over => {
+      tab.press("escape")
+      @heading = ""
+    }
+    :go_on => {
+      tab.click(if @heading.is_empty() { "Skip" } else { "Next job" })
+      self = Sitting { round: round_for(saved_in(tab), layout) }
+    }
+    :change_keyboards => {
+      other = if layout == :mac { Keyboard.windows } else { Keyboard.mac }
+      tab.click(other.label)
+      if @has_finished {
+        self = Sitting { round: round_for(before, other) }
+      } else {
+        @round.drill = drill_for(@round.focus, before.known(), other, @round.variant)
+      }
+    }
+  }
+
+  after = saved_in(tab)
+  is_counted = is_current and is_finishing
+  is_moving_on = is_counted or (is_current and action == :go_on)
+  expect job_label(tab) == "Job {@round.number + 1}{@heading}"
+  expect after.jobs_done - before.jobs_done == if is_counted { 1 } else { 0 }
+  expect after.job_number - before.job_number == if is_moving_on { 1 } else { 0 }
+}
+
+test "whatever she does in two tabs, a new job counts, and each finish is headed truly" {
+  set_time_limit(120s)
+  var rng = random.new(each(0..8))
+  tabs = [open_with(Progress {}), open_tab("/")]
+  var sittings = List.filled(2, Sitting { round: round_for(Progress {}, :windows) })
+  for _ in 0..20 {
+    which = rng.below(2)
+    sittings[which].act(Action.all[rng.below(Action.all.size)], tabs[which])
+    wait(100ms)
+  }
 }
