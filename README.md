@@ -55,15 +55,12 @@ All of the proofs take the editor as it is, and say nothing about how long a sea
 - What each of the editor's keys does, by examples, and that each chord is read as the right keystroke. No test compares it with a real word processor.
 - Which press an Undo took back, against a model, with drawn keys.
 - That the most valuable lesson comes first, and that a suggestion prefers plain keys and your own.
+- Which finishes count and how they're headed, against a model, with drawn steps in two tabs.
 - The recent scores, and all that the page draws and saves.
 
 ### Checked as it runs
 
 - That a job's text has neither U+0000 nor U+FFFF, which the search of every route types in place of real letters.
-
-## Open questions
-
-1. **Should a job count when the page has already moved past it?** It doesn't, and is called "done again", even if you only skipped it in another tab. The same goes if you change keyboards during a replay, which may set another slip in the same memo. That could go on to the next job instead.
 
 ## Choices that the brief left open
 
@@ -77,7 +74,8 @@ All of the proofs take the editor as it is, and say nothing about how long a sea
 - A trick that spoils the text and mends it doesn't lower a saving, unless you used it. But one that's as short as the suggestion makes the saving 0, so the shortcut isn't overlooked.
 - A shortcut that only helps along with another that you missed is overlooked, since it does save keystrokes in the route that you're shown.
 - Each overlooked shortcut is valued with the help of the others in its route, so their savings needn't add up to the difference between the routes.
-- Only your first finish of a job counts. Starting over before then is free, and changing keyboards starts the job over.
+- Only your first finish of a job counts. Starting over before then is free, and changing keyboards starts the job over. After it, changing keyboards goes on to the next job, even during a second go.
+- A job that another tab has moved past doesn't count. Its first finish here is headed "done, just for practice".
 - Using a shortcut in a job that counts clears its misses. One that has two or more "keeps slipping".
 - Two jobs in three go to the shortcuts that keep slipping, or else to those that were overlooked once. The rest go round all 17. Whichever has waited longest goes first, and none gets two jobs running unless you ask.
 - Each shortcut goes through all 16 memos before it has one again. "Select everything" has 5 replies of its own instead.

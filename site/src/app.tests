@@ -100,8 +100,9 @@ test "Enter gives the next job wherever the focus is, unless that's on a button"
   wander(tab, each(0..=8))
   button = tab.texts(css("button:focus")).first()
   tab.press("enter")
-  is_leaving = button is none or button == "Next job Enter"
+  is_leaving = button is none or button == "Next job Enter" or button == "Mac"
   expect (tab.texts(css("hgroup p, .count")) == ["Job 2", "0 keystrokes"]) == is_leaving
+  expect (tab.attribute("Mac", "aria-pressed") == "true") == (button == "Mac")
 }
 
 test "an Enter that finishes a job doesn't leave its replay too" {

@@ -38,8 +38,11 @@ pub live hinted_key: Keystroke? = match @crib {
   else => none
 }
 
-// False for a second go at a job, since she has seen the answer by then.
-pub var was_counted = false
+// A finish doesn't count if another tab has moved past its job, or if she has seen the answer.
+pub type Finish = counted | moved_past | repeated
+
+// This is none until she has finished the job on the screen, and lasts through a second go.
+pub var last_finish: Finish? = none
 
 fn guess_keyboard() -> Keyboard {
   if navigator.user_agent.contains("Mac") { :mac } else { :windows }
@@ -63,7 +66,13 @@ pub fn press(key: Keystroke) {
   @attempt.press(key)
   finished = Review.of(@attempt) else return
   number = @round.number
-  @was_counted = @saved.change(it => it.finish(number, finished))
+  is_counted = @saved.change(it => it.finish(number, finished))
+  @last_finish = match @last_finish {
+    _ if is_counted => :counted
+    none => :moved_past
+    some(_) => :repeated
+  }
+
   @crib = finished.advice?.route
   @review = finished
 }
@@ -74,11 +83,13 @@ pub fn start_over() {
   focus_editor()
 }
 
+pub fn next_job() { go_on(@keyboard) }
+
 // This skips the job if she hasn't finished it.
-pub fn next_job() {
+fn go_on(layout: Keyboard) {
   number = @round.number
   @saved.change(it => it.skip(number))
-  begin(round_for(@so_far, @keyboard))
+  begin(round_for(@so_far, layout))
 }
 
 pub fn practice(shortcut: Shortcut) {
@@ -97,17 +108,20 @@ pub fn erase_progress() {
   begin(round_for(@so_far, @keyboard))
 }
 
-// The job is set afresh, since a word jump stops in different places on the two keyboards.
+// A word jump stops in different places on the two keyboards, so an unfinished job is set afresh.
+// A finished one couldn't count again, so she goes on to the next.
 pub fn choose_keyboard(layout: Keyboard) {
   @chosen_keyboard.set(layout)
   focus_editor()
   if layout == @keyboard { return }
+  if @last_finish is not none { return go_on(layout) }
   begin(Round { ..@round, drill: drill_for(@round.focus, @so_far.known(), layout, @round.variant) })
 }
 
 fn begin(take next: Round) {
   @round = next
   @crib = none
+  @last_finish = none
   start_over()
 }
 

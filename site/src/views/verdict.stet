@@ -21,7 +21,8 @@ pub view Verdict(review: Review) {
       <hgroup>
         <p class="eyebrow">
           "Job {trainer.round.number + 1} done"
-          if not trainer.was_counted { " again, just for practice" }
+          if trainer.last_finish == :repeated { " again" }
+          if trainer.last_finish != :counted { ", just for practice" }
         </p>
         <h1 id="headline">
           <span class.long={review.advice is not none}>
