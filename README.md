@@ -33,7 +33,7 @@ These hold for every job and every sequence of keystrokes. They're in [review.st
 |-|-|
 | **Any keys that produce exactly the target text complete the job,** and no others do. | |
 | **A suggested route produces that same text, in fewer keystrokes than you used.** | |
-| **A shortcut is never counted as overlooked where it would have saved nothing.** You didn't press it, the suggestion does, and every way of doing without it is longer, however roundabout. | It leaves out routes that paste, except your own. |
+| **A shortcut is never counted as overlooked where it would have saved nothing.** You didn't press it, the suggestion does, and every way of doing without it is longer, however roundabout. | Where the suggestion has over six keystrokes, it only covers direct routes, your own, and every route of up to six. It leaves out routes that paste, except your own. |
 | A shortcut counts as used just if you pressed it and it made a difference. | Every other key is proved to be replayed, in order, but which Undos are left out is only tested. |
 | A shortcut that you didn't press always gets its lesson, unless some way of doing without it is as short as the suggestion. | There are no lessons if nothing is suggested. |
 | A saving is exactly how much longer the best way of doing without the shortcut is, among direct routes and your own. | |
@@ -45,13 +45,13 @@ These are in [progress.stet](site/src/rules/progress.stet) and [drills.stet](sit
 |-|-|
 | Finishing a job adds one miss, and the lesson's saving, to each shortcut that was overlooked. Each one that made a difference gains a use and loses its misses, and no other's counts change. Only the current job can be finished or skipped, which moves on to the next, and skipping counts nothing. | That the page passes in the right job, and changes the counts in no other way but erasing them, is only tested. |
 | The next job's shortcut is chosen in the order that's given below. | Choosing one yourself is only tested, and so is that a shortcut's next job is a new one. |
-| The job that's set can be done in six keystrokes, with letters, plain keys, the shortcuts that you already use and those that its hint would name. Of the drafts that are that short, it has the greatest measured saving. If that's above 0, it keeps the rules for a lesson and its saving, with the shortcuts that you already use in place of the keys that you pressed. | The drafting is only tested, and so is that some draft is short enough and saves something. |
+| The job that's set has the greatest measured saving of all the drafts, whatever its length. It only needs over six keystrokes if every draft that ties with it does too. It can be done with letters, plain keys, the shortcuts that you already use and those that its hint would name. If its saving is above 0, it keeps the rules for a lesson and its saving, within the same limits, with the shortcuts that you already use in place of the keys that you pressed. | The drafting is only tested, and so is that some draft saves something. A hint's search stops at 1,000 keystrokes. |
 
 All of the proofs take the editor as it is, and say nothing about how long a search takes or about a call that panics.
 
 ### Only tested
 
-- That no route which pastes does as well without an overlooked shortcut. A brute-force search checks that on drawn jobs, with drawn keys pressed.
+- That no route which pastes does as well without an overlooked shortcut. A brute-force search checks that up to six keystrokes, on drawn jobs, with drawn keys pressed.
 - What each of the editor's keys does, by examples, and that each chord is read as the right keystroke. No test compares it with a real word processor.
 - Which press an Undo took back, against a model, with drawn keys.
 - That the most valuable lesson comes first, and that a suggestion prefers plain keys and your own.

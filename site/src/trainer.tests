@@ -118,6 +118,19 @@ test "a hint names the other shortcut that its saving depends on, unless she use
   expect open_with(earlier).texts(css(".hint .caps")) == ["Ctrl Shift ←"]
 }
 
+test "a job of over six keystrokes is set, hinted at and reviewed like any other" {
+  var earlier = Progress { focus: :select_line_start, job_number: 3 }
+  earlier.tallies[:select_line_start] = Tally { overlooked: 1, misses: 1 }
+  for shortcut in Shortcut.all[..4] { earlier.tallies[shortcut] = Tally { used: 1 } }
+  tab = open_with(earlier)
+  expect job_label(tab) == "Job 4" and tab.has_text(css(".subject"), "Fire drill")
+  expect tab.has_text(css(".hint"), "It saves 6 keystrokes in this job.")
+  press_times(tab, "right", 2)
+  press_times(tab, "delete", 18)
+  expect tab.texts(css("h1")) == ["20 keystrokes. It can be done in 7."]
+  expect tab.texts(css(".lessons strong")).has("Select to the start of the line")
+}
+
 test "a second go at a job isn't counted, and doesn't skip the next" {
   tab = open_tab("/")
   press_times(tab, "backspace", 10)

@@ -3,6 +3,7 @@
 import random
 import ../rules/advice { Lesson, confirmed, estimate, is_fair, is_in_full, suggest }
 import ../rules/buffer { Buffer, max_letters }
+import ../rules/direct { needs_at_least }
 import ../rules/job { Job }
 import ../rules/keys { Keyboard, Keystroke }
 import ../rules/places { letters_of }
@@ -17,9 +18,8 @@ pub data Drill { job: Job, saving: Size, partners: List<Shortcut> }
 // Once she knows this many shortcuts, she has to find her own way to some of the changes.
 const shortcuts_to_roam = 4
 
-// No job needs more keystrokes than this. A lesson is checked against every route that's as short
-// as the suggested one, and beyond this she'd be kept waiting.
-const longest_job = 6
+// When savings tie, a job of up to this many keystrokes goes before a longer one.
+const longest_short_job = 6
 
 // The same variant always gives the same job, so a reload doesn't change it.
 pub fn drill_for(
@@ -32,20 +32,26 @@ pub fn drill_for(
   spec keys = other_keys(shortcut, known)
   claim jobs.has(result.job) and saving_in(result.job, shortcut, keys) == result.saving
   claim every job in jobs { (saving_in(job, shortcut, keys) else 0) <= result.saving }
+  claim every job in jobs {
+    if saving_in(job, shortcut, keys) == result.saving and is_short(job, keys) {
+      is_short(result.job, keys)
+    }
+  }
+
   claim is_as_promised(result, shortcut, keys)
 
   best_of(drafts(shortcut, known, keyboard, variant), shortcut, other_keys(shortcut, known))
-    else panic("every shortcut has a recipe for a short job")
+    else panic("every shortcut has a recipe")
 }
 
-// The job has a short route that she can take with what its hint tells her, and the saving that the
-// hint shows is held to the same rules as a lesson's.
+// She can take a route that no direct one beats with what the hint tells her, and the saving that
+// the hint shows is held to the same rules as a lesson's.
 spec fn is_as_promised(drill: Drill, shortcut: Shortcut, known: [Keystroke]) -> Bool {
   opaque
   lesson = Lesson { shortcut, saving: drill.saving }
   any route: List<Keystroke> {
     drill.job.is_done_by(route)
-      and route.size <= 6
+      and needs_at_least(drill.job, full_toolkit(known), route.size)
       and names_its_keys(route, shortcut, drill.partners, known)
       and if drill.saving > 0 {
         is_fair(lesson, drill.job, known, route)
@@ -103,35 +109,56 @@ fn best_of(jobs: [Job], shortcut: Shortcut, known: [Keystroke]) -> Drill? {
       and every job in jobs { (saving_in(job, shortcut, known) else 0) <= best.saving }
   }
 
-  claim if result is some(best) { is_as_promised(best, shortcut, known) }
-
-  var best: Drill? = none
-  for at, job in jobs {
-    invariant if best is some(drill) { is_as_promised(drill, shortcut, known) }
-    invariant every tried in jobs[..at] {
-      if saving_in(tried, shortcut, known) is some(measured) {
-        best is some(drill) and measured <= drill.saving
+  claim if result is some(best) {
+    every job in jobs {
+      if saving_in(job, shortcut, known) == best.saving and is_short(job, known) {
+        is_short(best.job, known)
       }
     }
-
-    route = suggest(job, known, longest_job + 1) else continue
-    estimated = estimate(shortcut, job, known, route, max_letters)
-
-    // Confirming is slow, and never raises a saving.
-    if best is some(drill) and drill.saving >= estimated.saving { continue }
-    saving = confirmed(estimated, job, known, route).saving
-    if best is some(drill) and drill.saving >= saving { continue }
-    best = Drill { job, saving, partners: partners_in(route, shortcut, known) }
   }
 
-  best
+  claim if result is some(best) { is_as_promised(best, shortcut, known) }
+
+  // Confirming is slow, and never raises a saving, so the most promising job is tried first.
+  var prospects = jobs.filter_map(job => prospect_of(job, shortcut, known))
+  prospects.sort_by(prospect => (-prospect.lesson.saving, not prospect.is_short()))
+
+  var best: Prospect? = none
+  for prospect in prospects {
+    if best is some(leader) and not prospect.beats(leader) { continue }
+    lesson = confirmed(prospect.lesson, prospect.job, known, prospect.route)
+    checked = Prospect { ..prospect, lesson }
+    if best is some(leader) and not checked.beats(leader) { continue }
+    best = checked
+  }
+
+  Prospect { job, route, lesson } = try best
+  Drill { job, saving: lesson.saving, partners: partners_in(route, shortcut, known) }
+}
+
+// A drafted job, with the route that would be suggested and what the shortcut saves in it.
+type Prospect { job: Job, route: List<Keystroke>, lesson: Lesson }
+
+fn prospect_of(job: Job, shortcut: Shortcut, known: [Keystroke]) -> Prospect? {
+  route = try suggest(job, known, max_letters)
+  Prospect { job, route, lesson: estimate(shortcut, job, known, route, max_letters) }
+}
+
+fn Prospect.is_short(self) -> Bool { @route.size <= longest_short_job }
+
+fn Prospect.beats(self, other: Prospect) -> Bool {
+  (@lesson.saving, @is_short()) > (other.lesson.saving, other.is_short())
 }
 
 // This is 0 unless a review would recommend the shortcut to someone who used all that she knows,
-// and none if the job is too long to set.
+// and none if there's no route to suggest.
 fn saving_in(job: Job, shortcut: Shortcut, known: [Keystroke]) -> Size? {
-  route = try suggest(job, known, longest_job + 1)
+  route = try suggest(job, known, max_letters)
   confirmed(estimate(shortcut, job, known, route, max_letters), job, known, route).saving
+}
+
+spec fn is_short(job: Job, known: [Keystroke]) -> Bool {
+  suggest(job, known, max_letters) is some(route) and route.size <= 6
 }
 
 // Where the caret begins.

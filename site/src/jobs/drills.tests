@@ -42,10 +42,27 @@ test "a shortcut isn't overlooked where an untaught key of her own does better" 
   expect Review.of(attempt)?.advice == Advice { route: [:erase(:line_start)], lessons: [] }
 }
 
-test "a job that needs six keystrokes can be set, but not one that needs seven" {
+test "a job that needs seven keystrokes is set if it saves more than one of six, but not in a tie" {
   (six, seven) = (job_of("a long| reply", "Sure!"), job_of("a much longer| reply", "Maybe!"))
-  expect best_of([seven, six], :select_all, [])?.job == six
-  expect best_of([seven], :select_all, []) is none
+  expect best_of(each([six, seven], [seven, six]), :select_all, [])?.job == seven
+
+  tying = job_of("a long| reply", "Maybe!")
+  expect saving_in(tying, :select_all, []) == saving_in(six, :select_all, [])
+  expect best_of(each([six, tying], [tying, six]), :select_all, [])?.job == six
+}
+
+test "of two short jobs that save as much, the first is set, even if it's the longer" {
+  (six, three) = (job_of("a long| reply", "Sure!"), job_of("a long| reply", "OK"))
+  expect saving_in(three, :select_all, []) == saving_in(six, :select_all, [])
+  expect best_of([six, three], :select_all, [])?.job == six
+}
+
+test "a draft that starts far from the change is set when it saves the most" {
+  known: List<Shortcut> = [:erase_word_left, :word_right, :line_end, :select_line_end]
+  drill = drill_for(:select_line_start, known, :windows, 3)
+  expect marked(drill.job.start)
+    .starts_with("Tomorrow's fire drill is a surprise|.\nSigh. Here we go. It will begin")
+  expect suggest(drill.job, keystrokes_of(known), max_letters)?.size == 7 and drill.saving == 6
 }
 
 fn expect_no_way_around(job: Job, found: Advice) {
@@ -96,17 +113,16 @@ test "brute force agrees with the review of any real job, whichever keys she tri
   editing_keys = keystrokes_of(Shortcut.all) + [Keystroke.erase(:line_start), :erase(:line_end)]
   review = reviewed_after(drawn(editing_keys, rng.below(5), edit rng), drill.job)
   found = review.advice else return
-  expect found.route.size <= 6
   for lesson in found.lessons {
     without = Set.of(plain_keys + review.keys + found.route)
       .into_list()
       .filter(key => key != lesson.shortcut.keystroke and key is not :letter(_))
 
-    // The proofs leave out pasting.
+    // The proofs leave out pasting. Like the page, this tries routes of up to six keystrokes.
     expect not can_be_done(
       drill.job,
       without + [Keystroke.cut_text, :copy_text, :paste],
-      found.route.size,
+      min(found.route.size, 6),
     )
     best_without = shortest_route(drill.job, without, review.keys.size)?.size else review.keys.size
     expect lesson.saving == best_without - found.route.size

@@ -7,17 +7,21 @@ import ./search { shortest_route }
 import ./shortcut { Shortcut, shortcuts_in }
 import ./toolkit { all_but, full_toolkit }
 
+// Routes of every kind are only tried up to this many keystrokes, or she'd be kept waiting.
+const exhaustive_reach = 6
+
 pub data Lesson { key shortcut: Shortcut, saving: Size }
 pub data Advice { route: List<Keystroke>, lessons: List<Lesson> }
 
 // A lesson is fair if its shortcut really earns its saving. With every other key that she pressed
-// or that the route uses, no route is as short, and a direct one takes that many keystrokes more.
+// or that the route uses, no route of up to six keystrokes is as short, and a direct one takes that
+// many more.
 pub spec fn is_fair(lesson: Lesson, job: Job, pressed: [Keystroke], route: [Keystroke]) -> Bool {
   others = all_but(lesson.shortcut, pressed, route)
   lesson.saving > 0
     and route.has(lesson.shortcut.keystroke)
     and not pressed.has(lesson.shortcut.keystroke)
-    and not has_solution(job, others, route.size)
+    and not has_solution(job, others, min(route.size, 6))
     and needs_at_least(job, others, route.size + lesson.saving)
 }
 
@@ -128,10 +132,12 @@ pub fn estimate(
 
 // An estimate stands, unless an indirect route does without its shortcut and is no longer.
 pub fn confirmed(estimated: Lesson, job: Job, pressed: [Keystroke], route: [Keystroke]) -> Lesson {
-  spec has_rival = has_solution(job, all_but(estimated.shortcut, pressed, route), route.size)
+  spec toolkit = all_but(estimated.shortcut, pressed, route)
+  spec has_rival = has_solution(job, toolkit, min(route.size, exhaustive_reach))
   claim result == Lesson { ..estimated, saving: if has_rival { 0 } else { estimated.saving } }
 
   others = all_but(estimated.shortcut, pressed, route)
-  is_needless = estimated.saving == 0 or can_be_done(job, others, u8(route.size))
+  budget = u8(min(route.size, exhaustive_reach))
+  is_needless = estimated.saving == 0 or can_be_done(job, others, budget)
   if is_needless { Lesson { ..estimated, saving: 0 } } else { estimated }
 }

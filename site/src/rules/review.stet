@@ -24,13 +24,14 @@ pub type Review {
   claim if @advice is some(advice) {
     @job.is_done_by(advice.route) and advice.route.size < @keys.size
   }
-  // A shortcut is never counted as overlooked where it would have saved nothing.
+  // A shortcut is never counted as overlooked where it would have saved nothing. Beyond six
+  // keystrokes, only direct routes and her own are ruled out, by the claims on savings below.
   claim if @advice is some(advice) {
     every lesson in advice.lessons {
       every rival: List<Keystroke> {
         if does_without(rival, lesson.shortcut, @job, @keys, advice.route)
             and not rival.has(:paste) {
-          rival.size > advice.route.size
+          rival.size > min(advice.route.size, 6)
         }
       }
     }

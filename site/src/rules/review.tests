@@ -103,6 +103,15 @@ test "a shortcut isn't overlooked where only an indirect route does as well" {
   expect review.lessons().is_empty()
 }
 
+test "beside a suggestion of over six keystrokes, only a trick of up to six is looked for" {
+  // The trick is Delete, ↓, Delete and the ending. The suggestion is Ctrl+A and the whole text.
+  (ending, lessons) = each(("123", 0), ("1234", 1))
+  review = reviewed("|xa\nx", "a\n{ending}", held(:erase(:right), 4) + typing("a\n{ending}"))
+  trick = [Keystroke.erase(:right), :move(:down), :erase(:right)] + typing(ending)
+  expect attempted(review.job, trick).is_done() and review.fewest_keystrokes() == trick.size
+  expect review.lessons().size == lessons
+}
+
 test "a trick that's as short as the suggestion keeps one shortcut from being overlooked" {
   memo = "The northern lot is closed for painting.\nVisitors should park behind the bakery.\nThe goose has claimed space nineteen.\nSecurity will not challenge the goose."
   start = "-- Forwarded --\nFrom: Dave\nRe: Re: Fwd|: hi\n{memo}"
