@@ -37,7 +37,31 @@ export fn shortest_route(job: Job, toolkit: [Keystroke], limit: Size) -> List<Ke
       if seen.has(buffer) { buffer.text != job.target }
     }
 
+    // Extending is the slow part, so it's left out when its trails won't be followed any further.
+    if length + 1 == limit { break }
+    if finish_one(job, toolkit, frontier) is some(route) { return route }
     frontier = extend(job, toolkit, frontier, edit seen)
+  }
+
+  none
+}
+
+// The first of these trails that one more keystroke finishes, with that keystroke added.
+fn finish_one(job: Job, toolkit: [Keystroke], trails: [Trail]) -> List<Keystroke>? {
+  claim every length: Size {
+    if are_trails(job, toolkit, trails, length) and result is some(route) {
+      is_direct(job, toolkit, route) and job.is_done_by(route) and route.size == length + 1
+    }
+  }
+
+  for trail in trails {
+    // An edit removes the selection and types at most one letter, so most trails are far off.
+    end = trail.end
+    missing = job.target.size - (end.text.size - (end.to() - end.from()))
+    if missing > 1 or (missing < 0 and end.has_selection()) { continue }
+    for key in direct_keys(job, toolkit, end) {
+      if not key.is_travel() and end.after(key).text == job.target { return trail.route + [key] }
+    }
   }
 
   none
