@@ -13,7 +13,7 @@ import ./memos
 import ./slips { Draft, Slip }
 
 // `partners` are the other shortcuts that the saving depends on, and that she doesn't use yet.
-pub data Drill { job: Job, saving: Size, partners: List<Shortcut> }
+pub data Drill { job: Job, keystrokes: Size, saving: Size, partners: List<Shortcut> }
 
 // Once she knows this many shortcuts, she has to find her own way to some of the changes.
 const shortcuts_to_roam = 4
@@ -34,7 +34,7 @@ pub fn drill_for(
   claim every job in jobs { (saving_in(job, shortcut, keys) else 0) <= result.saving }
   claim every job in jobs {
     if saving_in(job, shortcut, keys) == result.saving and is_short(job, keys) {
-      is_short(result.job, keys)
+      result.keystrokes <= 6
     }
   }
 
@@ -51,6 +51,7 @@ spec fn is_as_promised(drill: Drill, shortcut: Shortcut, known: [Keystroke]) -> 
   lesson = Lesson { shortcut, saving: drill.saving }
   any route: List<Keystroke> {
     drill.job.is_done_by(route)
+      and route.size == drill.keystrokes
       and needs_at_least(drill.job, full_toolkit(known), route.size)
       and names_its_keys(route, shortcut, drill.partners, known)
       and if drill.saving > 0 {
@@ -112,7 +113,7 @@ fn best_of(jobs: [Job], shortcut: Shortcut, known: [Keystroke]) -> Drill? {
   claim if result is some(best) {
     every job in jobs {
       if saving_in(job, shortcut, known) == best.saving and is_short(job, known) {
-        is_short(best.job, known)
+        best.keystrokes <= 6
       }
     }
   }
@@ -120,45 +121,92 @@ fn best_of(jobs: [Job], shortcut: Shortcut, known: [Keystroke]) -> Drill? {
   claim if result is some(best) { is_as_promised(best, shortcut, known) }
 
   // Confirming is slow, and never raises a saving, so the most promising job is tried first.
-  var prospects = jobs.filter_map(job => prospect_of(job, shortcut, known))
-  prospects.sort_by(prospect => (-prospect.lesson.saving, not prospect.is_short()))
+  prospects = ranked_prospects(jobs, shortcut, known)
+  var best: Drill? = none
+  for at, prospect in prospects {
+    invariant (best is none) == (at == 0)
+    invariant if best is some(drill) { is_as_promised(drill, shortcut, known) }
+    invariant if best is some(drill) {
+      jobs.has(drill.job) and saving_in(drill.job, shortcut, known) == drill.saving
+    }
 
-  var best: Prospect? = none
-  for prospect in prospects {
-    if best is some(leader) and not prospect.beats(leader) { continue }
-    lesson = confirmed(prospect.lesson, prospect.job, known, prospect.route)
-    checked = Prospect { ..prospect, lesson }
-    if best is some(leader) and not checked.beats(leader) { continue }
-    best = checked
+    invariant every tried in prospects[..at] {
+      if saving_in(tried.job, shortcut, known) is some(measured) {
+        best is some(drill) and drill.rank() <= rank_of(measured, tried.route.size)
+      }
+    }
+
+    Prospect { job, route, estimated } = prospect
+    if best is some(drill) and drill.rank() <= rank_of(estimated.saving, route.size) { continue }
+    saving = confirmed(estimated, job, known, route).saving
+    if best is some(drill) and drill.rank() <= rank_of(saving, route.size) { continue }
+    best = Drill {
+      job,
+      keystrokes: route.size,
+      saving,
+      partners: partners_in(route, shortcut, known),
+    }
   }
 
-  Prospect { job, route, lesson } = try best
-  Drill { job, saving: lesson.saving, partners: partners_in(route, shortcut, known) }
+  prove every job in jobs {
+    if saving_in(job, shortcut, known) is not none { best is not none }
+  }
+
+  prove if best is not none {
+    any job in jobs { saving_in(job, shortcut, known) is not none }
+  }
+
+  best
 }
 
-// A drafted job, with the route that would be suggested and what the shortcut saves in it.
-type Prospect { job: Job, route: List<Keystroke>, lesson: Lesson }
+// The job with the lowest rank is the best.
+fn rank_of(saving: Size, keystrokes: Size) -> (Int, Bool) {
+  (-saving, keystrokes > longest_short_job)
+}
+
+fn Drill.rank(self) -> (Int, Bool) { rank_of(@saving, @keystrokes) }
+
+// A drafted job, with the route that would be suggested and what the shortcut seems to save in it.
+type Prospect { job: Job, route: List<Keystroke>, estimated: Lesson }
 
 fn prospect_of(job: Job, shortcut: Shortcut, known: [Keystroke]) -> Prospect? {
   route = try suggest(job, known, max_letters)
-  Prospect { job, route, lesson: estimate(shortcut, job, known, route, max_letters) }
+  Prospect { job, route, estimated: estimate(shortcut, job, known, route, max_letters) }
 }
 
-fn Prospect.is_short(self) -> Bool { @route.size <= longest_short_job }
+// Those of equal rank stay in the order that they were drafted.
+fn ranked_prospects(jobs: [Job], shortcut: Shortcut, known: [Keystroke]) -> List<Prospect> {
+  claim every prospect in result {
+    jobs.has(prospect.job) and prospect_of(prospect.job, shortcut, known) == prospect
+  }
 
-fn Prospect.beats(self, other: Prospect) -> Bool {
-  (@lesson.saving, @is_short()) > (other.lesson.saving, other.is_short())
+  claim every job in jobs {
+    if prospect_of(job, shortcut, known) is some(prospect) { result.has(prospect) }
+  }
+
+  var prospects = List<Prospect>()
+  for at, job in jobs {
+    invariant every done in jobs[..at] {
+      if prospect_of(done, shortcut, known) is some(prospect) { prospects.has(prospect) }
+    }
+
+    if prospect_of(job, shortcut, known) is some(prospect) { prospects.push(prospect) }
+  }
+
+  prospects.sort_by(prospect => rank_of(prospect.estimated.saving, prospect.route.size))
+  prospects
 }
 
 // This is 0 unless a review would recommend the shortcut to someone who used all that she knows,
 // and none if there's no route to suggest.
 fn saving_in(job: Job, shortcut: Shortcut, known: [Keystroke]) -> Size? {
-  route = try suggest(job, known, max_letters)
-  confirmed(estimate(shortcut, job, known, route, max_letters), job, known, route).saving
+  prospect = try prospect_of(job, shortcut, known)
+  confirmed(prospect.estimated, job, known, prospect.route).saving
 }
 
+// Whether a job takes up to six keystrokes by a direct route.
 spec fn is_short(job: Job, known: [Keystroke]) -> Bool {
-  suggest(job, known, max_letters) is some(route) and route.size <= 6
+  not needs_at_least(job, full_toolkit(known), 7)
 }
 
 // Where the caret begins.

@@ -120,6 +120,11 @@ pub fn Review.of(attempt: Attempt) -> Review? {
 
 // The shortcuts that she pressed, but that made no difference.
 pub fn Review.wasted(self) -> List<Shortcut> {
+  claim every shortcut: Shortcut {
+    result.has(shortcut)
+      == (@keys.has(shortcut.keystroke) and not made_a_difference(shortcut, @job, @keys))
+  }
+
   shortcuts_in(@keys).filter(shortcut => not @used.has(shortcut))
 }
 
