@@ -34,7 +34,7 @@ These hold for every job and every sequence of keystrokes. They're in [review.st
 | **Any keys that produce exactly the target text complete the job,** and no others do. | |
 | **A suggested route produces that same text, in fewer keystrokes than you used.** | |
 | **A shortcut is never counted as overlooked where it would have saved nothing.** You didn't press it, the suggestion does, and every way of doing without it is longer, however roundabout. | Where the suggestion has over six keystrokes, it only covers direct routes, your own, and every route of up to six. It leaves out routes that paste, except your own. |
-| A shortcut counts as used just if you pressed it and it made a difference. | Every other key is proved to be replayed, in order, but which Undos are left out is only tested. |
+| A shortcut counts as used just if you pressed it and it made a difference. | It's proved that your keys are replayed in order, less that shortcut. Which Undos are left out too is only tested. |
 | A shortcut that you didn't press always gets its lesson, unless some way of doing without it is as short as the suggestion. | There are no lessons if nothing is suggested. |
 | A saving is exactly how much longer the best way of doing without the shortcut is, among direct routes and your own. | |
 | No direct route of letters, plain keys, the 17 shortcuts and your own keys is shorter than the suggested one, or than yours when nothing is suggested. | An indirect one may be, and so may one with a Mac's ⌘+⌫ or ⌘+fn ⌫. |
@@ -71,7 +71,7 @@ All of the proofs take the editor as it is, and say nothing about how long a sea
 - The editor copies no one program. ↑ on the first line and ↓ on the last do nothing. Apart from ← and →, a move leaves a selection from its caret. Shift+Delete deletes without cutting, and Insert, Page Up, Page Down, Ctrl+↑, Ctrl+↓ and a Mac's Ctrl keys aren't editing keys.
 - The mouse doesn't move the caret. Cut, copy, paste, Undo and Redo work and are counted, but are never suggested. The clipboard is the editor's own, and the editor holds up to 1,000 characters.
 - The arrows, Backspace, Delete, Shift+← and Shift+→ are plain keys, and not shortcuts.
-- A trick that spoils the text and mends it doesn't lower a saving, unless you used it. But one that's as short as the suggestion makes the saving 0, so the shortcut isn't overlooked.
+- A trick that spoils the text and mends it doesn't lower a saving, unless you used it. But one that's as short as the suggestion makes the saving 0, so the shortcut isn't overlooked, within the limit of six that's given above.
 - A shortcut that only helps along with another that you missed is overlooked, since it does save keystrokes in the route that you're shown.
 - Each overlooked shortcut is valued with the help of the others in its route, so their savings needn't add up to the difference between the routes.
 - Only your first finish of a job counts. Starting over before then is free, and changing keyboards starts the job over. After it, changing keyboards goes on to the next job, even during a second go.

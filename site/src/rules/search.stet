@@ -26,6 +26,8 @@ export fn shortest_route(job: Job, toolkit: [Keystroke], limit: Size) -> List<Ke
     invariant seen.start == job.start and are_trails(job, toolkit, frontier, length)
     invariant is_explored(job, toolkit, seen, frontier)
     invariant has_every_end(job, toolkit, seen, length)
+
+    // No shorter direct route does the job, so the first that's found is a shortest.
     invariant needs_at_least(job, toolkit, length)
 
     if frontier.first_where(trail => trail.end.text == job.target) is some(trail) {
