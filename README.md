@@ -15,6 +15,20 @@ Make the change with the keyboard. Red text has to go, and a green flag shows wh
 
 **Your shortcuts** shows how you're doing with each of the 17, and sets a job for any that you choose. There are Windows and Mac keys, and the keyboard on the screen can be tapped. Progress is kept in your browser.
 
+## Proofreads
+
+A *proofread* is a memo with three slips, of different kinds and on different lines, and no hint. The caret begins at the top, and you may go in any order.
+
+- **When.** Jobs 5, 10, 15 and so on are proofreads if four or more shortcuts are in use when the job before ends, unless that was a proofread too. "Proofread a memo" sets one at any time, and "Practice" always sets a single change. A proofread is no shortcut's turn, and any of the 17 may have the job after it.
+- **Which.** Proofreads go through all 16 memos before one comes back, with different slips. A reload or a change of keyboards keeps the memo and its slips.
+- **A correction is *made*** while its right line stands whole as one of the text's lines. The job ends only when the whole text is right.
+- ***Your order*** is the order in which the corrections were made for good. In a tie, the upper line goes first.
+- **The suggestion keeps your order.** Here a direct route makes each correction in turn, by a direct route from where the last left the caret. The suggestion is a shortest one, taken as a whole.
+- **A shortcut is overlooked only if it saves three keystrokes or more** in the whole proofread.
+- **The verdict lists the corrections in your order.** Each has the keystrokes from just after the one before was made for good until it was, and the last also has any that follow.
+
+A proofread counts as one job, and the other rules below apply to it too.
+
 ## The rules that it keeps
 
 A *direct route* travels to the change, by any moves and selections, and makes all of it there. The page suggests only those, and [direct.stet](site/src/rules/direct.stet) defines them exactly. To *do without* a shortcut is to finish with letters, plain keys, any keys that you pressed, and the suggestion's other keys.
