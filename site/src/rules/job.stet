@@ -1,11 +1,20 @@
 // An editing job, and someone's attempt at it.
 import ./blanks { is_blank }
 import ./buffer { Buffer }
+import ./correction { Correction }
 import ./editor { Editor, played }
 import ./keys { Keystroke }
 
-pub data Job { instruction: Text, subject: Text, start: Buffer, target: List<Char> }
-  where not start.text.any(is_blank)
+pub data Job {
+  instruction: Text,
+  subject: Text,
+  start: Buffer,
+  target: List<Char>,
+  // A single change has none.
+  corrections: List<Correction> = [],
+} where not start.text.any(is_blank) and corrections.all(it => it.is_made_in(target))
+
+pub fn Job.is_proofread(self) -> Bool { not @corrections.is_empty() }
 
 // Whether these keys produce exactly the target text.
 pub spec fn Job.is_done_by(self, route: [Keystroke]) -> Bool {
@@ -29,6 +38,10 @@ pub fn Attempt.is_done(self) -> Bool {
   claim result == @job.is_done_by(@keys)
 
   @editor.buffer.text == @job.target
+}
+
+pub fn Attempt.corrections_made(self) -> Int {
+  @job.corrections.count(correction => correction.is_made_in(@editor.buffer.text))
 }
 
 // A finished attempt takes no more keys, so one that's still held down can't spoil it.
