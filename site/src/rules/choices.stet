@@ -1,17 +1,17 @@
 // Lists the keys that the search tries next.
 import ./buffer { Buffer }
 import ./direct { is_direct_step }
-import ./job { Job }
 import ./keys { Keystroke }
+import ./leg { Leg }
 
-pub fn direct_keys(job: Job, toolkit: [Keystroke], buffer: Buffer) -> List<Keystroke> {
+pub fn direct_keys(leg: Leg, toolkit: [Keystroke], buffer: Buffer) -> List<Keystroke> {
   claim never panics
   claim terminates
   claim every key in result { key is not :cut_text | :paste | :undo | :redo }
-  claim every key: Keystroke { result.has(key) == is_direct_step(job, toolkit, buffer, key) }
+  claim every key: Keystroke { result.has(key) == is_direct_step(leg, toolkit, buffer, key) }
 
-  spot = survey(buffer, job.target)
-  is_traveling = buffer.text == job.start.text
+  spot = survey(buffer, leg.to)
+  is_traveling = buffer.text == leg.from
   var keys = toolkit.filter(key => match key {
     :move(_) | :select(_) | :select_all => is_traveling
     :erase(:left | :word_left | :line_start | :up | :top) => spot.may_erase_behind
@@ -19,8 +19,9 @@ pub fn direct_keys(job: Job, toolkit: [Keystroke], buffer: Buffer) -> List<Keyst
     else => false
   })
 
-  if spot.may_type and job.target.get(buffer.from()) is some(letter) { keys.push(:letter(letter)) }
-  keys
+  if spot.may_type and leg.to.get(buffer.from()) is some(letter) { keys.push(:letter(letter)) }
+  if leg.earlier.is_empty() and leg.later.is_empty() { return keys }
+  keys.filter(key => key.is_travel() or leg.is_in_turn(buffer.after(key).text))
 }
 
 type Spot { may_erase_behind: Bool, may_erase_ahead: Bool, may_type: Bool }

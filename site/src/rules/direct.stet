@@ -1,11 +1,13 @@
 // Defines a direct route, which travels to the change and then makes all of it there. It may travel
 // any way at all, but it never erases on a side that's already right, or types a wrong letter.
+// In a proofread it makes each correction that way in turn, and none out of turn.
 //
 // Only claims use these definitions. The search has its own code, in choices.stet.
 import ./buffer { Buffer }
 import ./editor { played }
 import ./job { Job }
 import ./keys { Keystroke }
+import ./leg { Leg, legs_of, next_leg }
 import ./toolkit { is_made_of }
 
 // Whether every direct route that does the job with this toolkit has at least `count` keystrokes.
@@ -28,26 +30,36 @@ pub spec fn is_direct(job: Job, toolkit: [Keystroke], route: [Keystroke]) -> Boo
 
   last = route.last() else return true
   before = route[..route.size - 1]
+  leg = legs_of(job)[leg_reached(job, route)]
   is_direct(job, toolkit, before)
-    and is_direct_step(job, toolkit, played(job.start, before).buffer, last)
+    and is_direct_step(leg, toolkit, played(job.start, before).buffer, last)
 }
 
-pub spec fn is_direct_step(job: Job, toolkit: [Keystroke], buffer: Buffer, key: Keystroke) -> Bool {
+// The number of the leg that a route's last keystroke belongs to.
+pub spec fn leg_reached(job: Job, route: [Keystroke]) -> Size {
+  claim result < legs_of(job).size
+
+  if route.is_empty() { return 0 }
+  before = route[..route.size - 1]
+  next_leg(legs_of(job), leg_reached(job, before), played(job.start, before).buffer.text)
+}
+
+pub spec fn is_direct_step(leg: Leg, toolkit: [Keystroke], buffer: Buffer, key: Keystroke) -> Bool {
   opaque
-  is_right_behind = buffer.from() <= right_head(buffer.text, job.target)
-  is_right_ahead = buffer.to() >= buffer.text.size - right_tail(buffer.text, job.target)
-  match key {
-    :move(_) | :select(_) | :select_all => toolkit.has(key) and buffer.text == job.start.text
+  is_right_behind = buffer.from() <= right_head(buffer.text, leg.to)
+  is_right_ahead = buffer.to() >= buffer.text.size - right_tail(buffer.text, leg.to)
+  leg.is_in_turn(buffer.after(key).text) and match key {
+    :move(_) | :select(_) | :select_all => toolkit.has(key) and buffer.text == leg.from
     :erase(motion) => toolkit.has(key)
-      and is_at_change(buffer, job.target)
+      and is_at_change(buffer, leg.to)
       and (buffer.has_selection()
-        or (is_right_behind and is_right_ahead and buffer.text.size > job.target.size)
+        or (is_right_behind and is_right_ahead and buffer.text.size > leg.to.size)
         or (motion is :left | :word_left | :line_start | :up | :top and not is_right_behind)
         or (motion is :right | :word_right | :line_end | :down | :bottom and not is_right_ahead))
-    :letter(letter) => is_at_change(buffer, job.target)
+    :letter(letter) => is_at_change(buffer, leg.to)
       and is_right_behind
-      and job.target.get(buffer.from()) == letter
-      and (buffer.has_selection() or (is_right_ahead and buffer.text.size < job.target.size))
+      and leg.to.get(buffer.from()) == letter
+      and (buffer.has_selection() or (is_right_ahead and buffer.text.size < leg.to.size))
     :cut_text | :copy_text | :paste | :undo | :redo => false
   }
 }
@@ -72,22 +84,24 @@ pub proof fn one_edit_is_direct(
   travel: [Keystroke],
   last: Keystroke,
 ) {
-  require job.start.text != job.target and job.is_done_by(travel + [last])
+  require not job.is_proofread() and job.start.text != job.target
+  require job.is_done_by(travel + [last])
   require every key in travel { key.is_travel() and toolkit.has(key) }
   require last is :letter(_) or (last is :erase(_) and toolkit.has(last))
   claim is_direct(job, toolkit, travel + [last])
 
   travel_is_direct(job, toolkit, travel)
-  last_edit_is_direct(job, toolkit, played(job.start, travel).buffer, last)
+  last_edit_is_direct(legs_of(job)[0], toolkit, played(job.start, travel).buffer, last)
 }
 
 proof fn travel_is_direct(job: Job, toolkit: [Keystroke], travel: [Keystroke]) {
+  require not job.is_proofread()
   require every key in travel { key.is_travel() and toolkit.has(key) }
   claim is_direct(job, toolkit, travel) and played(job.start, travel).buffer.text == job.start.text
 }
 
-proof fn last_edit_is_direct(job: Job, toolkit: [Keystroke], buffer: Buffer, last: Keystroke) {
-  require buffer.text != job.target and buffer.after(last).text == job.target
+proof fn last_edit_is_direct(leg: Leg, toolkit: [Keystroke], buffer: Buffer, last: Keystroke) {
+  require buffer.text != leg.to and buffer.after(last).text == leg.to and leg.is_in_turn(leg.to)
   require last is :letter(_) or (last is :erase(_) and toolkit.has(last))
-  claim is_direct_step(job, toolkit, buffer, last)
+  claim is_direct_step(leg, toolkit, buffer, last)
 }

@@ -1,16 +1,17 @@
 // A breadth-first search for the shortest direct route through a job.
 import ./buffer { Buffer }
 import ./choices { direct_keys }
-import ./direct { is_direct, is_direct_step, needs_at_least }
+import ./direct { is_direct, is_direct_step, leg_reached, needs_at_least }
 import ./editor { played }
 import ./job { Job }
 import ./keys { Keystroke }
+import ./leg { Leg, legs_of, next_leg }
 import ./seen { Seen }
 
 part search_proof
 
-// A route, and the buffer that it leads to.
-type Trail { route: List<Keystroke>, end: Buffer }
+// A route, the number of the leg that it has reached, and the buffer that it leads to.
+type Trail { route: List<Keystroke>, leg: Size, end: Buffer }
 
 // Returns none unless there's a route of fewer than `limit` keystrokes.
 export fn shortest_route(job: Job, toolkit: [Keystroke], limit: Size) -> List<Keystroke>? {
@@ -20,10 +21,10 @@ export fn shortest_route(job: Job, toolkit: [Keystroke], limit: Size) -> List<Ke
 
   claim needs_at_least(job, toolkit, result?.size else limit)
 
-  var seen = Seen(job.start)
-  var frontier: List<Trail> = [Trail { route: [], end: job.start }]
+  var seen = Seen(job)
+  var frontier: List<Trail> = [Trail { route: [], leg: 0, end: job.start }]
   for length in 0..limit {
-    invariant seen.start == job.start and are_trails(job, toolkit, frontier, length)
+    invariant seen.is_for(job) and are_trails(job, toolkit, frontier, length)
     invariant is_explored(job, toolkit, seen, frontier)
     invariant has_every_end(job, toolkit, seen, length)
 
@@ -35,13 +36,15 @@ export fn shortest_route(job: Job, toolkit: [Keystroke], limit: Size) -> List<Ke
     }
 
     // So no route of this length does the job either.
-    prove every buffer: Buffer {
-      if seen.has(buffer) { buffer.text != job.target }
+    prove every leg: Size {
+      every buffer: Buffer {
+        if seen.has(leg, buffer) { buffer.text != job.target }
+      }
     }
 
     // Extending is the slow part, so it's left out when its trails won't be followed any further.
     if length + 1 == limit { break }
-    if finish_one(job, toolkit, frontier) is some(route) { return route }
+    if finish_one(job, seen.legs, toolkit, frontier) is some(route) { return route }
     frontier = extend(job, toolkit, frontier, edit seen)
   }
 
@@ -49,7 +52,8 @@ export fn shortest_route(job: Job, toolkit: [Keystroke], limit: Size) -> List<Ke
 }
 
 // The first of these trails that one more keystroke finishes, with that keystroke added.
-fn finish_one(job: Job, toolkit: [Keystroke], trails: [Trail]) -> List<Keystroke>? {
+fn finish_one(job: Job, legs: [Leg], toolkit: [Keystroke], trails: [Trail]) -> List<Keystroke>? {
+  proved require legs == legs_of(job)
   claim every length: Size {
     if are_trails(job, toolkit, trails, length) and result is some(route) {
       is_direct(job, toolkit, route) and job.is_done_by(route) and route.size == length + 1
@@ -61,7 +65,7 @@ fn finish_one(job: Job, toolkit: [Keystroke], trails: [Trail]) -> List<Keystroke
     end = trail.end
     missing = job.target.size - (end.text.size - (end.to() - end.from()))
     if missing > 1 or (missing < 0 and end.has_selection()) { continue }
-    for key in direct_keys(job, toolkit, end) {
+    for key in direct_keys(legs[next_leg(legs, trail.leg, end.text)], toolkit, end) {
       if not key.is_travel() and end.after(key).text == job.target { return trail.route + [key] }
     }
   }
@@ -71,22 +75,15 @@ fn finish_one(job: Job, toolkit: [Keystroke], trails: [Trail]) -> List<Keystroke
 
 // Adds one keystroke to these trails in every way that leads somewhere new.
 fn extend(job: Job, toolkit: [Keystroke], trails: [Trail], edit seen: Seen) -> List<Trail> {
-  proved require seen.start == job.start
+  proved require seen.is_for(job)
   proved require every trail in trails { trail.end.keyboard == job.start.keyboard }
-  claim seen.start == job.start
+  claim seen.is_for(job)
   claim every length: Size {
     if are_trails(job, toolkit, trails, length) { are_trails(job, toolkit, result, length + 1) }
   }
 
-  claim every buffer: Buffer {
-    if (old seen).has(buffer) { seen.has(buffer) }
-  }
-
-  claim every buffer: Buffer {
-    if seen.has(buffer) { (old seen).has(buffer) or ends_at(result, buffer) }
-  }
-
-  claim every trail in trails { is_expanded(job, toolkit, seen, trail.end) }
+  claim has_grown_by(old seen, seen, result)
+  claim every trail in trails { is_expanded(job, toolkit, seen, trail.leg, trail.end) }
 
   var longer = List<Trail>()
   for trail in trails { longer.append(branches(job, toolkit, trail, edit seen)) }
@@ -95,34 +92,25 @@ fn extend(job: Job, toolkit: [Keystroke], trails: [Trail], edit seen: Seen) -> L
 }
 
 fn branches(job: Job, toolkit: [Keystroke], trail: Trail, edit seen: Seen) -> List<Trail> {
-  proved require seen.start == job.start and trail.end.keyboard == job.start.keyboard
-  claim seen.start == job.start
-  claim if is_direct(job, toolkit, trail.route)
-      and played(job.start, trail.route).buffer == trail.end {
-    are_trails(job, toolkit, result, trail.route.size + 1)
-  }
+  proved require seen.is_for(job) and trail.end.keyboard == job.start.keyboard
+  claim seen.is_for(job)
+  claim if is_trail(job, toolkit, trail) { are_trails(job, toolkit, result, trail.route.size + 1) }
 
-  claim every buffer: Buffer {
-    if (old seen).has(buffer) { seen.has(buffer) }
-  }
-
-  claim every buffer: Buffer {
-    if seen.has(buffer) { (old seen).has(buffer) or ends_at(result, buffer) }
-  }
-
-  claim is_expanded(job, toolkit, seen, trail.end)
+  claim has_grown_by(old seen, seen, result)
+  claim is_expanded(job, toolkit, seen, trail.leg, trail.end)
 
   var found = List<Trail>()
-  choices = direct_keys(job, toolkit, trail.end)
+  leg = next_leg(seen.legs, trail.leg, trail.end.text)
+  choices = direct_keys(seen.legs[leg], toolkit, trail.end)
   for at, key in choices {
-    invariant every tried in choices[..at] { seen.has(trail.end.after(tried)) }
+    invariant every tried in choices[..at] { seen.has(leg, trail.end.after(tried)) }
 
-    if seen.follow(trail.end, key) is some(end) {
+    if seen.follow(leg, trail.end, key) is some(end) {
       var route = List<Keystroke>()
       route.reserve(trail.route.size + 1)
       route.extend(trail.route)
       route.push(key)
-      found.push(Trail { route, end })
+      found.push(Trail { route, leg, end })
     }
   }
 

@@ -1,4 +1,4 @@
-import ./helpers { held, job_of }
+import ./helpers { held, job_of, printer_proofread, proofread_of }
 import ./keys { typing }
 import ./shortcut { Shortcut, keystrokes_of, plain_keys }
 import ./toolkit { toolkit_of }
@@ -37,4 +37,33 @@ test "a route has to beat the limit, and not just match it" {
   job = job_of("|ab", "ab.")
   expect shortest_route(job, plain_keys, 4)?.size == 3
   expect shortest_route(job, plain_keys, each(0, 3)) is none
+}
+
+fn in_order(job: Job, positions: [Int]) -> Job {
+  Job { ..job, corrections: positions.map(at => copy job.corrections[at]) }
+}
+
+test "a proofread's shortest route depends on the order of its corrections" {
+  toolkit = toolkit_of(keystrokes_of(Shortcut.all))
+  expect shortest_route(printer_proofread(), toolkit, 100)?.size == 12
+  expect shortest_route(in_order(printer_proofread(), [2, 1, 0]), toolkit, 100)?.size == 9
+}
+
+test "a route is shortest as a whole, even if that means a longer way to one correction" {
+  // Making each correction as soon as it can be made takes 17.
+  job = proofread_of("a b xy\ncd, x, y, z\n xye fghij", "a b\ncd\ne fghij")
+  toolkit = toolkit_of([:select(:word_left), :select(:bottom)])
+  expect shortest_route(in_order(job, [2, 1, 0]), toolkit, 100)?.size == 16
+}
+
+test "two corrections that touch are still made one at a time" {
+  // →, Shift+↓ and Enter would make both.
+  job = proofread_of("ax\nyb", "a\nb")
+  expect shortest_route(job, toolkit_of([:select(:down)]), 100)
+    == [:move(:right), :erase(:right), :move(:right), :erase(:right)]
+}
+
+test "a route never unmakes a correction, even where retyping it would save a keystroke" {
+  job = proofread_of(" xya b\n, x, y, zcd\nxe fghij", "a b\ncd\ne fghij")
+  expect shortest_route(in_order(job, [2, 0, 1]), toolkit_of([:select(:up)]), 100)?.size == 15
 }
