@@ -10,18 +10,23 @@ import ./toolkit { all_but, full_toolkit }
 // Routes of every kind are only tried up to this many keystrokes, or she'd be kept waiting.
 const exhaustive_reach = 6
 
+// In a proofread, a lucky landing often saves one or two.
+pub fn least_saving(job: Job) -> Size {
+  if job.is_proofread() { 3 } else { 1 }
+}
+
 pub data Lesson { key shortcut: Shortcut, saving: Size }
 pub data Advice { route: List<Keystroke>, lessons: List<Lesson> }
 
 // A lesson is fair if its shortcut really earns its saving. With every other key that she pressed
-// or that the route uses, no route of up to six keystrokes is as short, and a direct one takes that
-// many more.
+// or that the route uses, no route of up to six keystrokes comes within the least saving of it, and
+// a direct one takes that many more.
 pub spec fn is_fair(lesson: Lesson, job: Job, pressed: [Keystroke], route: [Keystroke]) -> Bool {
   others = all_but(lesson.shortcut, pressed, route)
-  lesson.saving > 0
+  lesson.saving >= least_saving(job)
     and route.has(lesson.shortcut.keystroke)
     and not pressed.has(lesson.shortcut.keystroke)
-    and not has_solution(job, others, min(route.size, 6))
+    and not has_solution(job, others, min(route.size + least_saving(job) - 1, 6))
     and needs_at_least(job, others, route.size + lesson.saving)
 }
 
@@ -44,10 +49,13 @@ pub spec fn is_settled(
   job: Job,
   pressed: [Keystroke],
   route: [Keystroke],
+  to_beat: Int,
   lessons: [Lesson],
 ) -> Bool {
+  too_close = route.size + least_saving(job) - 1
   pressed.has(shortcut.keystroke)
-    or has_solution(job, all_but(shortcut, pressed, route), route.size)
+    or to_beat <= too_close
+    or has_solution(job, all_but(shortcut, pressed, route), too_close)
     or any lesson in lessons { lesson.shortcut == shortcut }
 }
 
@@ -67,7 +75,7 @@ pub fn advise(job: Job, pressed: [Keystroke], to_beat: Size) -> Advice? {
   claim if result is some(advice) {
     every shortcut: Shortcut {
       if advice.route.has(shortcut.keystroke) {
-        is_settled(shortcut, job, pressed, advice.route, advice.lessons)
+        is_settled(shortcut, job, pressed, advice.route, to_beat, advice.lessons)
       }
     }
   }
@@ -76,14 +84,14 @@ pub fn advise(job: Job, pressed: [Keystroke], to_beat: Size) -> Advice? {
   var lessons = List<Lesson>()
   shortcuts = shortcuts_in(route)
   for at, shortcut in shortcuts {
-    invariant every done in shortcuts[..at] { is_settled(done, job, pressed, route, lessons) }
+    invariant every done in shortcuts[..at] { is_settled(done, job, pressed, route, to_beat, lessons) }
 
     lesson = confirmed(estimate(shortcut, job, pressed, route, to_beat), job, pressed, route)
     if lesson.saving > 0 { lessons.push(lesson) }
   }
 
   lessons.sort_by(lesson => -lesson.saving)
-  prove every shortcut in shortcuts { is_settled(shortcut, job, pressed, route, lessons) }
+  prove every shortcut in shortcuts { is_settled(shortcut, job, pressed, route, to_beat, lessons) }
   Advice { route, lessons }
 }
 
@@ -130,14 +138,16 @@ pub fn estimate(
   Lesson { shortcut, saving: max(without - route.size, 0) }
 }
 
-// An estimate stands, unless an indirect route does without its shortcut and is no longer.
+// An estimate stands, unless it's too small, or an indirect route does nearly as well without its
+// shortcut. In a single change, that route has to be no longer.
 pub fn confirmed(estimated: Lesson, job: Job, pressed: [Keystroke], route: [Keystroke]) -> Lesson {
   spec toolkit = all_but(estimated.shortcut, pressed, route)
-  spec has_rival = has_solution(job, toolkit, min(route.size, exhaustive_reach))
-  claim result == Lesson { ..estimated, saving: if has_rival { 0 } else { estimated.saving } }
+  spec reach = min(route.size + least_saving(job) - 1, exhaustive_reach)
+  spec stands = estimated.saving >= least_saving(job) and not has_solution(job, toolkit, reach)
+  claim result == Lesson { ..estimated, saving: if stands { estimated.saving } else { 0 } }
 
   others = all_but(estimated.shortcut, pressed, route)
-  budget = u8(min(route.size, exhaustive_reach))
-  is_needless = estimated.saving == 0 or can_be_done(job, others, budget)
+  budget = u8(min(route.size + least_saving(job) - 1, exhaustive_reach))
+  is_needless = estimated.saving < least_saving(job) or can_be_done(job, others, budget)
   if is_needless { Lesson { ..estimated, saving: 0 } } else { estimated }
 }

@@ -1,21 +1,24 @@
 // The verdict on a finished job. Only this file can make one, and the page shows and counts no
 // other.
 import ./advice { Advice, Lesson, advise, is_fair }
+import ./correction { Correction }
 import ./credit { made_a_difference }
 import ./direct { has_direct_route, needs_at_least }
 import ./exhaustive { is_solution }
 import ./job { Attempt, Job }
 import ./keys { Keystroke }
+import ./order { in_order_of, keeps_order, spent_on_each }
 import ./shortcut { Shortcut, plain_keys, shortcuts_in }
 import ./toolkit { all_but, full_toolkit }
 
 pub type Review {
+  // A proofread's corrections are listed in her order, so that's the order of every direct route.
   pub readonly job: Job,
   pub readonly keys: List<Keystroke>,
   pub readonly advice: Advice?,
   pub readonly used: List<Shortcut>,
 }
-  claim @job.is_done_by(@keys)
+  claim @job.is_done_by(@keys) and keeps_order(@job, @keys)
   // A shortcut counts as used just if she pressed it and it made a difference.
   claim every shortcut: Shortcut {
     @used.has(shortcut) == made_a_difference(shortcut, @job, @keys)
@@ -24,6 +27,8 @@ pub type Review {
   claim if @advice is some(advice) {
     @job.is_done_by(advice.route) and advice.route.size < @keys.size
   }
+  // It makes a proofread's corrections in her order.
+  claim if @advice is some(advice) { keeps_order(@job, advice.route) }
   // A shortcut is never counted as overlooked where it would have saved nothing. Beyond six
   // keystrokes, only direct routes and her own are ruled out, by the claims on savings below.
   claim if @advice is some(advice) {
@@ -36,14 +41,26 @@ pub type Review {
       }
     }
   }
-  // A shortcut that she didn't press always gets its lesson, unless it would have saved nothing.
+  // In a proofread, doing without it has to cost three keystrokes or more, within the same limit.
+  claim if @job.is_proofread() and @advice is some(advice) {
+    every lesson in advice.lessons {
+      lesson.saving >= 3 and every rival: List<Keystroke> {
+        if does_without(rival, lesson.shortcut, @job, @keys, advice.route)
+            and not rival.has(:paste) {
+          rival.size > 6 or rival.size >= advice.route.size + 3
+        }
+      }
+    }
+  }
+  // A shortcut that she didn't press always gets its lesson, unless it would have saved nothing, or
+  // less than three in a proofread.
   claim if @advice is some(advice) {
     every shortcut: Shortcut {
       @keys.has(shortcut.keystroke)
         or (any lesson in advice.lessons { lesson.shortcut == shortcut })
         or any rival: List<Keystroke> {
           does_without(rival, shortcut, @job, @keys, advice.route)
-            and rival.size <= advice.route.size
+            and rival.size <= advice.route.size + if @job.is_proofread() { 2 } else { 0 }
         }
     }
   }
@@ -110,12 +127,17 @@ spec fn is_best_way(count: Int, job: Job, toolkit: [Keystroke], hers: [Keystroke
 pub fn Review.of(attempt: Attempt) -> Review? {
   // Any keys that produce exactly the target text complete the job, and no others do.
   claim (result is not none) == attempt.job.is_done_by(attempt.keys)
-  claim if result is some(review) { review.job == attempt.job and review.keys == attempt.keys }
+  claim if result is some(review) {
+    review.keys == attempt.keys
+      and review.job == Job { ..attempt.job, corrections: review.job.corrections }
+      and is_permutation(review.job.corrections, attempt.job.corrections)
+  }
 
   if not attempt.is_done() { return none }
-  advice = advise(attempt.job, attempt.keys, attempt.keys.size)
-  used = Shortcut.all.filter(shortcut => made_a_difference(shortcut, attempt.job, attempt.keys))
-  Review { job: attempt.job, keys: attempt.keys, advice, used }
+  job = in_order_of(attempt.job, attempt.keys)
+  advice = advise(job, attempt.keys, attempt.keys.size)
+  used = Shortcut.all.filter(shortcut => made_a_difference(shortcut, job, attempt.keys))
+  Review { job, keys: attempt.keys, advice, used }
 }
 
 // The shortcuts that she pressed, but that made no difference.
@@ -132,3 +154,27 @@ pub fn Review.wasted(self) -> List<Shortcut> {
 pub fn Review.lessons(self) -> List<Lesson> { @advice?.lessons else [] }
 
 pub fn Review.fewest_keystrokes(self) -> Size { @advice?.route.size else @keys.size }
+
+// The keystrokes that she spent on a correction, and those that the suggestion does.
+pub data Split { correction: Correction, hers: Int, suggested: Int? }
+
+// A proofread's corrections, in her order.
+pub fn Review.splits(self) -> List<Split> {
+  claim result.map(split => split.correction) == @job.corrections
+  claim every split in result { (split.suggested is none) == (@advice is none) }
+  claim every split in result { split.hers >= 0 and (split.suggested else 0) >= 0 }
+
+  // They add up to the total, both hers and the suggestion's.
+  claim if @job.is_proofread() { result.sum(split => split.hers) == @keys.size }
+  claim if @job.is_proofread() and @advice is some(advice) {
+    result.sum(split => split.suggested else 0) == advice.route.size
+  }
+
+  hers = spent_on_each(@job, @keys)
+  suggested = @advice.map(advice => spent_on_each(@job, advice.route))
+  List.filled_by(hers.size, at => Split {
+    correction: @job.corrections[at],
+    hers: hers[at],
+    suggested: suggested.map(spent => spent[at]),
+  })
+}

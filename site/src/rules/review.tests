@@ -1,4 +1,6 @@
-import ./helpers { attempted, held, job_of }
+import ./helpers {
+  Way, attempted, buffer_of, held, job_of, keys_for, printer_proofread, proofread_of,
+}
 import ./keys { Keyboard, typing }
 
 fn reviewed(start: Str, target: Str, route: [Keystroke], keyboard: Keyboard = :windows) -> Review {
@@ -134,4 +136,74 @@ test "a saving allows for a trick that spoils the text and mends it, only if it'
   expect reviewed(start, target, trick).lessons() == [Lesson { shortcut: :line_end, saving: 4 }]
   expect reviewed(start, target, held(:move(:right), 22) + typing(".")).lessons()
     == [Lesson { shortcut: :line_end, saving: 15 }]
+}
+
+fn proofread_by(way: Way) -> Review {
+  Review.of(attempted(printer_proofread(), keys_for(way))) else panic("those keys don't do the job")
+}
+
+// Each correction's row, what she spent on it and what the suggestion does.
+fn listed(review: Review) -> List<(Size, Int, Int?)> {
+  review.splits().map(split => (split.correction.row, split.hers, split.suggested))
+}
+
+test "a proofread that's done upward gets a suggestion that goes upward, and a lesson on each key" {
+  review = proofread_by(:upward)
+  expect review.keys.size == 42 and review.fewest_keystrokes() == 9
+  expect listed(review) == [(3, 5, 2), (2, 18, 3), (0, 19, 4)]
+  expect review.used == [:line_end]
+  expect review.lessons().map(lesson => (lesson.shortcut, lesson.saving))
+    == [(:erase_word_left, 9), (:select_line_end, 6), (:word_left, 3), (:bottom, 3)]
+}
+
+test "good habits get no lesson for a lucky landing, or for a better order" {
+  review = proofread_by(:good_habits)
+  expect review.keys.size == 17 and review.fewest_keystrokes() == 12
+  expect listed(review) == [(0, 6, 5), (2, 9, 5), (3, 2, 2)]
+  expect review.used == [:erase_word_left, :word_right, :select_line_end]
+  expect review.lessons().is_empty()
+}
+
+test "a proofread that can't be beaten lists her keystrokes alone" {
+  review = proofread_by(:unbeatable)
+  expect review.advice is none and listed(review) == [(3, 2, none), (2, 3, none), (0, 4, none)]
+}
+
+test "a correction that she undid doesn't set her order, and its shortcut made no difference" {
+  review = proofread_by(:undone)
+  expect review.keys.size == 31 and review.fewest_keystrokes() == 12
+  expect listed(review) == [(0, 10, 5), (2, 19, 5), (3, 2, 2)]
+  expect review.wasted() == [:bottom]
+  expect review.lessons().map(lesson => lesson.shortcut) == [:select_line_end]
+}
+
+test "a spoiled line, or typing it all out, is answered by the same route downward" {
+  expect listed(proofread_by(:spoiled)) == [(0, 10, 5), (2, 19, 5), (3, 6, 2)]
+  expect listed(proofread_by(:retyped)) == [(0, 39, 5), (2, 81, 5), (3, 41, 2)]
+  expect proofread_by(:retyped).keys.size == 161
+}
+
+test "in a proofread, a saving of three is a lesson and a saving of two isn't" {
+  // Ctrl+End takes the place of ↓ and of a → for each letter.
+  (word, lessons) = each(("ab", 0), ("abc", 1))
+  job = proofread_of("xa\nxb\n{word}", "a\nb\n{word}.")
+  upper: List<Keystroke> = [:erase(:right), :move(:down), :erase(:right), :move(:down)]
+  review = Review.of(attempted(job, upper + held(:move(:right), 9) + typing(".")))
+    else panic("those keys don't do the job")
+  expect review.fewest_keystrokes() == 5
+  expect review.lessons().size == lessons
+}
+
+test "nor is it one if a trick of up to six keystrokes comes within two of the suggestion" {
+  // With Shift+↓, the trick is Enter, Shift+↓, Backspace, → and Delete.
+  job = Job {
+    ..proofread_of("a Yes, really.\nbxc", "a\nbc"),
+    start: buffer_of("a| Yes, really.\nbxc"),
+  }
+
+  (fumble, lessons) = each((Keystroke.select(:right), 1), (Keystroke.select(:down), 0))
+  route =
+    [fumble, :move(:left)] + held(:erase(:right), 13) + [Keystroke.move(:down), :erase(:right)]
+  review = Review.of(attempted(job, route)) else panic("those keys don't do the job")
+  expect review.fewest_keystrokes() == 4 and review.lessons().size == lessons
 }
