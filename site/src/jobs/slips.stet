@@ -29,8 +29,8 @@ pub data Draft {
 
 // The job's variant chooses the memo and the clutter. Most slips go on the line that `row` gives.
 pub fn draft(slip: Slip, variant: Size, row: Size) -> Draft {
-  memo = in_turn(memos.memos, variant)
-  text = memo.lines.join("\n").replace("~", "")
+  memo = memo_for(variant)
+  text = clean_lines(variant).join("\n")
   line = line_of(memo, row % memo.lines.size)
   (word_start, word) = line.longest_inner_word()
   change = match slip {
@@ -71,6 +71,12 @@ pub fn draft(slip: Slip, variant: Size, row: Size) -> Draft {
     right: text[change.at..end],
     after: text[end..],
   }
+}
+
+pub fn memo_for(variant: Size) -> Memo { in_turn(memos.memos, variant) }
+
+pub fn clean_lines(variant: Size) -> List<Text> {
+  memo_for(variant).lines.map(line => line.replace("~", ""))
 }
 
 fn rant_draft(rant: memos.Rant) -> Draft {
