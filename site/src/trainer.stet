@@ -88,14 +88,14 @@ pub fn next_job() { go_on(@keyboard) }
 // This skips the job if she hasn't finished it.
 fn go_on(layout: Keyboard) {
   number = @round.number
-  @saved.change(it => it.skip(number))
+  @saved.change(it => it.skip(number, false))
   begin(round_for(@so_far, layout))
 }
 
 pub fn practice(shortcut: Shortcut) {
   number = @round.number
   @saved.change(it => {
-    it.skip(number)
+    it.skip(number, false)
     it.focus = shortcut
   })
 

@@ -66,12 +66,12 @@ test "however long it waits, a shortcut has every text before it has one again" 
   for _ in 0..texts {
     for _ in 0..rng.below(50) {
       if progress.focus == shortcut { break }
-      progress.skip(progress.job_number)
+      progress.skip(progress.job_number, false)
     }
 
     progress.focus = shortcut
     targets.add(round_for(progress, :windows).drill.job.target)
-    progress.skip(progress.job_number)
+    progress.skip(progress.job_number, false)
   }
 
   expect targets.size == texts

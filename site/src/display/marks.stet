@@ -1,12 +1,19 @@
 // Marks up a buffer as a proofreader would, to show what still has to change.
 import ../rules/buffer { Buffer }
+import ../rules/correction { lines_of }
+import ../rules/job { Job }
 import ../rules/places { text_of }
 
 // A stretch of text that's all drawn in one way. The caret and any missing text come before it.
 pub data Piece { text: Text, is_selected: Bool, is_wrong: Bool, has_caret: Bool, missing: Text? }
 
-pub fn pieces(buffer: Buffer, target: [Char]) -> List<Piece> {
-  fixes = fixes_between(buffer.text, target, 0)
+pub fn pieces(buffer: Buffer, job: Job) -> List<Piece> {
+  fixes = if job.is_proofread() {
+    fixes_by_line(buffer.text, job.target, 0)
+  } else {
+    fixes_between(buffer.text, job.target, 0)
+  }
+
   var cuts = Set.of([0, buffer.anchor, buffer.caret, buffer.text.size])
   for fix in fixes { cuts.extend([fix.from, fix.to]) }
 
@@ -29,6 +36,32 @@ pub fn pieces(buffer: Buffer, target: [Char]) -> List<Piece> {
 }
 
 type Fix { from: Int, to: Int, missing: Text }
+
+// A proofread's slips are on different lines, so this pairs up the line breaks and compares what
+// lies between them. She may have joined or split lines, so it can't just count them.
+fn fixes_by_line(text: [Char], target: [Char], offset: Int) -> List<Fix> {
+  (at, target_at) = likeliest_breaks(text, target) else return fixes_between(text, target, offset)
+  fixes_by_line(text[..at], target[..target_at], offset)
+    + fixes_by_line(text[at + 1..], target[target_at + 1..], offset + at + 1)
+}
+
+// The two line breaks, one in each text, whose lines on either side have the most in common.
+fn likeliest_breaks(text: [Char], target: [Char]) -> (Int, Int)? {
+  (wrong, right) = (lines_of(text), lines_of(target))
+  var best: (Int, Int)? = none, most = -1
+  for i in 1..wrong.size {
+    for j in 1..right.size {
+      shared = longest_match(wrong[i - 1], right[j - 1]).2 + longest_match(wrong[i], right[j]).2
+      if shared > most {
+        (best, most) = ((end_of(wrong[..i]), end_of(right[..j])), shared)
+      }
+    }
+  }
+
+  best
+}
+
+fn end_of(lines: [[Char]]) -> Int { lines.sum(line => line.size + 1) - 1 }
 
 // A shorter match between two mistakes is likely to be chance, so they're marked as one.
 const min_match = 4

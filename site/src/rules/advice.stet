@@ -84,7 +84,9 @@ pub fn advise(job: Job, pressed: [Keystroke], to_beat: Size) -> Advice? {
   var lessons = List<Lesson>()
   shortcuts = shortcuts_in(route)
   for at, shortcut in shortcuts {
-    invariant every done in shortcuts[..at] { is_settled(done, job, pressed, route, to_beat, lessons) }
+    invariant every done in shortcuts[..at] {
+      is_settled(done, job, pressed, route, to_beat, lessons)
+    }
 
     lesson = confirmed(estimate(shortcut, job, pressed, route, to_beat), job, pressed, route)
     if lesson.saving > 0 { lessons.push(lesson) }

@@ -1,4 +1,4 @@
-// What the page remembers about her, and how it chooses the shortcut for her next job.
+// What the page remembers about her, and how it chooses her next job.
 import json { Json }
 import ./credit { made_a_difference }
 import ./review { Review }
@@ -9,6 +9,10 @@ pub const max_scores = 30
 // This shares no factor with the size of any list in memos.stet, so all of their words get a turn.
 // With 1, a shortcut would often get the memo that she had just seen in another's job.
 const variant_step = 13
+
+// Once she uses this many shortcuts, every fifth job is a proofread.
+const shortcuts_to_proofread = 4
+const jobs_per_proofread = 5
 
 pub data Tally is Json {
   // These two count jobs.
@@ -83,6 +87,10 @@ pub data Progress is Json {
   // The job that she has yet to finish, and the shortcut that it's set for.
   job_number: Size = 0,
   focus: Shortcut = :erase_word_left,
+  // Whether that job is a proofread, which takes no notice of `focus`.
+  is_proofread: Bool = false,
+  // How many proofreads she has finished or skipped.
+  proofreads: Size = 0,
 }
 
 pub fn Progress.tally(self, shortcut: Shortcut) -> Tally { @tallies.get(shortcut) else Tally {} }
@@ -90,6 +98,10 @@ pub fn Progress.tally(self, shortcut: Shortcut) -> Tally { @tallies.get(shortcut
 // The variant chooses the current job's words. Each shortcut steps through the variants by itself,
 // so that its jobs are new however long it waits between them.
 pub fn Progress.variant(self) -> Size {
+  if @is_proofread { @proofreads } else { @focus_variant() }
+}
+
+fn Progress.focus_variant(self) -> Size {
   if @tally(@focus).last_variant is some(last) { last + variant_step } else { @job_number }
 }
 
@@ -107,7 +119,7 @@ pub fn Progress.finish(edit self, job_number: Size, review: Review) -> Bool {
   claim result == (job_number == old @job_number)
   claim if result { @job_number == job_number + 1 } else { identical(self, old self) }
   claim if result {
-    @jobs_done == old @jobs_done + 1 and @has_fair_focus(old @focus) and @has_noted_job(old self)
+    @jobs_done == old @jobs_done + 1 and @follows(old self, review.job.is_proofread())
   }
 
   claim if result {
@@ -118,7 +130,7 @@ pub fn Progress.finish(edit self, job_number: Size, review: Review) -> Bool {
 
   if job_number != @job_number { return false }
   @record(review)
-  @advance()
+  @advance(review.job.is_proofread())
   true
 }
 
@@ -146,16 +158,17 @@ fn Progress.record(edit self, review: Review) {
   @recent_scores = @recent_scores.last_items(max_scores).list()
 }
 
-// Does nothing if that job has already been finished or skipped.
-pub fn Progress.skip(edit self, job_number: Size) {
+// Does nothing if that job has already been finished or skipped. `was_proofread` is about the job
+// on her screen, since another tab may have set the other kind under the same number.
+pub fn Progress.skip(edit self, job_number: Size, was_proofread: Bool) {
   claim @counts_the_same_as(old self)
   claim if job_number == old @job_number {
-    @job_number == job_number + 1 and @has_fair_focus(old @focus) and @has_noted_job(old self)
+    @job_number == job_number + 1 and @follows(old self, was_proofread)
   } else {
     identical(self, old self)
   }
 
-  if job_number == @job_number { @advance() }
+  if job_number == @job_number { @advance(was_proofread) }
 }
 
 spec fn Progress.counts_the_same_as(self, earlier: Progress) -> Bool {
@@ -170,10 +183,20 @@ spec fn Progress.counts_the_same_as(self, earlier: Progress) -> Bool {
     }
 }
 
-// The shortcut whose job has just ended starts waiting afresh, and the others go on waiting.
-spec fn Progress.has_noted_job(self, earlier: Progress) -> Bool {
+// Whether the next job was chosen by the rules. A proofread was no shortcut's turn.
+spec fn Progress.follows(self, earlier: Progress, was_proofread: Bool) -> Bool {
+  turn = if was_proofread { none } else { some(earlier.focus) }
+  @has_fair_focus(turn)
+    and @has_noted_job(earlier, turn)
+    and @is_proofread == ((@job_number + 1) % 5 == 0 and @known().size >= 4 and not was_proofread)
+    and @proofreads
+      == earlier.proofreads + if was_proofread or earlier.is_proofread { 1 } else { 0 }
+}
+
+// The shortcut whose turn has just ended starts waiting afresh, and the others go on waiting.
+spec fn Progress.has_noted_job(self, earlier: Progress, turn: Shortcut?) -> Bool {
   every shortcut: Shortcut {
-    if shortcut == earlier.focus {
+    if shortcut == turn {
       @tally(shortcut).last_job == earlier.job_number
     } else {
       @tally(shortcut).last_job == earlier.tally(shortcut).last_job
@@ -183,7 +206,7 @@ spec fn Progress.has_noted_job(self, earlier: Progress) -> Bool {
 
 // No shortcut gets two jobs running. Of the others, none is more urgent than the one in focus, or
 // as urgent and kept waiting for longer.
-spec fn Progress.has_fair_focus(self, previous: Shortcut) -> Bool {
+spec fn Progress.has_fair_focus(self, previous: Shortcut?) -> Bool {
   @focus != previous and every other: Shortcut {
     other == previous or goes_before(@tally(@focus), @tally(other), @job_number)
   }
@@ -198,12 +221,25 @@ spec fn goes_before(chosen: Tally, other: Tally, job_number: Int) -> Bool {
   }
 }
 
-fn Progress.advance(edit self) {
-  claim @counts_the_same_as(old self) and @has_fair_focus(old @focus) and @has_noted_job(old self)
+fn Progress.advance(edit self, was_proofread: Bool) {
+  claim @counts_the_same_as(old self) and @follows(old self, was_proofread)
 
-  @tallies[@focus] = Tally { ..@tally(@focus), last_job: @job_number, last_variant: @variant() }
+  turn = if was_proofread { none } else { some(@focus) }
+  if not was_proofread {
+    @tallies[@focus] = Tally {
+      ..@tally(@focus),
+      last_job: @job_number,
+      last_variant: @focus_variant(),
+    }
+  }
+
+  // She has seen its memo, whichever tab had it.
+  if was_proofread or @is_proofread { @proofreads += 1 }
   @job_number += 1
-  @focus = @most_due(Shortcut.all.filter(shortcut => shortcut != @focus))
+  @focus = @most_due(Shortcut.all.filter(shortcut => shortcut != turn))
+  @is_proofread = not was_proofread
+    and (@job_number + 1) % jobs_per_proofread == 0
+    and @known().size >= shortcuts_to_proofread
 }
 
 // Two jobs in every three bring back what she has overlooked. The third goes round all the

@@ -1,6 +1,6 @@
 import random
 import ./editor { frames_of }
-import ./helpers { attempted, held, job_of }
+import ./helpers { attempted, held, job_of, keys_for, printer_proofread }
 import ./job { Job }
 import ./keys { Keyboard, Keystroke, typing }
 import ./search { shortest_route }
@@ -12,10 +12,12 @@ fn finish(edit progress: Progress, travel: [Keystroke]) {
   expect progress.finish(progress.job_number, review)
 }
 
+fn skip(edit progress: Progress) { progress.skip(progress.job_number, progress.is_proofread) }
+
 fn next_foci(take progress: Progress, count: Size) -> List<Shortcut> {
   var foci = List<Shortcut>()
   for _ in 0..count {
-    progress.skip(progress.job_number)
+    skip(edit progress)
     foci.push(progress.focus)
   }
 
@@ -63,6 +65,56 @@ test "shortcuts that keep slipping take turns, however often each has slipped" {
   progress.tallies[:select_up] = Tally { misses: 9 }
   progress.tallies[:select_top] = Tally { misses: 9 }
   expect next_foci(progress, 5) == [:top, :select_up, :word_right, :select_top, :top]
+}
+
+fn using(count: Size) -> Progress {
+  Progress { tallies: Map.of(Shortcut.all[..count], shortcut => (shortcut, Tally { used: 1 })) }
+}
+
+// The numbers that the page shows for the proofreads among the next jobs.
+fn next_proofreads(take progress: Progress, count: Size) -> List<Int> {
+  var numbers = List<Int>()
+  for _ in 0..count {
+    skip(edit progress)
+    if progress.is_proofread { numbers.push(progress.job_number + 1) }
+  }
+
+  numbers
+}
+
+test "every fifth job is a proofread once four shortcuts are in use, unless the one before was" {
+  expect next_proofreads(using(each(4, 17)), 16) == [5, 10, 15]
+  expect next_proofreads(using(3), 16).is_empty()
+  expect next_proofreads(Progress { ..using(4), job_number: 3, is_proofread: true }, 7) == [10]
+}
+
+test "the job before a proofread can bring the fourth shortcut into use, or take it out" {
+  var gaining = Progress { ..using(2), job_number: 3 }
+  var losing = Progress { ..using(4), job_number: 3 }
+  gaining.tallies[:top] = Tally { used: 1 }
+  finish(edit gaining, [:move(:line_end)])
+  finish(edit losing, held(:move(:right), 12))
+  expect gaining.is_proofread and not losing.is_proofread
+}
+
+test "a proofread is no shortcut's turn, and the one before it may come straight back" {
+  var progress = Progress { ..using(4), job_number: 3, focus: :select_line_start }
+  progress.tallies[:select_line_start] = Tally { overlooked: 2, misses: 2 }
+  skip(edit progress)
+  waiting = progress.tallies
+  skip(edit progress)
+  expect progress.tallies == waiting and progress.proofreads == 1
+  expect progress.focus == :select_line_start and not progress.is_proofread
+}
+
+test "a proofread counts as one job, with one miss at most for each shortcut" {
+  var progress = Progress { is_proofread: true }
+  review = Review.of(attempted(printer_proofread(), keys_for(:upward)))
+    else panic("those keys don't do the job")
+  expect progress.finish(0, review)
+  expect progress.jobs_done == 1 and progress.recent_scores == [Score { used: 42, needed: 9 }]
+  expect progress.tally(:erase_word_left) == Tally { overlooked: 1, misses: 1, keystrokes_lost: 9 }
+  expect progress.known() == [:line_end] and progress.focus == :erase_word_left
 }
 
 // A model of the rule, which works out what each Undo took back from how the text changed.

@@ -18,7 +18,7 @@ pub view Sheet(job: Job, buffer: Buffer, children: view()) {
       style.--columns={columns}
       style.--caret-column={buffer.caret - places.line_start(buffer.text, buffer.caret)}
     >
-      for i, piece in marks.pieces(buffer, job.target) key i { <Marked piece={piece}/> }
+      for i, piece in marks.pieces(buffer, job) key i { <Marked piece={piece}/> }
       children()
     </div>
   </div>
