@@ -2,14 +2,29 @@
 import browser
 import storage
 import ./jobs/drills { Drill, drill_for }
-import ./rules/job { Attempt }
+import ./jobs/proofreads { proofread_for }
+import ./rules/job { Attempt, Job }
 import ./rules/keys { Keyboard, Keystroke }
 import ./rules/progress { Progress }
 import ./rules/review { Review }
 import ./rules/shortcut { Shortcut }
 
 // The job that's on the screen. The saved progress moves on as soon as she finishes it.
-pub data Round { number: Size, variant: Size, focus: Shortcut, drill: Drill, has_hint: Bool }
+pub data Round { number: Size, variant: Size, work: Work }
+
+pub type Work = single_change(Turn) | proofread(Job)
+pub data Turn { focus: Shortcut, drill: Drill, has_hint: Bool }
+
+fn Round.job(self) -> Job {
+  match @work {
+    :single_change(turn) => turn.drill.job
+    :proofread(job) => job
+  }
+}
+
+pub fn Round.hint(self) -> Turn? {
+  if @work is :single_change(turn) and turn.has_hint { turn } else { none }
+}
 
 pub table Screen | label: Str {
   practice       | "Practice"
@@ -24,8 +39,8 @@ pub live so_far = @saved.value
 live chosen_keyboard = storage.slot<Keyboard?>("keyboard", none)
 
 pub var round = round_for(@so_far, @chosen_keyboard.value else guess_keyboard())
-pub live keyboard = @round.drill.job.start.keyboard
-pub var attempt = Attempt(@round.drill.job)
+pub live keyboard = @round.job().start.keyboard
+pub var attempt = Attempt(@round.job())
 pub var review: Review? = none
 
 // The route that she was shown for this job, to follow if she tries it again.
@@ -34,7 +49,7 @@ pub var crib: List<Keystroke>? = none
 // The on-screen keyboard lights the crib's next key for as long as she follows it.
 pub live hinted_key: Keystroke? = match @crib {
   some(route) if route.starts_with(@attempt.keys) => route.get(@attempt.keys.size)
-  none if @round.has_hint => @round.focus.keystroke
+  none => @round.hint()?.focus.keystroke
   else => none
 }
 
@@ -48,15 +63,30 @@ fn guess_keyboard() -> Keyboard {
   if navigator.user_agent.contains("Mac") { :mac } else { :windows }
 }
 
-// A shortcut that she hasn't overlooked gets no hint, so that the page sees what she'd really do.
-fn round_for(now: Progress, layout: Keyboard) -> Round {
-  Round {
-    number: now.job_number,
-    variant: now.variant(),
-    focus: now.focus,
-    drill: drill_for(now.focus, now.known(), layout, now.variant()),
-    has_hint: now.tally(now.focus).misses > 0,
+// A shortcut that she hasn't overlooked or asked for gets no hint, so that the page sees what she'd
+// really do.
+fn round_for(now: Progress, layout: Keyboard, is_asked_for: Bool = false) -> Round {
+  work: Work = if now.is_proofread {
+    :proofread(proofread_for(layout, now.variant()))
+  } else {
+    :single_change(Turn {
+      focus: now.focus,
+      drill: drill_for(now.focus, now.known(), layout, now.variant()),
+      has_hint: is_asked_for or now.tally(now.focus).misses > 0,
+    })
   }
+
+  Round { number: now.job_number, variant: now.variant(), work }
+}
+
+fn Round.set_for(self, layout: Keyboard, known: [Shortcut]) -> Round {
+  work: Work = match @work {
+    :single_change(turn) =>
+      :single_change(Turn { ..turn, drill: drill_for(turn.focus, known, layout, @variant) })
+    :proofread(_) => :proofread(proofread_for(layout, @variant))
+  }
+
+  Round { ..self, work }
 }
 
 pub fn show(next: Screen) { @screen = next }
@@ -78,7 +108,7 @@ pub fn press(key: Keystroke) {
 }
 
 pub fn start_over() {
-  @attempt = Attempt(@round.drill.job)
+  @attempt = Attempt(@round.job())
   @review = none
   focus_editor()
 }
@@ -87,20 +117,26 @@ pub fn next_job() { go_on(@keyboard) }
 
 // This skips the job if she hasn't finished it.
 fn go_on(layout: Keyboard) {
-  number = @round.number
-  @saved.change(it => it.skip(number, false))
+  (number, was_proofread) = (@round.number, @round.work is :proofread(_))
+  @saved.change(it => it.skip(number, was_proofread))
   begin(round_for(@so_far, layout))
 }
 
-pub fn practice(shortcut: Shortcut) {
-  number = @round.number
+pub fn practice(shortcut: Shortcut) { ask_for(shortcut) }
+
+pub fn proofread() { ask_for(none) }
+
+// Sets a single change for this shortcut, or else a proofread.
+fn ask_for(focus: Shortcut?) {
+  (number, was_proofread) = (@round.number, @round.work is :proofread(_))
   @saved.change(it => {
-    it.skip(number, false)
-    it.focus = shortcut
+    it.skip(number, was_proofread)
+    it.is_proofread = focus is none
+    if focus is some(shortcut) { it.focus = shortcut }
   })
 
   @screen = :practice
-  begin(Round { ..round_for(@so_far, @keyboard), has_hint: true })
+  begin(round_for(@so_far, @keyboard, is_asked_for: true))
 }
 
 pub fn erase_progress() {
@@ -115,7 +151,7 @@ pub fn choose_keyboard(layout: Keyboard) {
   focus_editor()
   if layout == @keyboard { return }
   if @last_finish is not none { return go_on(layout) }
-  begin(Round { ..@round, drill: drill_for(@round.focus, @so_far.known(), layout, @round.variant) })
+  begin(@round.set_for(layout, @so_far.known()))
 }
 
 fn begin(take next: Round) {

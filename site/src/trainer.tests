@@ -70,7 +70,7 @@ test "however long it waits, a shortcut has every text before it has one again" 
     }
 
     progress.focus = shortcut
-    targets.add(round_for(progress, :windows).drill.job.target)
+    targets.add(round_for(progress, :windows).job().target)
     progress.skip(progress.job_number, false)
   }
 
@@ -246,19 +246,114 @@ test "a job that another tab has skipped is done just for practice, and only lat
   expect saved_in(second) == after_skip
 }
 
-type Action = finish | start_over | go_on | change_keyboards
+// She uses this many shortcuts, and Shift+Home alone keeps slipping. Job 4 is for Shift+Home.
+fn before_job_five(in_use: Size) -> Progress {
+  var earlier = Progress { job_number: 3, focus: :select_line_start }
+  earlier.tallies[:select_line_start] = Tally { overlooked: 2, misses: 2 }
+  for shortcut in Shortcut.all[..in_use] { earlier.tallies[shortcut] = Tally { used: 1 } }
+  earlier
+}
+
+fn is_proofreading(tab: BrowserTab) -> Bool { tab.texts(css("h1")) == ["Proofread this memo."] }
+
+fn ask_for_proofread(tab: BrowserTab) {
+  tab.click("Your shortcuts")
+  tab.click("Proofread a memo")
+}
+
+test "job 5 is a proofread with no hint, whatever the keyboard, and then the turns go on" {
+  tab = open_with(before_job_five(4))
+  tab.click("Skip")
+  expect job_label(tab) == "Job 5" and is_proofreading(tab)
+  expect tab.count(css(".hint, .hinted")) == 0 and tab.is_visible("0 of 3 corrected")
+  memo = tab.texts(css(".subject, #editor, .target"))
+  tab.reload()
+  expect tab.texts(css(".subject, #editor, .target")) == memo
+  tab.click("Mac")
+  expect job_label(tab) == "Job 5" and tab.texts(css(".subject, #editor, .target")) == memo
+  tab.click("Skip")
+  expect job_label(tab) == "Job 6" and tab.has_text(css(".hint"), "Select to the start of the line")
+}
+
+test "job 5 is a single change with only three shortcuts in use, or if she asks to practice" {
+  is_asking = each(false, true)
+  tab = open_with(before_job_five(if is_asking { 4 } else { 3 }))
+  if is_asking {
+    tab.click("Your shortcuts")
+    tab.click("Practice: Select a word back")
+  } else {
+    tab.click("Skip")
+  }
+
+  tab.reload()
+  expect job_label(tab) == "Job 5" and not is_proofreading(tab)
+  expect tab.count(css(".corrected")) == 0 and saved_in(tab).proofreads == 0
+}
+
+test "a job 5 that was saved before there were proofreads stays as it was" {
+  tab = open_blank_tab()
+  tallies = Shortcut.all[..4].map(shortcut => `["` + shortcut.name + `",{"used":1}]`).join(",")
+  tab.store(:local, "progress", `{"job_number":4,"focus":"top","tallies":[` + tallies + `]}`)
+  tab.visit("/")
+  expect job_label(tab) == "Job 5"
+    and tab.texts(css("h1")) == ["Start the sentence with a capital."]
+  tab.click("Your shortcuts")
+  expect tab.texts(css("h1")) == ["You’re using 4 of 17 shortcuts."]
+}
+
+test "she can ask for a proofread at any time, and gets a new memo each time" {
+  tab = open_tab("/")
+  ask_for_proofread(tab)
+  expect job_label(tab) == "Job 2" and is_proofreading(tab) and tab.is_focused("Practice editor")
+  expect tab.has_text(css(".subject"), "The printer") and tab.count(css(".hint, .hinted")) == 0
+  ask_for_proofread(tab)
+  tab.reload()
+  expect job_label(tab) == "Job 3" and tab.has_text(css(".subject"), "Friday's fridge clean")
+}
+
+test "the count of corrections goes up and down, and a spoiled line keeps the job going" {
+  tab = open_with(Progress { is_proofread: true })
+  expect tab.texts(css("#editor .wrong")) == ["upstairs", "(Or so I am told.)", "As I said, twice:"]
+  for key in ["ctrl+right", "ctrl+delete"] { tab.press(key) }
+  expect tab.texts(css(".corrected")) == ["1 of 3 corrected"]
+  tab.press("ctrl+z")
+  expect tab.texts(css(".corrected")) == ["0 of 3 corrected"]
+  for key in ["ctrl+delete", "ctrl+end", "x", "up", "home"] { tab.press(key) }
+  press_times(tab, "delete", 18)
+  tab.press("left")
+  press_times(tab, "backspace", 19)
+  expect tab.texts(css(".corrected")) == ["3 of 3 corrected, but something else is wrong."]
+  for key in ["ctrl+end", "backspace"] { tab.press(key) }
+  expect job_label(tab) == "Job 1 done" and saved_in(tab).jobs_done == 1
+}
+
+test "a proofread that one tab ends doesn't come back, though the other had asked to practice" {
+  first = open_with(before_job_five(4))
+  second = open_tab("/")
+  second.click("Skip")
+  wait(1s)
+  first.click("Your shortcuts")
+  first.click("Practice: Select a word back")
+  wait(1s)
+  expect is_proofreading(second) and second.has_text(css(".subject"), "The printer")
+  ask_for_proofread(second)
+  expect job_label(second) == "Job 6" and second.has_text(css(".subject"), "Friday's fridge clean")
+  expect saved_in(second).tally(:select_word_left).last_job is none
+}
+
+type Action = finish | start_over | go_on | change_keyboards | proofread
 
 // A model of one tab. `heading` is what follows the job's number, and is empty except in a replay.
 data Sitting { round: Round, has_finished: Bool = false, heading: Text = "" }
 
 fn Sitting.act(edit self, action: Action, tab: BrowserTab) {
   before = saved_in(tab)
-  layout = @round.drill.job.start.keyboard
+  layout = @round.job().start.keyboard
   is_current = before.job_number == @round.number
   is_finishing = action == :finish and @heading.is_empty()
   match action {
     :finish => if is_finishing {
-      route = shortest_route(@round.drill.job, plain_keys, 200) else panic("plain keys can do it")
+      route = shortest_route(@round.job(), plain_keys, 200) else panic("plain keys can do it")
       for key in route { tab.press(chord_for(key, layout).key) }
       @heading = match (is_current, @has_finished) {
         (true, _) => " done"
@@ -276,21 +371,29 @@ fn Sitting.act(edit self, action: Action, tab: BrowserTab) {
       tab.click(if @heading.is_empty() { "Skip" } else { "Next job" })
       self = Sitting { round: round_for(saved_in(tab), layout) }
     }
+    :proofread => {
+      ask_for_proofread(tab)
+      self = Sitting { round: round_for(saved_in(tab), layout) }
+      expect is_proofreading(tab)
+    }
     :change_keyboards => {
       other = if layout == :mac { Keyboard.windows } else { Keyboard.mac }
       tab.click(other.label)
       if @has_finished {
         self = Sitting { round: round_for(before, other) }
+      } else if edit @round.work is :single_change(turn) {
+        turn.drill = drill_for(turn.focus, before.known(), other, @round.variant)
       } else {
-        @round.drill = drill_for(@round.focus, before.known(), other, @round.variant)
+        @round.work = :proofread(proofread_for(other, @round.variant))
       }
     }
   }
 
   after = saved_in(tab)
   is_counted = is_current and is_finishing
-  is_moving_on = is_counted or (is_current and action == :go_on)
+  is_moving_on = is_counted or (is_current and action is :go_on | :proofread)
   expect job_label(tab) == "Job {@round.number + 1}{@heading}"
+  if @heading.is_empty() { expect tab.has_text(css(".subject"), @round.job().subject) }
   expect after.jobs_done - before.jobs_done == if is_counted { 1 } else { 0 }
   expect after.job_number - before.job_number == if is_moving_on { 1 } else { 0 }
 }
@@ -300,7 +403,7 @@ test "whatever she does in two tabs, a new job counts, and each finish is headed
   var rng = random.new(each(0..8))
   tabs = [open_with(Progress {}), open_tab("/")]
   var sittings = List.filled(2, Sitting { round: round_for(Progress {}, :windows) })
-  for _ in 0..20 {
+  for _ in 0..25 {
     which = rng.below(2)
     sittings[which].act(Action.all[rng.below(Action.all.size)], tabs[which])
     wait(100ms)

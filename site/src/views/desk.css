@@ -32,6 +32,9 @@ p { margin: 0 }
   cursor: pointer;
 }
 
+.corrected { padding: 0 clamp(0.75rem, 2vw, 1.5rem) 0.6rem; font-size: clamp(0.8rem, 2vw, 1rem) }
+.corrected b { color: var(--short); font-variant-numeric: tabular-nums }
+
 footer {
   display: flex;
   align-items: center;

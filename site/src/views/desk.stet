@@ -3,7 +3,7 @@ import icons { Icon }
 import ../display/chords { Chord }
 import ../rules/keys { Keystroke }
 import ../rules/places { text_of }
-import ../trainer
+import ../trainer { Turn }
 import ./board { Board }
 import ./caps { ShortcutCaps, Tape }
 import ./sheet { Sheet }
@@ -29,6 +29,7 @@ pub view Desk() {
     <div class="paper draft">
       <p class="subject"><span class="eyebrow">"Subject"</span>{trainer.attempt.job.subject}</p>
       <PracticeEditor/>
+      if trainer.attempt.job.is_proofread() { <Corrected/> }
       <Recorder/>
     </div>
     <aside>
@@ -36,8 +37,8 @@ pub view Desk() {
       <p class="target">{text_of(trainer.attempt.job.target)}</p>
       if trainer.crib is some(route) {
         <Crib route={route}/>
-      } else if trainer.round.has_hint {
-        <Hint/>
+      } else if trainer.round.hint() is some(turn) {
+        <Hint turn={turn}/>
       } else if trainer.so_far.jobs_done == 0 {
         <Welcome/>
       }
@@ -70,8 +71,8 @@ view Crib(route: [Keystroke]) {
   </div>
 }
 
-view Hint() {
-  focus = trainer.round.focus
+view Hint(turn: Turn) {
+  focus = turn.focus
 
   <div class="hint">
     <h2 class="eyebrow">"Here’s that shortcut again"</h2>
@@ -80,9 +81,9 @@ view Hint() {
     </p>
     <p>
       <strong>"{focus.title}."</strong>
-      " It saves {trainer.round.drill.saving.with_noun("keystroke", "keystrokes")} in this job."
+      " It saves {turn.drill.saving.with_noun("keystroke", "keystrokes")} in this job."
     </p>
-    for partner in trainer.round.drill.partners {
+    for partner in turn.drill.partners {
       <p>
         "You’ll also need "<ShortcutCaps shortcut={partner} keyboard={trainer.keyboard}/>
         " to {partner.title.lower_ascii()}."
@@ -124,6 +125,15 @@ view PracticeEditor() {
   >
     <Sheet job={trainer.attempt.job} buffer={trainer.attempt.editor.buffer}/>
   </div>
+}
+
+view Corrected() {
+  (made, wanted) = (trainer.attempt.corrections_made(), trainer.attempt.job.corrections.size)
+
+  <p class="corrected" role="status">
+    <b>"{made} of {wanted} corrected"</b>
+    if made == wanted { <span class="muted">", but something else is wrong."</span> }
+  </p>
 }
 
 view Recorder() {

@@ -20,7 +20,8 @@ figcaption b { font: 700 2rem var(--font-heading) }
 .shortcut-table :global(:is(table, tr, th)) { --row-background: var(--paper); background: var(--paper) }
 .shortcut-table :global(td) { padding-block: 0.45rem }
 
-footer { display: flex; flex-wrap: wrap; align-items: center; justify-content: space-between }
+header, footer { display: flex; flex-wrap: wrap; align-items: center; justify-content: space-between }
+header { gap: 0.6rem 1.5rem }
 
 @media (max-width: 40rem) {
   .bars small:first-child { justify-self: center; margin-bottom: 0.2rem; line-height: 1; writing-mode: vertical-lr }

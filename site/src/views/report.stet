@@ -9,7 +9,10 @@ import ./caps { ShortcutCaps }
 
 pub view Report() {
   <section class="report">
-    <h1>"You’re using {trainer.so_far.known().size} of {Shortcut.all.size} shortcuts."</h1>
+    <header>
+      <h1>"You’re using {trainer.so_far.known().size} of {Shortcut.all.size} shortcuts."</h1>
+      <button on.click={trainer.proofread()}>"Proofread a memo"</button>
+    </header>
     <RecentJobs scores={trainer.so_far.recent_scores}/>
     <ShortcutTable/>
     <footer>
