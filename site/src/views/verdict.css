@@ -23,3 +23,8 @@ li { display: flex; flex-wrap: wrap; align-items: center; gap: 0.5rem 0.75rem; m
 .lessons p { color: var(--muted-foreground); font-size: 0.9rem }
 .lessons .title { display: flex; flex-wrap: wrap; align-items: baseline; justify-content: space-between; gap: 0 0.5rem }
 .chord { font-size: 1.35rem }
+
+.corrections, ol { display: grid; gap: 0.6rem; margin: 0; padding: 0 }
+ol { grid-template-columns: repeat(auto-fit, minmax(min(100%, 18rem), 1fr)); column-gap: 1.25rem }
+.corrections li { display: grid; align-content: space-between; gap: 0.25rem; padding: 0.9rem 1.25rem }
+.corrections span { display: inline-block; font-size: 0.9rem }

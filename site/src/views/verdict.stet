@@ -2,7 +2,7 @@
 import icons { Icon }
 import ../rules/advice { Lesson }
 import ../rules/keys { Keyboard }
-import ../rules/review { Review }
+import ../rules/review { Review, Split }
 import ../trainer
 import ./board { Board }
 import ./caps { ShortcutCaps }
@@ -45,8 +45,28 @@ pub view Verdict(review: Review) {
       </button>
     </header>
     <Race review={review}/>
+    if review.job.is_proofread() { <Corrections splits={review.splits()}/> }
     <Takeaways review={review}/>
   </section>
+}
+
+view Corrections(splits: [Split]) {
+  <div class="corrections">
+    <h2 class="eyebrow">"The corrections, in your order"</h2>
+    <ol>
+      for split in splits key split.correction.row {
+        <li class="paper">
+          <strong>"Line {split.correction.row + 1}: {split.correction.instruction}"</strong>
+          <p>
+            <span class="long">"You spent {split.hers.with_noun("keystroke", "keystrokes")}."</span>
+            if split.suggested is some(count) {
+              " "<span class="short">"The short way spends {count}."</span>
+            }
+          </p>
+        </li>
+      }
+    </ol>
+  </div>
 }
 
 view Takeaways(review: Review) {

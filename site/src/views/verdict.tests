@@ -176,3 +176,55 @@ test "for every shortcut, the short way as it's printed does the job in as few k
   expect tab.texts(css("h1 .short")) == ["We can’t beat that."]
   expect tab.texts(css("h1"))[0].starts_with(promised.replace(".", " keystroke"))
 }
+
+// The first proofread has "upstairs" twice, an aside on its second line and an opener on its third.
+// This mends them upward, a letter at a time.
+fn proofread_the_long_way() -> BrowserTab {
+  tab = open_with(Progress { is_proofread: true })
+  for (key, times) in [("down", 2), ("delete", 18), ("left", 1), ("backspace", 19)] {
+    press_times(tab, key, times)
+  }
+
+  for (key, times) in [("up", 1), ("home", 1), ("right", 4), ("delete", 9)] {
+    press_times(tab, key, times)
+  }
+
+  tab
+}
+
+test "a proofread's verdict lists the corrections in her order, with what each took" {
+  tab = proofread_the_long_way()
+  expect tab.texts(css("h1")) == ["55 keystrokes. It can be done in 17."]
+  expect tab.texts(css(".corrections li")) == [
+    "Line 3: Cut the weary opening. You spent 20 keystrokes. The short way spends 8.",
+    "Line 2: Cut the muttered aside. You spent 20 keystrokes. The short way spends 6.",
+    "Line 1: One “upstairs” is plenty. You spent 15 keystrokes. The short way spends 3.",
+  ]
+  wait(20s)
+  expect tab.texts(css(".score")) == ["Done in 55", "Done in 17"]
+  tab.click("Your shortcuts")
+  expect tab.texts(css(".bars li")) == ["55 17"] and tab.has_text(css("footer"), "1 job done.")
+}
+
+test "a second go that follows the short way can't be beaten, and lists her keystrokes alone" {
+  tab = proofread_the_long_way()
+  tab.click("Try it again")
+  follow(tab, tab.texts(css(".hint li")))
+  expect tab.texts(css("hgroup"))
+    == ["Job 1 done again, just for practice 17 keystrokes. We can’t beat that."]
+  expect tab.texts(css(".corrections p"))
+    == ["You spent 8 keystrokes.", "You spent 6 keystrokes.", "You spent 3 keystrokes."]
+}
+
+test "a single change's verdict lists no corrections" {
+  expect finished_the_long_way().count(css(".corrections")) == 0
+}
+
+test "a proofread's verdict fits a phone, with each correction below the last" {
+  set_time_limit(120s)
+  tab = proofread_the_long_way()
+  tab.resize(320, 700)
+  expect not tab.overflows_horizontally(css("html, .corrections li"))
+  boxes = tab.bounding_boxes(css(".corrections li"))
+  expect boxes.size == 3 and [1, 2].all(at => boxes[at].y >= boxes[at - 1].y + boxes[at - 1].height)
+}
