@@ -1,6 +1,5 @@
 import ../rules/correction { lines_of }
 import ../rules/helpers { attempted }
-import ../rules/leg { legs_of }
 import ../rules/places { text_of }
 
 // Enough for each memo to go through all of its mixtures of slips twice.
@@ -55,7 +54,7 @@ test "in any order, each leg mends its own line and no other" {
   for variant in 0..variants {
     job = proofread_for(:windows, variant)
     corrections = order.map(at => copy job.corrections[at])
-    for at, leg in legs_of(Job { ..job, corrections }) {
+    for at, leg in (Job { ..job, corrections }).legs() {
       var lines = lines_of(leg.from)
       lines[corrections[at].row] = corrections[at].right_line
       expect lines_of(leg.to) == lines

@@ -3,6 +3,7 @@ import ./direct { has_direct_route, needs_at_least }
 import ./exhaustive { can_be_done, has_solution, is_solution }
 import ./job { Job }
 import ./keys { Keystroke }
+import ./order { keeps_order }
 import ./search { shortest_route }
 import ./shortcut { Shortcut, shortcuts_in }
 import ./toolkit { all_but, full_toolkit }
@@ -64,6 +65,7 @@ pub fn advise(job: Job, pressed: [Keystroke], to_beat: Size) -> Advice? {
   claim needs_at_least(job, full_toolkit(pressed), result?.route.size else to_beat)
   claim if result is some(advice) {
     is_solution(job, full_toolkit(pressed), advice.route)
+      and keeps_order(job, advice.route)
       and advice.route.size < to_beat
       and every lesson in advice.lessons {
         is_fair(lesson, job, pressed, advice.route)
@@ -101,7 +103,9 @@ pub fn advise(job: Job, pressed: [Keystroke], to_beat: Size) -> Advice? {
 pub fn suggest(job: Job, pressed: [Keystroke], to_beat: Size) -> List<Keystroke>? {
   claim needs_at_least(job, full_toolkit(pressed), result?.size else to_beat)
   claim if result is some(route) {
-    is_solution(job, full_toolkit(pressed), route) and route.size < to_beat
+    is_solution(job, full_toolkit(pressed), route)
+      and keeps_order(job, route)
+      and route.size < to_beat
   }
 
   simplified(job, pressed, try shortest_route(job, full_toolkit(pressed), to_beat))
@@ -109,8 +113,9 @@ pub fn suggest(job: Job, pressed: [Keystroke], to_beat: Size) -> List<Keystroke>
 
 // Does without each unfamiliar shortcut that the route can lose and be no longer.
 fn simplified(job: Job, pressed: [Keystroke], take route: List<Keystroke>) -> List<Keystroke> {
-  proved require is_solution(job, full_toolkit(pressed), route)
+  proved require is_solution(job, full_toolkit(pressed), route) and keeps_order(job, route)
   claim is_solution(job, full_toolkit(pressed), result) and result.size <= (old route).size
+  claim keeps_order(job, result)
 
   var simplest = route
   for shortcut in Shortcut.all {

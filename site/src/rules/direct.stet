@@ -7,7 +7,7 @@ import ./buffer { Buffer }
 import ./editor { played }
 import ./job { Job }
 import ./keys { Keystroke }
-import ./leg { Leg, legs_of, next_leg }
+import ./leg { Leg, next_leg }
 import ./toolkit { is_made_of }
 
 // Whether every direct route that does the job with this toolkit has at least `count` keystrokes.
@@ -26,29 +26,52 @@ pub spec fn has_direct_route(job: Job, toolkit: [Keystroke], count: Int) -> Bool
 
 // Whether this is a direct route that has no keys but letters and those in the toolkit.
 pub spec fn is_direct(job: Job, toolkit: [Keystroke], route: [Keystroke]) -> Bool {
+  follows_legs(job.legs(), job.start, toolkit, route)
+}
+
+spec fn follows_legs(legs: [Leg], start: Buffer, toolkit: [Keystroke], route: [Keystroke]) -> Bool {
   claim if result { is_made_of(route, toolkit) and not route.has(:paste) }
 
   last = route.last() else return true
   before = route[..route.size - 1]
-  leg = legs_of(job)[leg_reached(job, route)]
-  is_direct(job, toolkit, before)
-    and is_direct_step(leg, toolkit, played(job.start, before).buffer, last)
+  leg = legs.get(leg_reached(legs, start, before)) else return false
+  follows_legs(legs, start, toolkit, before)
+    and is_direct_step(leg, toolkit, played(start, before).buffer, last)
 }
 
-// The number of the leg that a route's last keystroke belongs to.
-pub spec fn leg_reached(job: Job, route: [Keystroke]) -> Size {
-  claim result < legs_of(job).size
+// The number of the leg that a route's next keystroke would belong to.
+pub spec fn leg_reached(legs: [Leg], start: Buffer, route: [Keystroke]) -> Size {
+  claim result < max(legs.size, 1)
 
   if route.is_empty() { return 0 }
-  before = route[..route.size - 1]
-  next_leg(legs_of(job), leg_reached(job, before), played(job.start, before).buffer.text)
+  before = leg_reached(legs, start, route[..route.size - 1])
+  next_leg(legs, before, played(start, route).buffer.text)
+}
+
+// Whether a direct route that has got this far can finish its last leg within `budget` keystrokes.
+pub spec fn can_finish(
+  legs: [Leg],
+  toolkit: [Keystroke],
+  number: Size,
+  buffer: Buffer,
+  budget: Int,
+) -> Bool {
+  claim if result { budget >= 0 and number < legs.size }
+
+  if budget < 0 or number >= legs.size { return false }
+  if number + 1 == legs.size and buffer.text == legs[number].to { return true }
+  any key: Keystroke {
+    next = buffer.after(key)
+    is_direct_step(legs[number], toolkit, buffer, key)
+      and can_finish(legs, toolkit, next_leg(legs, number, next.text), next, budget - 1)
+  }
 }
 
 pub spec fn is_direct_step(leg: Leg, toolkit: [Keystroke], buffer: Buffer, key: Keystroke) -> Bool {
   opaque
   is_right_behind = buffer.from() <= right_head(buffer.text, leg.to)
   is_right_ahead = buffer.to() >= buffer.text.size - right_tail(buffer.text, leg.to)
-  leg.is_in_turn(buffer.after(key).text) and match key {
+  (key.is_travel() or leg.is_in_turn(buffer.after(key).text)) and match key {
     :move(_) | :select(_) | :select_all => toolkit.has(key) and buffer.text == leg.from
     :erase(motion) => toolkit.has(key)
       and is_at_change(buffer, leg.to)
@@ -76,6 +99,16 @@ spec fn is_at_change(buffer: Buffer, target: [Char]) -> Bool {
 spec fn right_head(text: [Char], target: [Char]) -> Int { text.common_prefix(target).size }
 spec fn right_tail(text: [Char], target: [Char]) -> Int { text.common_suffix(target).size }
 
+// A direct route has made the corrections of the legs behind it, and none of those ahead.
+pub proof fn stays_in_turn(job: Job, toolkit: [Keystroke], route: [Keystroke]) {
+  require is_direct(job, toolkit, route)
+  claim job.legs()[leg_reached(job.legs(), job.start, route)]
+    .is_in_turn(played(job.start, route).buffer.text)
+  claim if job.is_done_by(route) {
+    leg_reached(job.legs(), job.start, route) + 1 == job.legs().size
+  }
+}
+
 // A check on the definitions above: however a route travels, it's direct if one edit then finishes
 // it.
 pub proof fn one_edit_is_direct(
@@ -91,7 +124,7 @@ pub proof fn one_edit_is_direct(
   claim is_direct(job, toolkit, travel + [last])
 
   travel_is_direct(job, toolkit, travel)
-  last_edit_is_direct(legs_of(job)[0], toolkit, played(job.start, travel).buffer, last)
+  last_edit_is_direct(job.legs()[0], toolkit, played(job.start, travel).buffer, last)
 }
 
 proof fn travel_is_direct(job: Job, toolkit: [Keystroke], travel: [Keystroke]) {

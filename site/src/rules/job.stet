@@ -4,6 +4,7 @@ import ./buffer { Buffer }
 import ./correction { Correction }
 import ./editor { Editor, played }
 import ./keys { Keystroke }
+import ./leg { Leg, are_linked, legs_between }
 
 pub data Job {
   instruction: Text,
@@ -12,9 +13,18 @@ pub data Job {
   target: List<Char>,
   // A single change has none.
   corrections: List<Correction> = [],
-} where not start.text.any(is_blank) and corrections.all(it => it.is_made_in(target))
+}
+  where not start.text.any(is_blank)
+    and corrections.all(it => it.is_made_in(target))
+    and legs_between(start.text, target, corrections).all(leg => leg.is_sound())
 
 pub fn Job.is_proofread(self) -> Bool { not @corrections.is_empty() }
+
+pub fn Job.legs(self) -> List<Leg> {
+  claim are_linked(result)
+
+  legs_between(@start.text, @target, @corrections)
+}
 
 // Whether these keys produce exactly the target text.
 pub spec fn Job.is_done_by(self, route: [Keystroke]) -> Bool {

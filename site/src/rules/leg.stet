@@ -1,7 +1,6 @@
 // A direct route has a leg for each of a proofread's corrections, in the order that they're listed.
 // A single change has just one.
 import ./correction { Correction, lines_of }
-import ./job { Job }
 
 // It turns the text `from` into `to`. `earlier` and `later` are the other legs' corrections.
 pub data Leg {
@@ -9,30 +8,43 @@ pub data Leg {
   to: List<Char>,
   earlier: List<Correction>,
   later: List<Correction>,
-} where is_between(earlier, later, from)
-
-// Whether a text leaves the other legs' corrections as this leg found them.
-pub fn Leg.is_in_turn(self, text: [Char]) -> Bool { is_between(@earlier, @later, text) }
-
-fn is_between(earlier: [Correction], later: [Correction], text: [Char]) -> Bool {
-  earlier.all(it => it.is_made_in(text)) and not later.any(it => it.is_made_in(text))
 }
 
-pub fn legs_of(job: Job) -> List<Leg> {
-  claim result.size == max(job.corrections.size, 1)
-  claim result[0].from == job.start.text and result[result.size - 1].to == job.target
+// Whether a text has the earlier corrections, and none of the later ones.
+pub fn Leg.is_in_turn(self, text: [Char]) -> Bool {
+  @earlier.all(it => it.is_made_in(text)) and not @later.any(it => it.is_made_in(text))
+}
+
+// This is false where two corrections can't be told apart, or one has been made from the start.
+pub fn Leg.is_sound(self) -> Bool { @is_in_turn(@from) and (@later.is_empty() or @from != @to) }
+
+// Whether each leg begins where the one before ends, and only the last has no later corrections.
+pub spec fn are_linked(legs: [Leg]) -> Bool {
+  (every at in 1..legs.size { legs[at].from == legs[at - 1].to }) and every at, leg in legs {
+    leg.is_sound() and leg.later.is_empty() == (at + 1 == legs.size)
+  }
+}
+
+pub fn legs_between(start: [Char], target: [Char], corrections: [Correction]) -> List<Leg> {
+  claim never panics
+  claim terminates
+  claim result.size == max(corrections.size, 1)
+  claim result[0].from == start and result[result.size - 1].to == target
   claim every at in 1..result.size { result[at].from == result[at - 1].to }
   claim every at, leg in result {
-    leg.earlier == job.corrections[..at]
-      and leg.later == job.corrections[min(at + 1, job.corrections.size)..]
+    leg.earlier == corrections[..at] and leg.later == corrections[min(at + 1, corrections.size)..]
   }
 
-  count = max(job.corrections.size, 1)
-  var legs = List<Leg>(), from = job.start.text
+  count = max(corrections.size, 1)
+  var legs = List<Leg>(), from = start.list()
   for at in 0..count {
-    to = if at + 1 == count { job.target } else { corrected(from, job.corrections[at]) }
-    later = job.corrections[min(at + 1, job.corrections.size)..]
-    legs.push(Leg { from, to, earlier: job.corrections[..at], later })
+    invariant legs.size == at and from == (legs.last()?.to else start.list())
+    invariant if at > 0 { legs[0].from == start }
+    invariant if at == count { from == target }
+
+    to = if at + 1 == count { target.list() } else { corrected(from, corrections[at]) }
+    later = corrections[min(at + 1, corrections.size)..]
+    legs.push(Leg { from, to, earlier: corrections[..at], later })
     from = to
   }
 
@@ -40,9 +52,13 @@ pub fn legs_of(job: Job) -> List<Leg> {
 }
 
 fn corrected(text: [Char], correction: Correction) -> List<Char> {
-  lines = lines_of(text)
-  start = lines[..correction.row].sum(line => line.size + 1)
-  text[..start] + correction.right_line + text[start + lines[correction.row].size..]
+  var mended = List<Char>()
+  for row, line in lines_of(text) {
+    if row > 0 { mended.push('\n') }
+    mended.extend(if row == correction.row { correction.right_line[..] } else { line })
+  }
+
+  mended
 }
 
 // The number of the leg that goes on from this text, which the leg `number` has reached.

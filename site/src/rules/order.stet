@@ -1,6 +1,7 @@
 // The order in which a route makes a proofread's corrections, and what it spends on each.
 import ./buffer { Buffer }
 import ./correction { Correction }
+import ./direct { is_direct, leg_reached, stays_in_turn }
 import ./editor { Editor, played }
 import ./job { Job }
 import ./keys { Keystroke }
@@ -40,6 +41,43 @@ pub spec fn keeps_order(job: Job, route: [Keystroke]) -> Bool {
   }
 }
 
+pub proof fn direct_keeps_order(job: Job, toolkit: [Keystroke], route: [Keystroke]) {
+  require job.legs() returns _
+  require is_direct(job, toolkit, route) and job.is_done_by(route)
+  claim keeps_order(job, route)
+
+  stays_in_turn(job, toolkit, route)
+  prove every later in 0..job.corrections.size {
+    every earlier in 0..later {
+      made_at(job.corrections[earlier], job.start, route)
+        < made_at(job.corrections[later], job.start, route)
+    }
+  } by {
+    is_made_sooner(job, toolkit, route, earlier, later)
+  }
+}
+
+proof fn is_made_sooner(
+  job: Job,
+  toolkit: [Keystroke],
+  route: [Keystroke],
+  earlier: Int,
+  later: Int,
+) {
+  require is_direct(job, toolkit, route)
+  require 0 <= earlier < later < job.corrections.size
+    and earlier < leg_reached(job.legs(), job.start, route)
+  claim made_at(job.corrections[earlier], job.start, route)
+    < made_at(job.corrections[later], job.start, route)
+
+  before = route[..route.size - 1]
+  stays_in_turn(job, toolkit, route)
+  stays_in_turn(job, toolkit, before)
+  if earlier < leg_reached(job.legs(), job.start, before) {
+    is_made_sooner(job, toolkit, before, earlier, later)
+  }
+}
+
 // The same job, with its corrections listed in the order that these keys made them.
 pub fn in_order_of(job: Job, route: [Keystroke]) -> Job {
   claim result == Job { ..job, corrections: result.corrections }
@@ -62,6 +100,12 @@ pub fn spent_on_each(job: Job, route: [Keystroke]) -> List<Int> {
 
   var spent = List<Int>(), so_far = 0
   for at, correction in job.corrections {
+    invariant spent.size == at and spent.sum() == so_far
+    invariant if at > 0 and at == job.corrections.size { so_far == route.size }
+    invariant every count in 1..=min(at, job.corrections.size - 1) {
+      spent[..count].sum() == made_at(job.corrections[count - 1], job.start, route)
+    }
+
     is_last = at == job.corrections.size - 1
     until = if is_last { route.size } else { find_made_at(correction, job.start, route) }
     spent.push(until - so_far)

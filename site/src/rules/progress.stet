@@ -236,10 +236,18 @@ fn Progress.advance(edit self, was_proofread: Bool) {
   // She has seen its memo, whichever tab had it.
   if was_proofread or @is_proofread { @proofreads += 1 }
   @job_number += 1
-  @focus = @most_due(Shortcut.all.filter(shortcut => shortcut != turn))
+  @focus = @next_focus(turn)
   @is_proofread = not was_proofread
     and (@job_number + 1) % jobs_per_proofread == 0
     and @known().size >= shortcuts_to_proofread
+}
+
+fn Progress.next_focus(self, previous: Shortcut?) -> Shortcut {
+  claim result != previous and every other: Shortcut {
+    other == previous or goes_before(@tally(result), @tally(other), @job_number)
+  }
+
+  @most_due(Shortcut.all.filter(shortcut => shortcut != previous))
 }
 
 // Two jobs in every three bring back what she has overlooked. The third goes round all the
