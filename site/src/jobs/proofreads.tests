@@ -1,3 +1,4 @@
+import ../rules/advice { Lesson, advise }
 import ../rules/correction { lines_of }
 import ../rules/helpers { attempted }
 import ../rules/places { text_of }
@@ -60,4 +61,10 @@ test "in any order, each leg mends its own line and no other" {
       expect lines_of(leg.to) == lines
     }
   }
+}
+
+test "a saving allows for retyping the end of the line above, which is still first in the tie" {
+  // An aside is followed by an opener. If its line had to stay whole, the saving would be 6.
+  found = advise(proofread_for(:mac, 141), [], 100) else panic("every proofread has a route")
+  expect found.lessons.has(Lesson { shortcut: :select_line_end, saving: 5 })
 }

@@ -99,7 +99,6 @@ spec fn is_at_change(buffer: Buffer, target: [Char]) -> Bool {
 spec fn right_head(text: [Char], target: [Char]) -> Int { text.common_prefix(target).size }
 spec fn right_tail(text: [Char], target: [Char]) -> Int { text.common_suffix(target).size }
 
-// A direct route has made the corrections of the legs behind it, and none of those ahead.
 pub proof fn stays_in_turn(job: Job, toolkit: [Keystroke], route: [Keystroke]) {
   require is_direct(job, toolkit, route)
   claim job.legs()[leg_reached(job.legs(), job.start, route)]

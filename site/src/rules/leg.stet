@@ -7,16 +7,27 @@ pub data Leg {
   from: List<Char>,
   to: List<Char>,
   earlier: List<Correction>,
+  own: Correction?,
   later: List<Correction>,
 }
 
-// Whether a text has the earlier corrections, and none of the later ones.
+// Whether a text has the earlier corrections, and none of the later ones. A leg may retype some of
+// the last correction on its way to a lower line, since the upper line goes first even in a tie.
 pub fn Leg.is_in_turn(self, text: [Char]) -> Bool {
-  @earlier.all(it => it.is_made_in(text)) and not @later.any(it => it.is_made_in(text))
+  if @later.any(it => it.is_made_in(text)) { return false }
+  unmade = @earlier.find_where(it => not it.is_made_in(text)) else return true
+  unmade + 1 == @earlier.size
+    and @own is some(own)
+    and @earlier[unmade].row < own.row
+    and not own.is_made_in(text)
 }
 
 // This is false where two corrections can't be told apart, or one has been made from the start.
-pub fn Leg.is_sound(self) -> Bool { @is_in_turn(@from) and (@later.is_empty() or @from != @to) }
+pub fn Leg.is_sound(self) -> Bool {
+  @earlier.all(it => it.is_made_in(@from))
+    and not @later.any(it => it.is_made_in(@from))
+    and (@later.is_empty() or @from != @to)
+}
 
 // Whether each leg begins where the one before ends, and only the last has no later corrections.
 pub spec fn are_linked(legs: [Leg]) -> Bool {
@@ -32,7 +43,9 @@ pub fn legs_between(start: [Char], target: [Char], corrections: [Correction]) ->
   claim result[0].from == start and result[result.size - 1].to == target
   claim every at in 1..result.size { result[at].from == result[at - 1].to }
   claim every at, leg in result {
-    leg.earlier == corrections[..at] and leg.later == corrections[min(at + 1, corrections.size)..]
+    leg.earlier == corrections[..at]
+      and leg.own == corrections.get(at)
+      and leg.later == corrections[min(at + 1, corrections.size)..]
   }
 
   count = max(corrections.size, 1)
@@ -44,7 +57,7 @@ pub fn legs_between(start: [Char], target: [Char], corrections: [Correction]) ->
 
     to = if at + 1 == count { target.list() } else { corrected(from, corrections[at]) }
     later = corrections[min(at + 1, corrections.size)..]
-    legs.push(Leg { from, to, earlier: corrections[..at], later })
+    legs.push(Leg { from, to, earlier: corrections[..at], own: corrections.get(at), later })
     from = to
   }
 

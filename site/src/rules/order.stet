@@ -30,15 +30,17 @@ fn find_made_at(correction: Correction, start: Buffer, route: [Keystroke]) -> In
   since
 }
 
-// Whether a route makes the job's corrections for good in the order that they're listed. In a tie,
-// the upper line goes first.
+// Whether a route makes the job's corrections for good in the order that they're listed.
 pub spec fn keeps_order(job: Job, route: [Keystroke]) -> Bool {
-  every later, second in job.corrections {
-    every first in job.corrections[..later] {
-      (made_at(first, job.start, route), first.row)
-        <= (made_at(second, job.start, route), second.row)
-    }
+  every later in 0..job.corrections.size {
+    every earlier in 0..later { goes_first(job, route, earlier, later) }
   }
+}
+
+// In a tie, the upper line goes first.
+spec fn goes_first(job: Job, route: [Keystroke], earlier: Int, later: Int) -> Bool {
+  (first, second) = (job.corrections[earlier], job.corrections[later])
+  (made_at(first, job.start, route), first.row) <= (made_at(second, job.start, route), second.row)
 }
 
 pub proof fn direct_keeps_order(job: Job, toolkit: [Keystroke], route: [Keystroke]) {
@@ -48,33 +50,29 @@ pub proof fn direct_keeps_order(job: Job, toolkit: [Keystroke], route: [Keystrok
 
   stays_in_turn(job, toolkit, route)
   prove every later in 0..job.corrections.size {
-    every earlier in 0..later {
-      made_at(job.corrections[earlier], job.start, route)
-        < made_at(job.corrections[later], job.start, route)
-    }
+    every earlier in 0..later { goes_first(job, route, earlier, later) }
   } by {
-    is_made_sooner(job, toolkit, route, earlier, later)
+    keeps_order_so_far(job, toolkit, route, earlier, later)
   }
 }
 
-proof fn is_made_sooner(
+proof fn keeps_order_so_far(
   job: Job,
   toolkit: [Keystroke],
   route: [Keystroke],
   earlier: Int,
   later: Int,
 ) {
+  require job.legs() returns _
   require is_direct(job, toolkit, route)
-  require 0 <= earlier < later < job.corrections.size
-    and earlier < leg_reached(job.legs(), job.start, route)
-  claim made_at(job.corrections[earlier], job.start, route)
-    < made_at(job.corrections[later], job.start, route)
+  require 0 <= earlier < later <= leg_reached(job.legs(), job.start, route)
+  claim goes_first(job, route, earlier, later)
 
   before = route[..route.size - 1]
   stays_in_turn(job, toolkit, route)
   stays_in_turn(job, toolkit, before)
-  if earlier < leg_reached(job.legs(), job.start, before) {
-    is_made_sooner(job, toolkit, before, earlier, later)
+  if later <= leg_reached(job.legs(), job.start, before) {
+    keeps_order_so_far(job, toolkit, before, earlier, later)
   }
 }
 

@@ -63,7 +63,7 @@ test "two corrections that touch are still made one at a time" {
     == [:move(:right), :erase(:right), :move(:right), :erase(:right)]
 }
 
-test "a route never unmakes a correction, even where retyping it would save a keystroke" {
+test "a route doesn't retype a correction to save a keystroke, if that would change its order" {
   job = proofread_of(" xya b\n, x, y, zcd\nxe fghij", "a b\ncd\ne fghij")
   expect shortest_route(in_order(job, [2, 0, 1]), toolkit_of([:select(:up)]), 100)?.size == 15
 }
