@@ -1,7 +1,11 @@
 import ../rules/advice { Lesson, advise }
 import ../rules/correction { lines_of }
-import ../rules/helpers { attempted }
+import ../rules/editor { frames_of }
+import ../rules/helpers { attempted, held }
+import ../rules/keys { Keystroke }
 import ../rules/places { text_of }
+import ../rules/review { Review }
+import ../rules/shortcut { Shortcut }
 
 // Enough for each memo to go through all of its mixtures of slips twice.
 const variants = 16 * 18
@@ -67,4 +71,45 @@ test "a saving allows for retyping the end of the line above, which is still fir
   // An aside is followed by an opener. If its line had to stay whole, the saving would be 6.
   found = advise(proofread_for(:mac, 141), [], 100) else panic("every proofread has a route")
   expect found.lessons.has(Lesson { shortcut: :select_line_end, saving: 5 })
+}
+
+// She fumbles and undoes it, and then retypes each wrong line in a drawn order. She retypes one of
+// them twice, which unmakes it for a while.
+fn drawn_route(job: Job, edit rng: random.Rng) -> List<Keystroke> {
+  fumbles = List.filled_by(rng.below(4), _ => Shortcut.all[rng.below(Shortcut.all.size)].keystroke)
+  var route = fumbles + held(:undo, fumbles.size), visits = copy job.corrections
+  rng.shuffle(edit visits)
+  visits.insert(0, copy visits[rng.below(3)])
+  for correction in visits {
+    route += [Keystroke.move(:top)] + held(:move(:down), correction.row)
+    route += [Keystroke.select(:line_end)] + correction.right_line.map(it => Keystroke.letter(it))
+  }
+
+  route
+}
+
+// A model of the ticket's words: each correction's row and keystrokes, in the order that they were
+// made for good.
+fn modeled(job: Job, route: [Keystroke]) -> List<(Size, Int)> {
+  texts = frames_of(job.start, route).map(frame => "\n{text_of(frame.text)}\n")
+  times = job.corrections.map(correction => {
+    line = "\n{text_of(correction.right_line)}\n"
+    last_unmade = texts.find_last_where(text => not text.contains(line)) else panic("it's a slip")
+    (last_unmade + 1, correction.row)
+  })
+
+  [first, second, third] = times.sorted() else panic("there are three")
+  [(first.1, first.0), (second.1, second.0 - first.0), (third.1, route.size - second.0)]
+}
+
+test "the verdict on a drawn proofread lists what a model does, for her and for the suggestion" {
+  set_time_limit(120s)
+  var rng = random.new(each(0..24))
+  job = proofread_for(Keyboard.all[rng.below(2)], rng.below(10_000))
+  review = Review.of(attempted(job, drawn_route(job, edit rng))) else panic("that route does it")
+  found = review.advice else panic("no shortest route retypes three lines")
+  expect attempted(job, found.route).is_done() and found.lessons.all(lesson => lesson.saving >= 3)
+  expect review.splits().map(it => (it.correction.row, it.hers)) == modeled(job, review.keys)
+  expect review.splits().map(it => (it.correction.row, it.suggested else -1))
+    == modeled(job, found.route)
 }
