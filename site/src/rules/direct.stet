@@ -1,6 +1,6 @@
 // Defines a direct route, which travels to the change and then makes all of it there. It may travel
 // any way at all, but it never erases on a side that's already right, or types a wrong letter.
-// In a proofread it makes each correction that way in turn, and none out of turn.
+// In a proofread it has a leg like that for each correction, and makes none of them out of turn.
 //
 // Only claims use these definitions. The search has its own code, in choices.stet.
 import ./buffer { Buffer }
@@ -99,6 +99,7 @@ spec fn is_at_change(buffer: Buffer, target: [Char]) -> Bool {
 spec fn right_head(text: [Char], target: [Char]) -> Int { text.common_prefix(target).size }
 spec fn right_tail(text: [Char], target: [Char]) -> Int { text.common_suffix(target).size }
 
+// A direct route is in turn wherever it has got to, so it can only finish the job on its last leg.
 pub proof fn stays_in_turn(job: Job, toolkit: [Keystroke], route: [Keystroke]) {
   require is_direct(job, toolkit, route)
   claim job.legs()[leg_reached(job.legs(), job.start, route)]

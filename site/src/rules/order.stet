@@ -21,7 +21,6 @@ fn find_made_at(correction: Correction, start: Buffer, route: [Keystroke]) -> In
   var editor = Editor(start), since = if correction.is_made_in(start.text) { 0 } else { 1 }
   for at, key in route {
     invariant editor == played(start, route[..at])
-    invariant since == made_at(correction, start, route[..at])
 
     editor = editor.after(key)
     if not correction.is_made_in(editor.buffer.text) { since = at + 2 }
@@ -99,7 +98,6 @@ pub fn spent_on_each(job: Job, route: [Keystroke]) -> List<Int> {
   var spent = List<Int>(), so_far = 0
   for at, correction in job.corrections {
     invariant spent.size == at and spent.sum() == so_far
-    invariant if at > 0 and at == job.corrections.size { so_far == route.size }
     invariant every count in 1..=min(at, job.corrections.size - 1) {
       spent[..count].sum() == made_at(job.corrections[count - 1], job.start, route)
     }

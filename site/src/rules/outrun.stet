@@ -23,8 +23,6 @@ pub fn is_outrun(seen: Seen, toolkit: [Keystroke], number: Size, buffer: Buffer)
   first = leg.to.size - right_ahead(leg, buffer)
   last = max(first, min(right_behind(leg, buffer) + 1, leg.to.size))
   for caret in first..=last {
-    invariant has_stood_between(seen, number + 1, first, caret - 1)
-
     if not seen.has_stood_at(number + 1, caret) { return false }
   }
 

@@ -53,7 +53,6 @@ proof fn stays_outrun(
         budget + lead - 1,
       )
       prove seen.has_stood_at(number + 1, stood.caret)
-      prove seen.has(number + 1, stood)
     } else {
       stays_outrun(seen, toolkit, number, next, first, last, lead + 1, budget - 1)
     }
@@ -73,6 +72,7 @@ proof fn steps_a_place_at_most(leg: Leg, toolkit: [Keystroke], buffer: Buffer, k
   }
 }
 
+// A buffer can get to one that's further right with a → for each place between them.
 proof fn walks_right(
   legs: [Leg],
   toolkit: [Keystroke],
@@ -93,7 +93,6 @@ proof fn walks_right(
 
   if left.caret < right.caret {
     walks_right(legs, toolkit, number, left.after(:move(:right)), right, budget)
-    prove is_direct_step(legs[number], toolkit, left, :move(:right))
   }
 }
 

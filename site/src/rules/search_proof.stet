@@ -72,7 +72,6 @@ proof fn sets_out(job: Job, toolkit: [Keystroke], seen: Seen, trails: [Trail]) {
 
   claim is_explored(toolkit, seen, trails) and keeps_pace(job, toolkit, seen, 0)
 
-  prove seen.has(0, job.start)
   prove every route: List<Keystroke> {
     if is_direct(job, toolkit, route) and job.is_done_by(route) {
       can_finish(seen.legs, toolkit, 0, job.start, route.size)
@@ -110,6 +109,7 @@ proof fn goes_deeper(
   require every trail in trails { is_passed(now, toolkit, trail.leg, trail.end) }
   claim is_explored(toolkit, now, longer) and keeps_pace(job, toolkit, now, length + 1)
 
+  // Each layer brings the search a keystroke nearer, however many of its trails were outrun.
   prove every budget: Size {
     if before.can_finish(toolkit, budget) { now.can_finish(toolkit, budget - 1) }
   }
