@@ -13,7 +13,7 @@ It's a web page with no server, written in Stet. Stet's pages are experimental, 
 
 Make the change with the keyboard. Red text has to go, and a green flag shows what's missing. The job ends as soon as the text is right, and both routes replay. Then Enter gives you the next job, and Esc lets you try this one again with the short way beside it.
 
-**Your shortcuts** shows how you're doing with each of the 17, and sets a job for any that you choose. There are Windows and Mac keys, and the keyboard on the screen can be tapped. Progress is kept in your browser.
+**Your shortcuts** shows how you're doing with each of the 17, and sets a job for any that you choose, or a proofread. There are Windows and Mac keys, and the keyboard on the screen can be tapped. Progress is kept in your browser.
 
 ## Proofreads
 
@@ -31,7 +31,7 @@ A proofread counts as one job, and the other rules below apply to it too.
 
 ## The rules that it keeps
 
-A *direct route* travels to the change, by any moves and selections, and makes all of it there. The page suggests only those, and [direct.stet](site/src/rules/direct.stet) defines them exactly. To *do without* a shortcut is to finish with letters, plain keys, any keys that you pressed, and the suggestion's other keys.
+A *direct route* travels to the change, by any moves and selections, and makes all of it there. In a proofread it does that for each correction, in your order. The page suggests only those, and [direct.stet](site/src/rules/direct.stet) defines them exactly. To *do without* a shortcut is to finish with letters, plain keys, any keys that you pressed, and the suggestion's other keys.
 
 A shortcut that you pressed *made no difference* if your same keys would also have finished the job with every press of it left out, along with any Undo that took one of those presses back. It's then neither used nor overlooked: it gets no tick and no lesson, none of its counts change, and the verdict lists it apart. For the suggestion and for other lessons, it's still one of your own keys. Any other that you pressed is used. That rule has limits:
 
@@ -48,8 +48,11 @@ These hold for every job and every sequence of keystrokes. They're in [review.st
 | **Any keys that produce exactly the target text complete the job,** and no others do. | |
 | **A suggested route produces that same text, in fewer keystrokes than you used.** | |
 | **A shortcut is never counted as overlooked where it would have saved nothing.** You didn't press it, the suggestion does, and every way of doing without it is longer, however roundabout. | Where the suggestion has over six keystrokes, it only covers direct routes, your own, and every route of up to six. It leaves out routes that paste, except your own. |
+| **A proofread's suggestion makes the corrections in your order.** | Whether a text has a correction's right line is only tested. |
+| **In a proofread, a shortcut is overlooked only if doing without it costs three keystrokes or more.** | It covers direct routes in your order, your own, and every route of up to six that doesn't paste. A longer one in another order may cost less. |
+| **The keystrokes listed for the corrections add up to the total,** both yours and the suggestion's, and none is negative. | That each correction is listed with its own count is only tested, against a model. |
 | A shortcut counts as used just if you pressed it and it made a difference. | It's proved that your keys are replayed in order, less that shortcut. Which Undos are left out too is only tested. |
-| A shortcut that you didn't press always gets its lesson, unless some way of doing without it is as short as the suggestion. | There are no lessons if nothing is suggested. |
+| A shortcut that you didn't press always gets its lesson, unless some way of doing without it is as short as the suggestion, or within two of it in a proofread. | There are no lessons if nothing is suggested. |
 | A saving is exactly how much longer the best way of doing without the shortcut is, among direct routes and your own. | |
 | No direct route of letters, plain keys, the 17 shortcuts and your own keys is shorter than the suggested one, or than yours when nothing is suggested. | An indirect one may be, and so may one with a Mac's ⌘+⌫ or ⌘+fn ⌫. |
 
@@ -59,22 +62,25 @@ These are in [progress.stet](site/src/rules/progress.stet) and [drills.stet](sit
 |-|-|
 | Finishing a job adds one miss, and the lesson's saving, to each shortcut that was overlooked. Each one that made a difference gains a use and loses its misses, and no other's counts change. Only the current job can be finished or skipped, which moves on to the next, and skipping counts nothing. | That the page passes in the right job, and changes the counts in no other way but erasing them, is only tested. |
 | The next job's shortcut is chosen in the order that's given below. | Choosing one yourself is only tested, and so is that a shortcut's next job is a new one. |
-| The job that's set has the greatest measured saving of all the drafts, whatever its length. It only needs over six keystrokes if every draft that ties with it does too. It can be done with letters, plain keys, the shortcuts that you already use and those that its hint would name. If its saving is above 0, it keeps the rules for a lesson and its saving, within the same limits, with the shortcuts that you already use in place of the keys that you pressed. | The drafting is only tested, and so is that some draft saves something. A hint's search stops at 1,000 keystrokes. |
+| The next job is a proofread just when the rule above says so, and a proofread ends no shortcut's wait. | Asking for a proofread or for practice is only tested. |
+| The single change that's set has the greatest measured saving of all the drafts, whatever its length. It only needs over six keystrokes if every draft that ties with it does too. It can be done with letters, plain keys, the shortcuts that you already use and those that its hint would name. If its saving is above 0, it keeps the rules for a lesson and its saving, within the same limits, with the shortcuts that you already use in place of the keys that you pressed. | The drafting is only tested, and so is that some draft saves something. A hint's search stops at 1,000 keystrokes. |
 
 All of the proofs take the editor as it is, and say nothing about how long a search takes or about a call that panics.
 
 ### Only tested
 
-- That no route which pastes does as well without an overlooked shortcut. A brute-force search checks that up to six keystrokes, on drawn jobs, with drawn keys pressed.
+- That no route which pastes does as well without an overlooked shortcut. A brute-force search checks that up to six keystrokes, on drawn single changes, with drawn keys pressed.
 - What each of the editor's keys does, by examples, and that each chord is read as the right keystroke. No test compares it with a real word processor.
 - Which press an Undo took back, against a model, with drawn keys.
 - That the most valuable lesson comes first, and that a suggestion prefers plain keys and your own.
 - Which finishes count and how they're headed, against a model, with drawn steps in two tabs.
+- Which memo and slips a proofread has, how they're marked, and that each stage of a direct route through it mends just its own line.
 - The recent scores, and all that the page draws and saves.
 
 ### Checked as it runs
 
 - That a job's text has neither U+0000 nor U+FFFF, which the search of every route types in place of real letters.
+- That a proofread's target has all of its corrections, and that making them in turn makes none too soon and undoes none.
 
 ## Choices that the brief left open
 
@@ -95,6 +101,12 @@ All of the proofs take the editor as it is, and say nothing about how long a sea
 - Each shortcut goes through all 16 memos before it has one again. "Select everything" has 5 replies of its own instead.
 - A job gives its shortcut away only if you've overlooked it or asked for it. That hint also names any other shortcut that its saving depends on, unless you already use it.
 - A hint that you asked for doesn't outlast a reload, though its job does.
+- In a proofread, a direct route never makes two corrections with one edit, though you may. It leaves a corrected line whole, except that it may retype some of the last one on its way to a line below, since the upper line goes first in a tie.
+- A proofread's suggestion has its keystrokes shared out by the same rule as yours. Of two corrections that you make at once, the lower is listed with 0, unless it's the last and more keys follow.
+- A trick of up to six keystrokes keeps a shortcut from being overlooked in a proofread if it comes within two of the suggestion.
+- A mumble early in a line and one late in it count as one kind, so no proofread has both. A memo that comes back has none of the kinds that it had the time before.
+- A proofread that you skip has had its memo's turn. One that "Practice" replaces before you've seen it hasn't.
+- If two tabs have different kinds of job under one number, the one that ends first decides whether it was a proofread.
 
 ## The code
 
@@ -102,14 +114,15 @@ It's all in site/src.
 
 | | |
 |-|-|
-| rules/ | The editor, the review and the tallies, with their claims. search.stet searches direct routes, and exhaustive.stet every route. Both run as Wasm. |
-| jobs/ | The memos, the slips that spoil them, and the choice of a job for a shortcut |
+| rules/ | The editor, the review and the tallies, with their claims. search.stet searches direct routes, and exhaustive.stet every route. Both run as Wasm. leg.stet splits a proofread's route by its corrections, outrun.stet keeps that search short, and order.stet finds your order. |
+| jobs/ | The memos, the slips that spoil them, the choice of a job for a shortcut, and the proofreads |
 | display/ | Plain functions behind the drawing: chords, proofreader's marks, trails and the keyboard's layout |
 | trainer.stet | The page's state |
 | app.stet, views/ | What it draws |
 
-It uses Stet's look, icons, tabs, dialog and data table. Three parts that might have fitted were left:
+It uses Stet's look, icons, tabs, dialog and data table. Three parts that might have fitted were left, and the data table was left in one place:
 
 - **widgets/shortcuts** runs an app's commands, treats Ctrl and ⌘ as one key, and draws the caps of the device that it's on. Here the chords are editing keys, which differ between two keyboards that you choose from.
 - **extra/code_view's field** is a textarea, whose keys do different things in different browsers. The editor has to be the very one that's searched and replayed.
 - **extra/diff_view** compares two finished versions. The marks here are by the letter, and share their text with a caret and a selection.
+- **extra/data_table** isn't used for a proofread's corrections. They're three cards whose order is the point, with nothing to sort, search or page.
