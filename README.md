@@ -29,6 +29,19 @@ A *proofread* is a memo with three slips, of different kinds and on different li
 
 A proofread counts as one job, and the other rules below apply to it too.
 
+## Setting a shortcut aside
+
+If your keyboard lacks a key, or you just don't want a shortcut, press "Set aside" in its row of **Your shortcuts**, and "Bring back" when you do. Neither changes any counts. You must keep at least two. The choice is saved with your progress, for both keyboards, and erasing progress brings everything back.
+
+While a shortcut is set aside:
+
+- **It's in no suggestion,** even if you pressed it. The suggestion is a shortest direct route without it, and the other shortcuts get their lessons from that route.
+- **It's never overlooked, and no hint names it.** Other shortcuts' jobs are chosen and measured without it.
+- **It gets no job,** and goes on waiting while the rest take their turns. A single change that was set for it, or was due next, goes to the next shortcut in turn, under the same number.
+- **It isn't in use,** so it doesn't count toward a proofread, and the heading leaves it out of both numbers.
+
+Either button acts on the job as changing keyboards does, but you stay on the table. A verdict goes by what's set aside when the job ends, in whichever tab you chose that.
+
 ## The rules that it keeps
 
 A *direct route* travels to the change, by any moves and selections, and makes all of it there. In a proofread it does that for each correction, in your order. The page suggests only those, and [direct.stet](site/src/rules/direct.stet) defines them exactly. To *do without* a shortcut is to finish with letters, plain keys, any keys that you pressed, and the suggestion's other keys.
