@@ -94,7 +94,7 @@ pub fn show(next: Screen) { @screen = next }
 pub fn press(key: Keystroke) {
   if @review is not none { return }
   @attempt.press(key)
-  finished = Review.of(@attempt) else return
+  finished = Review.of(@attempt, []) else return
   number = @round.number
   is_counted = @saved.change(it => it.finish(number, finished))
   @last_finish = match @last_finish {

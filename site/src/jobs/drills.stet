@@ -52,7 +52,7 @@ spec fn is_as_promised(drill: Drill, shortcut: Shortcut, known: [Keystroke]) -> 
   any route: List<Keystroke> {
     drill.job.is_done_by(route)
       and route.size == drill.keystrokes
-      and needs_at_least(drill.job, full_toolkit(known), route.size)
+      and needs_at_least(drill.job, full_toolkit(known, []), route.size)
       and names_its_keys(route, shortcut, drill.partners, known)
       and if drill.saving > 0 {
         is_fair(lesson, drill.job, known, route)
@@ -82,7 +82,7 @@ spec fn names_its_keys(
 }
 
 fn partners_in(route: [Keystroke], shortcut: Shortcut, known: [Keystroke]) -> List<Shortcut> {
-  proved require is_made_of(route, full_toolkit(known))
+  proved require is_made_of(route, full_toolkit(known, []))
   claim names_its_keys(route, shortcut, result, known)
 
   shortcuts_in(route).filter(other => other != shortcut and not known.has(other.keystroke))
@@ -170,7 +170,7 @@ fn Drill.rank(self) -> (Int, Bool) { rank_of(@saving, @keystrokes) }
 type Prospect { job: Job, route: List<Keystroke>, estimated: Lesson }
 
 fn prospect_of(job: Job, shortcut: Shortcut, known: [Keystroke]) -> Prospect? {
-  route = try suggest(job, known, max_letters)
+  route = try suggest(job, known, [], max_letters)
   Prospect { job, route, estimated: estimate(shortcut, job, known, route, max_letters) }
 }
 
@@ -206,7 +206,7 @@ fn saving_in(job: Job, shortcut: Shortcut, known: [Keystroke]) -> Size? {
 
 // Whether a job takes up to six keystrokes by a direct route.
 spec fn is_short(job: Job, known: [Keystroke]) -> Bool {
-  not needs_at_least(job, full_toolkit(known), 7)
+  not needs_at_least(job, full_toolkit(known, []), 7)
 }
 
 // Where the caret begins.

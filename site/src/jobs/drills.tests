@@ -31,7 +31,7 @@ test "doing a drill with plain keys overlooks its shortcut" {
   (shortcut, keyboard) = (each(Shortcut.all), each(Keyboard.all))
   job = drill_for(shortcut, [], keyboard, Int(shortcut)).job
   long_way = shortest_route(job, plain_keys, max_letters) else panic("plain keys can do any job")
-  review = Review.of(attempted(job, long_way)) else panic("that route does the job")
+  review = Review.of(attempted(job, long_way), []) else panic("that route does the job")
   expect review.lessons().any(lesson => lesson.shortcut == shortcut)
 }
 
@@ -39,7 +39,7 @@ test "a shortcut isn't overlooked where an untaught key of her own does better" 
   job = drill_for(:select_line_start, [], :mac, 0).job
   attempt =
     attempted(job, [:move(:left), :move(:right), :move(:left), :move(:right), :erase(:line_start)])
-  expect Review.of(attempt)?.advice == Advice { route: [:erase(:line_start)], lessons: [] }
+  expect Review.of(attempt, [])?.advice == Advice { route: [:erase(:line_start)], lessons: [] }
 }
 
 test "a job that needs seven keystrokes is set if it saves more than one of six, but not in a tie" {
@@ -62,7 +62,7 @@ test "a draft that starts far from the change is set when it saves the most" {
   drill = drill_for(:select_line_start, known, :windows, 3)
   expect marked(drill.job.start)
     .starts_with("Tomorrow's fire drill is a surprise|.\nSigh. Here we go. It will begin")
-  expect suggest(drill.job, keystrokes_of(known), max_letters)?.size == 7 and drill.saving == 6
+  expect suggest(drill.job, keystrokes_of(known), [], max_letters)?.size == 7 and drill.saving == 6
 }
 
 fn expect_no_way_around(job: Job, found: Advice) {
@@ -77,7 +77,7 @@ test "in real jobs, not even an indirect route is as short without an overlooked
   set_time_limit(120s)
   (shortcut, keyboard) = (each(Shortcut.all), each(Keyboard.all))
   job = drill_for(shortcut, [], keyboard, Int(shortcut) + each(0, 7, 9)).job
-  expect_no_way_around(job, advise(job, [], max_letters) else panic("every job has a route"))
+  expect_no_way_around(job, advise(job, [], [], max_letters) else panic("every job has a route"))
 }
 
 test "nor is one when the caret starts anywhere" {
@@ -85,7 +85,7 @@ test "nor is one when the caret starts anywhere" {
   (shortcut, keyboard) = (each(Shortcut.all), each(Keyboard.all))
   for job in candidates(shortcut, keyboard, 11, is_roaming: true).first_items(4) {
     // Brute force takes too long beyond six keystrokes.
-    if advise(job, [], 7) is some(found) { expect_no_way_around(job, found) }
+    if advise(job, [], [], 7) is some(found) { expect_no_way_around(job, found) }
   }
 }
 
@@ -93,7 +93,7 @@ test "nor is one when the caret starts anywhere" {
 fn reviewed_after(tried: [Keystroke], job: Job) -> Review {
   clearing = held(:erase(:left), max_letters) + held(:erase(:right), max_letters)
   route = tried + clearing + job.target.map(letter => Keystroke.letter(letter))
-  Review.of(attempted(job, route)) else panic("that route does any job")
+  Review.of(attempted(job, route), []) else panic("that route does any job")
 }
 
 fn drawn<T: Copy>(choices: [T], count: Size, edit rng: random.Rng) -> List<T> {

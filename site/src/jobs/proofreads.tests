@@ -69,7 +69,7 @@ test "in any order, each leg mends its own line and no other" {
 
 test "a saving allows for retyping the end of the line above, which is still first in the tie" {
   // An aside is followed by an opener. If its line had to stay whole, the saving would be 6.
-  found = advise(proofread_for(:mac, 141), [], 100) else panic("every proofread has a route")
+  found = advise(proofread_for(:mac, 141), [], [], 100) else panic("every proofread has a route")
   expect found.lessons.has(Lesson { shortcut: :select_line_end, saving: 5 })
 }
 
@@ -106,7 +106,8 @@ test "the verdict on a drawn proofread lists what a model does, for her and for 
   set_time_limit(120s)
   var rng = random.new(each(0..24))
   job = proofread_for(Keyboard.all[rng.below(2)], rng.below(10_000))
-  review = Review.of(attempted(job, drawn_route(job, edit rng))) else panic("that route does it")
+  review =
+    Review.of(attempted(job, drawn_route(job, edit rng)), []) else panic("that route does it")
   found = review.advice else panic("no shortest route retypes three lines")
   expect attempted(job, found.route).is_done() and found.lessons.all(lesson => lesson.saving >= 3)
   expect review.splits().map(it => (it.correction.row, it.hers)) == modeled(job, review.keys)

@@ -6,7 +6,7 @@ import ./keys { Keystroke }
 import ./order { keeps_order }
 import ./search { shortest_route }
 import ./shortcut { Shortcut, shortcuts_in }
-import ./toolkit { all_but, full_toolkit }
+import ./toolkit { all_but, full_toolkit, leaving_out }
 
 // Routes of every kind are only tried up to this many keystrokes, or she'd be kept waiting.
 const exhaustive_reach = 6
@@ -60,11 +60,13 @@ pub spec fn is_settled(
     or any lesson in lessons { lesson.shortcut == shortcut }
 }
 
-// Returns none unless there's a route of fewer than `to_beat` keystrokes.
-pub fn advise(job: Job, pressed: [Keystroke], to_beat: Size) -> Advice? {
-  claim needs_at_least(job, full_toolkit(pressed), result?.route.size else to_beat)
+// Returns none unless there's a route of fewer than `to_beat` keystrokes. A shortcut that's set
+// aside is never in it. But if she pressed one, a lesson still has to beat what she could do with
+// it.
+pub fn advise(job: Job, pressed: [Keystroke], set_aside: [Shortcut], to_beat: Size) -> Advice? {
+  claim needs_at_least(job, full_toolkit(pressed, set_aside), result?.route.size else to_beat)
   claim if result is some(advice) {
-    is_solution(job, full_toolkit(pressed), advice.route)
+    is_solution(job, full_toolkit(pressed, set_aside), advice.route)
       and keeps_order(job, advice.route)
       and advice.route.size < to_beat
       and every lesson in advice.lessons {
@@ -82,7 +84,7 @@ pub fn advise(job: Job, pressed: [Keystroke], to_beat: Size) -> Advice? {
     }
   }
 
-  route = try suggest(job, pressed, to_beat)
+  route = try suggest(job, pressed, set_aside, to_beat)
   var lessons = List<Lesson>()
   shortcuts = shortcuts_in(route)
   for at, shortcut in shortcuts {
@@ -100,27 +102,44 @@ pub fn advise(job: Job, pressed: [Keystroke], to_beat: Size) -> Advice? {
 }
 
 // A shortest direct route, if one has fewer than `to_beat` keystrokes.
-pub fn suggest(job: Job, pressed: [Keystroke], to_beat: Size) -> List<Keystroke>? {
-  claim needs_at_least(job, full_toolkit(pressed), result?.size else to_beat)
+pub fn suggest(
+  job: Job,
+  pressed: [Keystroke],
+  set_aside: [Shortcut],
+  to_beat: Size,
+) -> List<Keystroke>? {
+  claim needs_at_least(job, full_toolkit(pressed, set_aside), result?.size else to_beat)
   claim if result is some(route) {
-    is_solution(job, full_toolkit(pressed), route)
+    is_solution(job, full_toolkit(pressed, set_aside), route)
       and keeps_order(job, route)
       and route.size < to_beat
   }
 
-  simplified(job, pressed, try shortest_route(job, full_toolkit(pressed), to_beat))
+  simplified(
+    job,
+    pressed,
+    set_aside,
+    try shortest_route(job, full_toolkit(pressed, set_aside), to_beat),
+  )
 }
 
 // Does without each unfamiliar shortcut that the route can lose and be no longer.
-fn simplified(job: Job, pressed: [Keystroke], take route: List<Keystroke>) -> List<Keystroke> {
-  proved require is_solution(job, full_toolkit(pressed), route) and keeps_order(job, route)
-  claim is_solution(job, full_toolkit(pressed), result) and result.size <= (old route).size
+fn simplified(
+  job: Job,
+  pressed: [Keystroke],
+  set_aside: [Shortcut],
+  take route: List<Keystroke>,
+) -> List<Keystroke> {
+  proved require is_solution(job, full_toolkit(pressed, set_aside), route)
+    and keeps_order(job, route)
+  claim is_solution(job, full_toolkit(pressed, set_aside), result)
+    and result.size <= (old route).size
   claim keeps_order(job, result)
 
   var simplest = route
   for shortcut in Shortcut.all {
     if pressed.has(shortcut.keystroke) or not simplest.has(shortcut.keystroke) { continue }
-    others = all_but(shortcut, pressed, simplest)
+    others = leaving_out(set_aside, all_but(shortcut, pressed, simplest))
     if shortest_route(job, others, simplest.size + 1) is some(simpler) { simplest = simpler }
   }
 

@@ -4,6 +4,13 @@ import ./correction { Correction, lines_of }
 import ./job { Attempt, Job }
 import ./keys { Keyboard, Keystroke, typing }
 import ./places { letters_of, text_of }
+import ./shortcut { Shortcut }
+
+// The eight shortcuts that need Home or End on Windows keys.
+pub const home_and_end: List<Shortcut> = [
+  :line_start, :line_end, :top, :bottom, :select_line_start, :select_line_end, :select_top,
+  :select_bottom,
+]
 
 pub fn buffer_of(marked: Str, keyboard: Keyboard = :windows) -> Buffer {
   caret = letters_of(marked).find('|') else panic("the text has no caret")

@@ -15,6 +15,8 @@ pub type Review {
   // A proofread's corrections are listed in her order, so that's the order of every direct route.
   pub readonly job: Job,
   pub readonly keys: List<Keystroke>,
+  // The shortcuts that were set aside when the job ended.
+  pub readonly set_aside: List<Shortcut>,
   pub readonly advice: Advice?,
   pub readonly used: List<Shortcut>,
 }
@@ -95,8 +97,16 @@ pub type Review {
       not @keys.has(lesson.shortcut.keystroke) and lesson.saving <= @keys.size - advice.route.size
     }
   }
-  // No direct route beats the one that's suggested, or her own if there's no suggestion.
-  claim needs_at_least(@job, full_toolkit(@keys), @advice?.route.size else @keys.size)
+  // A shortcut that's set aside is never suggested or overlooked.
+  claim if @advice is some(advice) {
+    every shortcut in @set_aside {
+      not advice.route.has(shortcut.keystroke)
+        and every lesson in advice.lessons { lesson.shortcut != shortcut }
+    }
+  }
+  // No direct route without those beats the one that's suggested, or her own if there's no
+  // suggestion.
+  claim needs_at_least(@job, full_toolkit(@keys, @set_aside), @advice?.route.size else @keys.size)
 
 // Whether a rival route does the job without this shortcut. It may go any way at all, and has
 // letters, plain keys, her own keys and the suggestion's other keys to do it with.
@@ -124,20 +134,21 @@ spec fn is_best_way(count: Int, job: Job, toolkit: [Keystroke], hers: [Keystroke
     and (count == hers.size or has_direct_route(job, toolkit, count))
 }
 
-pub fn Review.of(attempt: Attempt) -> Review? {
+pub fn Review.of(attempt: Attempt, set_aside: [Shortcut]) -> Review? {
   // Any keys that produce exactly the target text complete the job, and no others do.
   claim (result is not none) == attempt.job.is_done_by(attempt.keys)
   claim if result is some(review) {
     review.keys == attempt.keys
+      and review.set_aside == set_aside
       and review.job == Job { ..attempt.job, corrections: review.job.corrections }
       and is_permutation(review.job.corrections, attempt.job.corrections)
   }
 
   if not attempt.is_done() { return none }
   job = in_order_of(attempt.job, attempt.keys)
-  advice = advise(job, attempt.keys, attempt.keys.size)
+  advice = advise(job, attempt.keys, set_aside, attempt.keys.size)
   used = Shortcut.all.filter(shortcut => made_a_difference(shortcut, job, attempt.keys))
-  Review { job, keys: attempt.keys, advice, used }
+  Review { job, keys: attempt.keys, set_aside, advice, used }
 }
 
 // The shortcuts that she pressed, but that made no difference.

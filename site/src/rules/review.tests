@@ -1,15 +1,15 @@
 import ./helpers {
-  Way, attempted, buffer_of, held, job_of, keys_for, printer_proofread, proofread_of,
+  Way, attempted, buffer_of, held, home_and_end, job_of, keys_for, printer_proofread, proofread_of,
 }
 import ./keys { Keyboard, typing }
 
 fn reviewed(start: Str, target: Str, route: [Keystroke], keyboard: Keyboard = :windows) -> Review {
-  Review.of(attempted(job_of(start, target, keyboard), route))
+  Review.of(attempted(job_of(start, target, keyboard), route), [])
     else panic("those keys don't do the job")
 }
 
 test "an unfinished job has no review" {
-  expect Review.of(attempted(job_of("|a", "abc"), typing("b"))) is none
+  expect Review.of(attempted(job_of("|a", "abc"), typing("b")), []) is none
 }
 
 test "a held arrow key is answered with End" {
@@ -139,7 +139,8 @@ test "a saving allows for a trick that spoils the text and mends it, only if it'
 }
 
 fn proofread_by(way: Way) -> Review {
-  Review.of(attempted(printer_proofread(), keys_for(way))) else panic("those keys don't do the job")
+  Review.of(attempted(printer_proofread(), keys_for(way)), [])
+    else panic("those keys don't do the job")
 }
 
 // Each correction's row, what she spent on it and what the suggestion does.
@@ -188,7 +189,7 @@ test "in a proofread, a saving of three is a lesson and a saving of two isn't" {
   (word, lessons) = each(("ab", 0), ("abc", 1))
   job = proofread_of("xa\nxb\n{word}", "a\nb\n{word}.")
   upper: List<Keystroke> = [:erase(:right), :move(:down), :erase(:right), :move(:down)]
-  review = Review.of(attempted(job, upper + held(:move(:right), 9) + typing(".")))
+  review = Review.of(attempted(job, upper + held(:move(:right), 9) + typing(".")), [])
     else panic("those keys don't do the job")
   expect review.fewest_keystrokes() == 5
   expect review.lessons().size == lessons
@@ -204,6 +205,70 @@ test "nor is it one if a trick of up to six keystrokes comes within two of the s
   (fumble, lessons) = each((Keystroke.select(:right), 1), (Keystroke.select(:down), 0))
   route =
     [fumble, :move(:left)] + held(:erase(:right), 13) + [Keystroke.move(:down), :erase(:right)]
-  review = Review.of(attempted(job, route)) else panic("those keys don't do the job")
+  review = Review.of(attempted(job, route), []) else panic("those keys don't do the job")
   expect review.fewest_keystrokes() == 4 and review.lessons().size == lessons
+}
+
+const printer_memo = """
+  The upstairs printer is working again.
+  Please avoid feeding it sticky labels.
+  The engineer says it has suffered enough.
+  Spare paper is stacked behind reception.
+  """
+
+fn reviewed_without(set_aside: [Shortcut], job: Job, route: [Keystroke]) -> Review {
+  Review.of(attempted(job, route), set_aside) else panic("those keys don't do the job")
+}
+
+test "with both ways to delete a word set aside, selecting it is the lesson" {
+  job = job_of(printer_memo.replace("is working", "is basically |working"), printer_memo)
+  review = reviewed_without([:erase_word_left, :erase_word_right], job, held(:erase(:left), 10))
+  expect review.keys.size == 10 and review.fewest_keystrokes() == 2
+  expect review.lessons() == [Lesson { shortcut: :select_word_left, saving: 8 }]
+}
+
+fn missing_last_period() -> Job {
+  start = printer_memo.replace("printer is", "printer |is").replace("reception.", "reception")
+  job_of(start, printer_memo)
+}
+
+test "with no Home or End, Ctrl+A is the way to the very end" {
+  route = held(:move(:down), 3) + held(:move(:word_right), 3) + typing(".")
+  without = reviewed_without(home_and_end, missing_last_period(), route)
+  expect without.keys.size == 7 and without.fewest_keystrokes() == 3
+  expect without.lessons() == [Lesson { shortcut: :select_all, saving: 4 }]
+
+  usual = reviewed_without([], missing_last_period(), route)
+  expect usual.fewest_keystrokes() == 2
+  expect usual.lessons() == [Lesson { shortcut: :bottom, saving: 5 }]
+}
+
+test "a proofread's suggestion does without Home and End too" {
+  route = held(:move(:down), 3)
+    + held(:move(:right), 39)
+    + [Keystroke.letter('.'), :move(:up), :move(:right)]
+    + held(:erase(:right), 16)
+    + held(:move(:up), 2)
+    + held(:move(:left), 7)
+    + held(:erase(:left), 10)
+  without = reviewed_without(home_and_end, printer_proofread(), route)
+  expect without.keys.size == 80 and without.fewest_keystrokes() == 13
+  expect without.advice is some(advice)
+    and not shortcuts_in(advice.route).any(it => home_and_end.has(it))
+  expect reviewed_without([], printer_proofread(), route).fewest_keystrokes() == 9
+}
+
+test "one that's set aside isn't suggested even if she pressed it, but it's still her own key" {
+  route = held(:move(:left), 4) + [Keystroke.move(:bottom), :letter('.')]
+  review = reviewed_without(home_and_end, missing_last_period(), route)
+  expect review.advice?.route == [:select_all, :move(:right), :letter('.')]
+  expect review.used == [:bottom]
+
+  // Ctrl+A would have saved nothing over the Ctrl+End that she pressed.
+  expect review.lessons().is_empty()
+}
+
+test "she can beat the search with a shortcut that's set aside" {
+  review = reviewed_without(home_and_end, missing_last_period(), [:move(:bottom), :letter('.')])
+  expect review.advice is none and review.fewest_keystrokes() == 2
 }

@@ -30,15 +30,30 @@ proof fn lists_all_but_letters(key: Keystroke) {
   claim all_keys.has(key) == (key is not :letter(_))
 }
 
-// The plain keys, the keys that she pressed, and all of the page's shortcuts.
-pub fn full_toolkit(pressed: [Keystroke]) -> List<Keystroke> {
-  claim every shortcut: Shortcut { result.has(shortcut.keystroke) }
-  claim every key in toolkit_of(pressed) { result.has(key) }
+// The plain keys, the keys that she pressed, and all of the page's shortcuts. One that's set aside
+// is left out, even if she pressed it.
+pub fn full_toolkit(pressed: [Keystroke], set_aside: [Shortcut]) -> List<Keystroke> {
+  claim every shortcut: Shortcut {
+    result.has(shortcut.keystroke) == not set_aside.has(shortcut)
+  }
+
+  claim every key in toolkit_of(pressed) {
+    result.has(key) or any shortcut in set_aside { shortcut.keystroke == key }
+  }
+
   claim every key in result {
     plain_keys.has(key) or pressed.has(key) or any shortcut: Shortcut { shortcut.keystroke == key }
   }
 
-  toolkit_of(pressed + keystrokes_of(Shortcut.all))
+  leaving_out(set_aside, toolkit_of(pressed + keystrokes_of(Shortcut.all)))
+}
+
+pub fn leaving_out(shortcuts: [Shortcut], keys: [Keystroke]) -> List<Keystroke> {
+  claim every key: Keystroke {
+    result.has(key) == (keys.has(key) and every shortcut in shortcuts { shortcut.keystroke != key })
+  }
+
+  keys.filter(key => shortcuts.all(shortcut => shortcut.keystroke != key))
 }
 
 // The plain keys, the keys that she pressed, and those of a route, with one shortcut left out.
