@@ -71,7 +71,7 @@ fn round_for(now: Progress, layout: Keyboard, is_asked_for: Bool = false) -> Rou
   } else {
     :single_change(Turn {
       focus: now.focus,
-      drill: drill_for(now.focus, now.known(), layout, now.variant()),
+      drill: drill_for(now.focus, now.known(), [], layout, now.variant()),
       has_hint: is_asked_for or now.tally(now.focus).misses > 0,
     })
   }
@@ -82,7 +82,7 @@ fn round_for(now: Progress, layout: Keyboard, is_asked_for: Bool = false) -> Rou
 fn Round.set_for(self, layout: Keyboard, known: [Shortcut]) -> Round {
   work: Work = match @work {
     :single_change(turn) =>
-      :single_change(Turn { ..turn, drill: drill_for(turn.focus, known, layout, @variant) })
+      :single_change(Turn { ..turn, drill: drill_for(turn.focus, known, [], layout, @variant) })
     :proofread(_) => :proofread(proofread_for(layout, @variant))
   }
 

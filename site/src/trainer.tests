@@ -382,7 +382,7 @@ fn Sitting.act(edit self, action: Action, tab: BrowserTab) {
       if @has_finished {
         self = Sitting { round: round_for(before, other) }
       } else if edit @round.work is :single_change(turn) {
-        turn.drill = drill_for(turn.focus, before.known(), other, @round.variant)
+        turn.drill = drill_for(turn.focus, before.known(), [], other, @round.variant)
       } else {
         @round.work = :proofread(proofread_for(other, @round.variant))
       }

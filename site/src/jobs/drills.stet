@@ -21,38 +21,56 @@ const shortcuts_to_roam = 4
 // When savings tie, a job of up to this many keystrokes goes before a longer one.
 const longest_short_job = 6
 
-// The same variant always gives the same job, so a reload doesn't change it.
+// The same variant always gives the same job, so a reload doesn't change it. With some shortcuts
+// set aside, it may be that no draft saves anything.
 pub fn drill_for(
   shortcut: Shortcut,
   known: [Shortcut],
+  set_aside: [Shortcut],
   keyboard: Keyboard,
   variant: Size,
 ) -> Drill {
   spec jobs = drafts(shortcut, known, keyboard, variant)
   spec keys = other_keys(shortcut, known)
-  claim jobs.has(result.job) and saving_in(result.job, shortcut, keys) == result.saving
-  claim every job in jobs { (saving_in(job, shortcut, keys) else 0) <= result.saving }
+  claim jobs.has(result.job) and saving_in(result.job, shortcut, keys, set_aside) == result.saving
   claim every job in jobs {
-    if saving_in(job, shortcut, keys) == result.saving and is_short(job, keys) {
+    (saving_in(job, shortcut, keys, set_aside) else 0) <= result.saving
+  }
+
+  claim every job in jobs {
+    if saving_in(job, shortcut, keys, set_aside) == result.saving
+        and is_short(job, keys, set_aside) {
       result.keystrokes <= 6
     }
   }
 
-  claim is_as_promised(result, shortcut, keys)
+  claim is_as_promised(result, shortcut, keys, set_aside)
 
-  best_of(drafts(shortcut, known, keyboard, variant), shortcut, other_keys(shortcut, known))
-    else panic("every shortcut has a recipe")
+  // No hint names a shortcut that's set aside.
+  claim every partner in result.partners { not set_aside.has(partner) }
+
+  best_of(
+    drafts(shortcut, known, keyboard, variant),
+    shortcut,
+    other_keys(shortcut, known),
+    set_aside,
+  ) else panic("every shortcut has a recipe")
 }
 
 // She can take a route that no direct one beats with what the hint tells her, and the saving that
 // the hint shows is held to the same rules as a lesson's.
-spec fn is_as_promised(drill: Drill, shortcut: Shortcut, known: [Keystroke]) -> Bool {
+spec fn is_as_promised(
+  drill: Drill,
+  shortcut: Shortcut,
+  known: [Keystroke],
+  set_aside: [Shortcut],
+) -> Bool {
   opaque
   lesson = Lesson { shortcut, saving: drill.saving }
   any route: List<Keystroke> {
     drill.job.is_done_by(route)
       and route.size == drill.keystrokes
-      and needs_at_least(drill.job, full_toolkit(known, []), route.size)
+      and needs_at_least(drill.job, full_toolkit(known, set_aside), route.size)
       and names_its_keys(route, shortcut, drill.partners, known)
       and if drill.saving > 0 {
         is_fair(lesson, drill.job, known, route)
@@ -81,8 +99,13 @@ spec fn names_its_keys(
     }
 }
 
-fn partners_in(route: [Keystroke], shortcut: Shortcut, known: [Keystroke]) -> List<Shortcut> {
-  proved require is_made_of(route, full_toolkit(known, []))
+fn partners_in(
+  route: [Keystroke],
+  shortcut: Shortcut,
+  known: [Keystroke],
+  set_aside: [Shortcut],
+) -> List<Shortcut> {
+  proved require is_made_of(route, full_toolkit(known, set_aside))
   claim names_its_keys(route, shortcut, result, known)
 
   shortcuts_in(route).filter(other => other != shortcut and not known.has(other.keystroke))
@@ -102,36 +125,39 @@ fn drafts(shortcut: Shortcut, known: [Shortcut], keyboard: Keyboard, variant: Si
   candidates(shortcut, keyboard, variant, is_roaming)
 }
 
-fn best_of(jobs: [Job], shortcut: Shortcut, known: [Keystroke]) -> Drill? {
-  claim (result is none) == every job in jobs { saving_in(job, shortcut, known) is none }
+fn best_of(jobs: [Job], shortcut: Shortcut, known: [Keystroke], set_aside: [Shortcut]) -> Drill? {
+  claim (result is none) == every job in jobs { saving_in(job, shortcut, known, set_aside) is none }
   claim if result is some(best) {
     jobs.has(best.job)
-      and saving_in(best.job, shortcut, known) == best.saving
-      and every job in jobs { (saving_in(job, shortcut, known) else 0) <= best.saving }
+      and saving_in(best.job, shortcut, known, set_aside) == best.saving
+      and every job in jobs {
+        (saving_in(job, shortcut, known, set_aside) else 0) <= best.saving
+      }
   }
 
   claim if result is some(best) {
     every job in jobs {
-      if saving_in(job, shortcut, known) == best.saving and is_short(job, known) {
+      if saving_in(job, shortcut, known, set_aside) == best.saving
+          and is_short(job, known, set_aside) {
         best.keystrokes <= 6
       }
     }
   }
 
-  claim if result is some(best) { is_as_promised(best, shortcut, known) }
+  claim if result is some(best) { is_as_promised(best, shortcut, known, set_aside) }
 
   // Confirming is slow, and never raises a saving, so the most promising job is tried first.
-  prospects = ranked_prospects(jobs, shortcut, known)
+  prospects = ranked_prospects(jobs, shortcut, known, set_aside)
   var best: Drill? = none
   for at, prospect in prospects {
     invariant (best is none) == (at == 0)
-    invariant if best is some(drill) { is_as_promised(drill, shortcut, known) }
+    invariant if best is some(drill) { is_as_promised(drill, shortcut, known, set_aside) }
     invariant if best is some(drill) {
-      jobs.has(drill.job) and saving_in(drill.job, shortcut, known) == drill.saving
+      jobs.has(drill.job) and saving_in(drill.job, shortcut, known, set_aside) == drill.saving
     }
 
     invariant every tried in prospects[..at] {
-      if saving_in(tried.job, shortcut, known) is some(measured) {
+      if saving_in(tried.job, shortcut, known, set_aside) is some(measured) {
         best is some(drill) and drill.rank() <= rank_of(measured, tried.route.size)
       }
     }
@@ -144,16 +170,16 @@ fn best_of(jobs: [Job], shortcut: Shortcut, known: [Keystroke]) -> Drill? {
       job,
       keystrokes: route.size,
       saving,
-      partners: partners_in(route, shortcut, known),
+      partners: partners_in(route, shortcut, known, set_aside),
     }
   }
 
   prove every job in jobs {
-    if saving_in(job, shortcut, known) is not none { best is not none }
+    if saving_in(job, shortcut, known, set_aside) is not none { best is not none }
   }
 
   prove if best is not none {
-    any job in jobs { saving_in(job, shortcut, known) is not none }
+    any job in jobs { saving_in(job, shortcut, known, set_aside) is not none }
   }
 
   best
@@ -169,28 +195,38 @@ fn Drill.rank(self) -> (Int, Bool) { rank_of(@saving, @keystrokes) }
 // A drafted job, with the route that would be suggested and what the shortcut seems to save in it.
 type Prospect { job: Job, route: List<Keystroke>, estimated: Lesson }
 
-fn prospect_of(job: Job, shortcut: Shortcut, known: [Keystroke]) -> Prospect? {
-  route = try suggest(job, known, [], max_letters)
+fn prospect_of(
+  job: Job,
+  shortcut: Shortcut,
+  known: [Keystroke],
+  set_aside: [Shortcut],
+) -> Prospect? {
+  route = try suggest(job, known, set_aside, max_letters)
   Prospect { job, route, estimated: estimate(shortcut, job, known, route, max_letters) }
 }
 
 // Those of equal rank stay in the order that they were drafted.
-fn ranked_prospects(jobs: [Job], shortcut: Shortcut, known: [Keystroke]) -> List<Prospect> {
+fn ranked_prospects(
+  jobs: [Job],
+  shortcut: Shortcut,
+  known: [Keystroke],
+  set_aside: [Shortcut],
+) -> List<Prospect> {
   claim every prospect in result {
-    jobs.has(prospect.job) and prospect_of(prospect.job, shortcut, known) == prospect
+    jobs.has(prospect.job) and prospect_of(prospect.job, shortcut, known, set_aside) == prospect
   }
 
   claim every job in jobs {
-    if prospect_of(job, shortcut, known) is some(prospect) { result.has(prospect) }
+    if prospect_of(job, shortcut, known, set_aside) is some(prospect) { result.has(prospect) }
   }
 
   var prospects = List<Prospect>()
   for at, job in jobs {
     invariant every done in jobs[..at] {
-      if prospect_of(done, shortcut, known) is some(prospect) { prospects.has(prospect) }
+      if prospect_of(done, shortcut, known, set_aside) is some(prospect) { prospects.has(prospect) }
     }
 
-    if prospect_of(job, shortcut, known) is some(prospect) { prospects.push(prospect) }
+    if prospect_of(job, shortcut, known, set_aside) is some(prospect) { prospects.push(prospect) }
   }
 
   prospects.sort_by(prospect => rank_of(prospect.estimated.saving, prospect.route.size))
@@ -199,14 +235,14 @@ fn ranked_prospects(jobs: [Job], shortcut: Shortcut, known: [Keystroke]) -> List
 
 // This is 0 unless a review would recommend the shortcut to someone who used all that she knows,
 // and none if there's no route to suggest.
-fn saving_in(job: Job, shortcut: Shortcut, known: [Keystroke]) -> Size? {
-  prospect = try prospect_of(job, shortcut, known)
+fn saving_in(job: Job, shortcut: Shortcut, known: [Keystroke], set_aside: [Shortcut]) -> Size? {
+  prospect = try prospect_of(job, shortcut, known, set_aside)
   confirmed(prospect.estimated, job, known, prospect.route).saving
 }
 
 // Whether a job takes up to six keystrokes by a direct route.
-spec fn is_short(job: Job, known: [Keystroke]) -> Bool {
-  not needs_at_least(job, full_toolkit(known, []), 7)
+spec fn is_short(job: Job, known: [Keystroke], set_aside: [Shortcut]) -> Bool {
+  not needs_at_least(job, full_toolkit(known, set_aside), 7)
 }
 
 // Where the caret begins.

@@ -1,42 +1,42 @@
 import ../rules/advice { Advice, advise }
 import ../rules/brute_force { can_be_done }
-import ../rules/helpers { attempted, held, job_of, marked }
+import ../rules/helpers { attempted, held, home_and_end, job_of, marked }
 import ../rules/review { Review }
 import ../rules/search { shortest_route }
 import ../rules/shortcut { plain_keys }
 import ../rules/toolkit { all_but }
 
 test "of the words that could be doubled or added, the longest is the one to delete" {
-  drill = drill_for(:erase_word_left, [], :windows, 8)
+  drill = drill_for(:erase_word_left, [], [], :windows, 8)
   expect marked(drill.job.start).starts_with("The thermostat |thermostat is staying")
   expect drill.saving == 10
 }
 
 test "the saving is measured against the shortcuts that she already knows" {
   // The aside is " (Or so I am told.)", which takes 19 presses of Delete or 8 of Ctrl+Delete.
-  expect drill_for(:select_line_end, [], :windows, 0).saving == 17
-  expect drill_for(:select_line_end, [:erase_word_right], :windows, 0).saving == 6
-  expect drill_for(:select_line_end, [:select_line_end], :windows, 0).saving == 17
+  expect drill_for(:select_line_end, [], [], :windows, 0).saving == 17
+  expect drill_for(:select_line_end, [:erase_word_right], [], :windows, 0).saving == 6
+  expect drill_for(:select_line_end, [:select_line_end], [], :windows, 0).saving == 17
 }
 
 test "every shortcut gets a job where it saves something, however many others she knows" {
   set_time_limit(120s)
   (shortcut, keyboard) = (each(Shortcut.all), each(Keyboard.all))
   for number in 0..=Shortcut.all.size {
-    expect drill_for(shortcut, Shortcut.all[..number], keyboard, number).saving > 0
+    expect drill_for(shortcut, Shortcut.all[..number], [], keyboard, number).saving > 0
   }
 }
 
 test "doing a drill with plain keys overlooks its shortcut" {
   (shortcut, keyboard) = (each(Shortcut.all), each(Keyboard.all))
-  job = drill_for(shortcut, [], keyboard, Int(shortcut)).job
+  job = drill_for(shortcut, [], [], keyboard, Int(shortcut)).job
   long_way = shortest_route(job, plain_keys, max_letters) else panic("plain keys can do any job")
   review = Review.of(attempted(job, long_way), []) else panic("that route does the job")
   expect review.lessons().any(lesson => lesson.shortcut == shortcut)
 }
 
 test "a shortcut isn't overlooked where an untaught key of her own does better" {
-  job = drill_for(:select_line_start, [], :mac, 0).job
+  job = drill_for(:select_line_start, [], [], :mac, 0).job
   attempt =
     attempted(job, [:move(:left), :move(:right), :move(:left), :move(:right), :erase(:line_start)])
   expect Review.of(attempt, [])?.advice == Advice { route: [:erase(:line_start)], lessons: [] }
@@ -44,22 +44,22 @@ test "a shortcut isn't overlooked where an untaught key of her own does better" 
 
 test "a job that needs seven keystrokes is set if it saves more than one of six, but not in a tie" {
   (six, seven) = (job_of("a long| reply", "Sure!"), job_of("a much longer| reply", "Maybe!"))
-  expect best_of(each([six, seven], [seven, six]), :select_all, [])?.job == seven
+  expect best_of(each([six, seven], [seven, six]), :select_all, [], [])?.job == seven
 
   tying = job_of("a long| reply", "Maybe!")
-  expect saving_in(tying, :select_all, []) == saving_in(six, :select_all, [])
-  expect best_of(each([six, tying], [tying, six]), :select_all, [])?.job == six
+  expect saving_in(tying, :select_all, [], []) == saving_in(six, :select_all, [], [])
+  expect best_of(each([six, tying], [tying, six]), :select_all, [], [])?.job == six
 }
 
 test "of two short jobs that save as much, the first is set, even if it's the longer" {
   (six, three) = (job_of("a long| reply", "Sure!"), job_of("a long| reply", "OK"))
-  expect saving_in(three, :select_all, []) == saving_in(six, :select_all, [])
-  expect best_of([six, three], :select_all, [])?.job == six
+  expect saving_in(three, :select_all, [], []) == saving_in(six, :select_all, [], [])
+  expect best_of([six, three], :select_all, [], [])?.job == six
 }
 
 test "a draft that starts far from the change is set when it saves the most" {
   known: List<Shortcut> = [:erase_word_left, :word_right, :line_end, :select_line_end]
-  drill = drill_for(:select_line_start, known, :windows, 3)
+  drill = drill_for(:select_line_start, known, [], :windows, 3)
   expect marked(drill.job.start)
     .starts_with("Tomorrow's fire drill is a surprise|.\nSigh. Here we go. It will begin")
   expect suggest(drill.job, keystrokes_of(known), [], max_letters)?.size == 7 and drill.saving == 6
@@ -76,7 +76,7 @@ fn expect_no_way_around(job: Job, found: Advice) {
 test "in real jobs, not even an indirect route is as short without an overlooked shortcut" {
   set_time_limit(120s)
   (shortcut, keyboard) = (each(Shortcut.all), each(Keyboard.all))
-  job = drill_for(shortcut, [], keyboard, Int(shortcut) + each(0, 7, 9)).job
+  job = drill_for(shortcut, [], [], keyboard, Int(shortcut) + each(0, 7, 9)).job
   expect_no_way_around(job, advise(job, [], [], max_letters) else panic("every job has a route"))
 }
 
@@ -90,10 +90,10 @@ test "nor is one when the caret starts anywhere" {
 }
 
 // She tries a few keys, then clears the whole text a letter at a time and types it afresh.
-fn reviewed_after(tried: [Keystroke], job: Job) -> Review {
+fn reviewed_after(tried: [Keystroke], job: Job, set_aside: [Shortcut] = []) -> Review {
   clearing = held(:erase(:left), max_letters) + held(:erase(:right), max_letters)
   route = tried + clearing + job.target.map(letter => Keystroke.letter(letter))
-  Review.of(attempted(job, route), []) else panic("that route does any job")
+  Review.of(attempted(job, route), set_aside) else panic("that route does any job")
 }
 
 fn drawn<T: Copy>(choices: [T], count: Size, edit rng: random.Rng) -> List<T> {
@@ -107,7 +107,7 @@ test "brute force agrees with the review of any real job, whichever keys she tri
   var rng = random.new(seed)
   (shortcut, keyboard) = (drawn(Shortcut.all, 1, edit rng)[0], drawn(Keyboard.all, 1, edit rng)[0])
   known = drawn(Shortcut.all, rng.below(Shortcut.all.size + 1), edit rng)
-  drill = drill_for(shortcut, known, keyboard, rng.below(10_000))
+  drill = drill_for(shortcut, known, [], keyboard, rng.below(10_000))
   expect drill.saving > 0 and drill.job.start.keyboard == keyboard
 
   editing_keys = keystrokes_of(Shortcut.all) + [Keystroke.erase(:line_start), :erase(:line_end)]
@@ -135,4 +135,43 @@ test "once she knows four other shortcuts, every second job may start anywhere" 
   expect drafts(:line_end, four, :windows, 3).size > usual.size
   expect drafts(:line_end, four[..3] + [Shortcut.line_end], :windows, 3) == usual
   expect drafts(:line_end, four, :windows, 2) == drafts(:line_end, [], :windows, 2)
+}
+
+test "a job is measured without a shortcut that's set aside, and doesn't need it" {
+  known: List<Shortcut> = [:top, :bottom, :select_up, :select_down]
+  expect drill_for(:select_line_start, known, [], :windows, 5).partners == [:word_left]
+  without = drill_for(:select_line_start, known, [:word_left], :windows, 5)
+  expect without.partners.is_empty() and without.saving == 16
+}
+
+test "with no Home or End, only selecting a word can be left with a job where it saves nothing" {
+  set_time_limit(120s)
+  kept = Shortcut.all.filter(it => not home_and_end.has(it))
+  (shortcut, keyboard) = (each(kept), each(Keyboard.all))
+  for number in 0..=kept.size {
+    drill = drill_for(shortcut, kept[..number], home_and_end, keyboard, number)
+    expect drill.saving > 0 or shortcut is :select_word_left | :select_word_right
+  }
+
+  // Its drafts are made for selecting to the end of the line, and then a word back.
+  expect drill_for(:select_word_left, [], home_and_end, :windows, 0).saving == 0
+}
+
+test "whatever is set aside, a job and its verdict do without it, even if she pressed it" {
+  set_time_limit(120s)
+  var rng = random.new(each(0..40))
+  shuffled = drawn(Shortcut.all, Shortcut.all.size, edit rng)
+  count = 2 + rng.below(Shortcut.all.size - 2)
+  (kept, set_aside) = (shuffled[..count], shuffled[count..])
+  known = drawn(kept, rng.below(count + 1), edit rng)
+  drill = drill_for(kept[0], known, set_aside, Keyboard.all[rng.below(2)], rng.below(10_000))
+  expect drill.partners.all(it => kept.has(it))
+  expect shortest_route(drill.job, plain_keys + keystrokes_of(kept), max_letters)?.size
+    == drill.keystrokes
+
+  tried = keystrokes_of(drawn(Shortcut.all, rng.below(5), edit rng))
+  review = reviewed_after(tried, drill.job, set_aside: set_aside)
+  found = review.advice else return
+  expect found.route.size == drill.keystrokes and shortcuts_in(found.route).all(it => kept.has(it))
+  expect found.lessons.all(lesson => kept.has(lesson.shortcut))
 }

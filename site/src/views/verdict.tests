@@ -164,7 +164,7 @@ table key_name(cap: Str) -> Text? {
 test "for every shortcut, the short way as it's printed does the job in as few keys as it says" {
   focus = each(Shortcut.all)
   tab = open_with(Progress { focus, job_number: Int(focus) })
-  job = drill_for(focus, [], :windows, Int(focus)).job
+  job = drill_for(focus, [], [], :windows, Int(focus)).job
   for key in shortest_route(job, plain_keys, 100) else panic("plain keys can do any job") {
     tab.press(chord_for(key, :windows).key)
   }
