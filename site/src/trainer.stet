@@ -131,8 +131,7 @@ fn ask_for(focus: Shortcut?) {
   (number, was_proofread) = (@round.number, @round.work is :proofread(_))
   @saved.change(it => {
     it.skip(number, was_proofread)
-    it.is_proofread = focus is none
-    if focus is some(shortcut) { it.focus = shortcut }
+    it.ask_for(focus)
   })
 
   @screen = :practice

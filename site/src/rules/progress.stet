@@ -14,6 +14,9 @@ const variant_step = 13
 const shortcuts_to_proofread = 4
 const jobs_per_proofread = 5
 
+// With fewer, some shortcut would have to get two jobs running.
+const fewest_kept = 2
+
 pub data Tally is Json {
   // These two count jobs.
   used: Size = 0,
@@ -31,9 +34,10 @@ pub table Standing | label: Str {
   overlooked       | "Overlooked"
   in_use           | "In use"
   unmet            | "Not met yet"
+  set_aside        | "Set aside"
 }
 
-pub fn Tally.standing(self) -> Standing {
+fn Tally.standing(self) -> Standing {
   match @misses {
     0 => if @used > 0 { :in_use } else { :unmet }
     1 => :overlooked
@@ -91,6 +95,22 @@ pub data Progress is Json {
   is_proofread: Bool = false,
   // How many proofreads she has finished or skipped.
   proofreads: Size = 0,
+  set_aside: List<Shortcut> = [],
+}
+  // She keeps at least two shortcuts, and the job is for one of them.
+  where kept_of(set_aside).size >= 2 and not set_aside.has(focus)
+
+fn kept_of(set_aside: [Shortcut]) -> List<Shortcut> {
+  claim every shortcut: Shortcut { result.has(shortcut) == not set_aside.has(shortcut) }
+
+  Shortcut.all.filter(shortcut => not set_aside.has(shortcut))
+}
+
+// The shortcuts that aren't set aside.
+pub fn Progress.kept(self) -> List<Shortcut> { kept_of(@set_aside) }
+
+pub fn Progress.standing(self, shortcut: Shortcut) -> Standing {
+  if @set_aside.has(shortcut) { :set_aside } else { @tally(shortcut).standing() }
 }
 
 pub fn Progress.tally(self, shortcut: Shortcut) -> Tally { @tallies.get(shortcut) else Tally {} }
@@ -105,13 +125,69 @@ fn Progress.focus_variant(self) -> Size {
   if @tally(@focus).last_variant is some(last) { last + variant_step } else { @job_number }
 }
 
-// The shortcuts that she has used, and hasn't overlooked since.
+// The shortcuts that she has used, and hasn't overlooked since or set aside.
 pub fn Progress.known(self) -> List<Shortcut> {
   claim every shortcut: Shortcut {
-    result.has(shortcut) == (@tally(shortcut).used > 0 and @tally(shortcut).misses == 0)
+    result.has(shortcut)
+      == (@tally(shortcut).used > 0
+        and @tally(shortcut).misses == 0
+        and not @set_aside.has(shortcut))
   }
 
-  Shortcut.all.filter(shortcut => @tally(shortcut).standing() == :in_use)
+  Shortcut.all.filter(shortcut => @standing(shortcut) == :in_use)
+}
+
+pub fn Progress.can_put_aside(self, shortcut: Shortcut) -> Bool {
+  not @set_aside.has(shortcut) and kept_of(@set_aside + [shortcut]).size >= fewest_kept
+}
+
+// Does nothing if it's one of her last two. If the current job was for it, that goes to the next
+// shortcut in turn, under the same number.
+pub fn Progress.put_aside(edit self, shortcut: Shortcut) {
+  claim identical(self, Progress { ..old self, set_aside: @set_aside, focus: @focus })
+  claim if kept_of(old @set_aside + [shortcut]).size >= 2 {
+    every other: Shortcut {
+      @set_aside.has(other) == (other == shortcut or (old @set_aside).has(other))
+    }
+  } else {
+    @set_aside == old @set_aside
+  }
+
+  claim if @set_aside.has(old @focus) {
+    @has_fair_focus((old self).previous_turn())
+  } else {
+    @focus == old @focus
+  }
+
+  if not @can_put_aside(shortcut) { return }
+  set_aside = @set_aside + [shortcut]
+  focus = if @focus == shortcut { @next_focus(set_aside, @previous_turn()) } else { @focus }
+  self = Progress { ..self, set_aside, focus }
+}
+
+pub fn Progress.bring_back(edit self, shortcut: Shortcut) {
+  claim identical(self, Progress { ..old self, set_aside: @set_aside })
+  claim every other: Shortcut {
+    @set_aside.has(other) == (other != shortcut and (old @set_aside).has(other))
+  }
+
+  @set_aside.retain(other => other != shortcut)
+}
+
+// The shortcut that had the job before this one, unless that was a proofread.
+fn Progress.previous_turn(self) -> Shortcut? {
+  Shortcut.all.first_where(it => @tally(it).last_job is some(last) and last + 1 == @job_number)
+}
+
+// Makes the current job a single change for this shortcut, or else a proofread. Another tab may
+// just have set the shortcut aside, and then the job stays as it is.
+pub fn Progress.ask_for(edit self, focus: Shortcut?) {
+  if focus is some(shortcut) {
+    if @set_aside.has(shortcut) { return }
+    @focus = shortcut
+  }
+
+  @is_proofread = focus is none
 }
 
 // Returns false, and counts nothing, if that job has already been finished or skipped.
@@ -135,7 +211,7 @@ pub fn Progress.finish(edit self, job_number: Size, review: Review) -> Bool {
 }
 
 fn Progress.record(edit self, review: Review) {
-  claim @jobs_done == old @jobs_done + 1
+  claim @jobs_done == old @jobs_done + 1 and @set_aside == old @set_aside
   claim every shortcut: Shortcut {
     is_tallied((old self).tally(shortcut), @tally(shortcut), review, shortcut)
       and @tally(shortcut).last_job == (old self).tally(shortcut).last_job
@@ -187,6 +263,7 @@ spec fn Progress.counts_the_same_as(self, earlier: Progress) -> Bool {
 spec fn Progress.follows(self, earlier: Progress, was_proofread: Bool) -> Bool {
   turn = if was_proofread { none } else { some(earlier.focus) }
   @has_fair_focus(turn)
+    and @set_aside == earlier.set_aside
     and @has_noted_job(earlier, turn)
     and @is_proofread == ((@job_number + 1) % 5 == 0 and @known().size >= 4 and not was_proofread)
     and @proofreads
@@ -204,11 +281,13 @@ spec fn Progress.has_noted_job(self, earlier: Progress, turn: Shortcut?) -> Bool
   }
 }
 
-// No shortcut gets two jobs running. Of the others, none is more urgent than the one in focus, or
-// as urgent and kept waiting for longer.
+// No shortcut gets two jobs running. Of the others that she keeps, none is more urgent than the one
+// in focus, or as urgent and kept waiting for longer.
 spec fn Progress.has_fair_focus(self, previous: Shortcut?) -> Bool {
   @focus != previous and every other: Shortcut {
-    other == previous or goes_before(@tally(@focus), @tally(other), @job_number)
+    other == previous
+      or @set_aside.has(other)
+      or goes_before(@tally(@focus), @tally(other), @job_number)
   }
 }
 
@@ -236,18 +315,20 @@ fn Progress.advance(edit self, was_proofread: Bool) {
   // She has seen its memo, whichever tab had it.
   if was_proofread or @is_proofread { @proofreads += 1 }
   @job_number += 1
-  @focus = @next_focus(turn)
+  @focus = @next_focus(@set_aside, turn)
   @is_proofread = not was_proofread
     and (@job_number + 1) % jobs_per_proofread == 0
     and @known().size >= shortcuts_to_proofread
 }
 
-fn Progress.next_focus(self, previous: Shortcut?) -> Shortcut {
-  claim result != previous and every other: Shortcut {
-    other == previous or goes_before(@tally(result), @tally(other), @job_number)
+fn Progress.next_focus(self, set_aside: [Shortcut], previous: Shortcut?) -> Shortcut {
+  claim result != previous and not set_aside.has(result) and every other: Shortcut {
+    other == previous
+      or set_aside.has(other)
+      or goes_before(@tally(result), @tally(other), @job_number)
   }
 
-  @most_due(Shortcut.all.filter(shortcut => shortcut != previous))
+  @most_due(kept_of(set_aside).filter(shortcut => shortcut != previous))
 }
 
 // Two jobs in every three bring back what she has overlooked. The third goes round all the

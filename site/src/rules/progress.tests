@@ -1,6 +1,7 @@
+import json
 import random
 import ./editor { frames_of }
-import ./helpers { attempted, held, job_of, keys_for, printer_proofread }
+import ./helpers { attempted, held, home_and_end, job_of, keys_for, printer_proofread }
 import ./job { Job }
 import ./keys { Keyboard, Keystroke, typing }
 import ./search { shortest_route }
@@ -170,5 +171,94 @@ test "whatever she presses, only a shortcut that made a difference changes its c
         expect now == Tally { ..before, used: 4, misses: 0 }
       }
     }
+  }
+}
+
+fn without(shortcuts: [Shortcut], take progress: Progress) -> Progress {
+  for shortcut in shortcuts { progress.put_aside(shortcut) }
+  progress
+}
+
+test "a shortcut that's set aside hands its job on, gets no other, and goes on waiting" {
+  var progress = without([:erase_word_left], Progress {})
+  expect progress == Progress { focus: :word_right, set_aside: [:erase_word_left] }
+  expect not next_foci(progress, 40).has(:erase_word_left)
+  for _ in 0..40 { skip(edit progress) }
+  progress.bring_back(:erase_word_left)
+  expect next_foci(progress, 1) == [:erase_word_left]
+}
+
+test "a job that's handed on doesn't go to the shortcut that had the one before" {
+  var progress = Progress { focus: :top }
+  for shortcut in [Shortcut.top, :bottom] { progress.tallies[shortcut] = Tally { misses: 2 } }
+  progress.tallies[:select_up] = Tally { misses: 1 }
+  skip(edit progress)
+  expect progress.focus == :bottom and without([:bottom], progress).focus == :select_up
+
+  // After a proofread, it may.
+  progress.ask_for(none)
+  skip(edit progress)
+  expect progress.focus == :bottom and without([:bottom], progress).focus == :top
+}
+
+test "those that she has no keys for stop taking two jobs in three" {
+  slipping = Progress { tallies: Map.of(home_and_end, shortcut => (shortcut, Tally { misses: 2 })) }
+  expect next_foci(slipping, 9).count(it => home_and_end.has(it)) >= 6
+  expect next_foci(without(home_and_end, slipping), 9) == [
+    :word_right, :word_left, :select_all, :erase_word_right, :select_down, :select_up,
+    :select_word_left, :select_word_right, :erase_word_left,
+  ]
+}
+
+test "the last two can't be set aside, and they take turns" {
+  last_two: List<Shortcut> = [:line_end, :line_start]
+  progress = without(Shortcut.all.filter(it => not last_two.has(it)), Progress {})
+  expect progress.kept() == last_two and without(last_two, progress) == progress
+  expect next_foci(progress, 4) == [:line_start, :line_end, :line_start, :line_end]
+}
+
+test "a shortcut that's set aside isn't in use, so it doesn't bring on a proofread" {
+  progress = without([:line_end], using(4))
+  expect progress.known().size == 3 and progress.standing(:line_end) == :set_aside
+  expect next_proofreads(progress, 16).is_empty()
+}
+
+test "a proofread that's been set stays one, and a shortcut that's set aside can't be asked for" {
+  var progress = without([:erase_word_left], Progress { ..using(4), is_proofread: true })
+  progress.ask_for(:erase_word_left)
+  expect progress.is_proofread and progress.focus == :word_right
+}
+
+test "saved progress has nothing set aside unless it says so, and can't have too much" {
+  expect json.decode<Progress>(`{"job_number":2}`) == Progress { job_number: 2 }
+  others = json.encode(Shortcut.all[1..].list())
+  expect json.try_decode<Progress>(`{"set_aside":` + others + `}`) is none
+  expect json.try_decode<Progress>(`{"set_aside":["erase_word_left"]}`) is none
+}
+
+type Choice = put_aside(Shortcut) | put_focus_aside | bring_back(Shortcut) | ask(Shortcut?) | skip
+
+test "whatever she sets aside, no job is for it, and only asking gives two running" (
+  choices: List<Choice>,
+  at_first: List<Shortcut>,
+) {
+  var progress = without(at_first, using(6)), previous: Shortcut? = none, is_asked_for = false
+  for choice in choices {
+    before = progress
+    match choice {
+      :put_aside(shortcut) => progress.put_aside(shortcut)
+      :put_focus_aside => progress.put_aside(before.focus)
+      :bring_back(shortcut) => progress.bring_back(shortcut)
+      :ask(focus) => progress.ask_for(focus)
+      :skip => {
+        previous = if before.is_proofread { none } else { some(before.focus) }
+        skip(edit progress)
+      }
+    }
+
+    if choice == :skip or progress.focus != before.focus { is_asked_for = choice is :ask(_) }
+    expect progress.kept().size >= 2 and progress.kept().has(progress.focus)
+    expect is_asked_for or progress.focus != previous
+    expect choice == :skip or progress.tallies == before.tallies
   }
 }

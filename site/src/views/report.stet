@@ -82,7 +82,7 @@ fn row_for(shortcut: Shortcut, so_far: Progress) -> Row {
   Row {
     shortcut,
     title: shortcut.title,
-    urgency: Int(tally.standing()),
+    urgency: Int(so_far.standing(shortcut)),
     used: tally.used,
     overlooked: tally.overlooked,
     lost: tally.keystrokes_lost,
@@ -100,10 +100,10 @@ const columns = [
 ]
 
 table tone_of(standing: Standing) -> Literal {
-  :keeps_slipping => "danger"
-  :overlooked     => "warning"
-  :in_use         => "success"
-  :unmet          => "muted"
+  :keeps_slipping      => "danger"
+  :overlooked          => "warning"
+  :in_use              => "success"
+  :unmet or :set_aside => "muted"
 }
 
 view ShortcutTable() {
