@@ -71,7 +71,7 @@ fn round_for(now: Progress, layout: Keyboard, is_asked_for: Bool = false) -> Rou
   } else {
     :single_change(Turn {
       focus: now.focus,
-      drill: drill_for(now.focus, now.known(), [], layout, now.variant()),
+      drill: drill_for(now.focus, now.known(), now.set_aside, layout, now.variant()),
       has_hint: is_asked_for or now.tally(now.focus).misses > 0,
     })
   }
@@ -79,10 +79,14 @@ fn round_for(now: Progress, layout: Keyboard, is_asked_for: Bool = false) -> Rou
   Round { number: now.job_number, variant: now.variant(), work }
 }
 
-fn Round.set_for(self, layout: Keyboard, known: [Shortcut]) -> Round {
+// A single change whose shortcut has been set aside gives way to the job that's due.
+fn Round.set_for(self, layout: Keyboard, now: Progress) -> Round {
   work: Work = match @work {
-    :single_change(turn) =>
-      :single_change(Turn { ..turn, drill: drill_for(turn.focus, known, [], layout, @variant) })
+    :single_change(turn) if now.set_aside.has(turn.focus) => return round_for(now, layout)
+    :single_change(turn) => :single_change(Turn {
+      ..turn,
+      drill: drill_for(turn.focus, now.known(), now.set_aside, layout, @variant),
+    })
     :proofread(_) => :proofread(proofread_for(layout, @variant))
   }
 
@@ -94,9 +98,16 @@ pub fn show(next: Screen) { @screen = next }
 pub fn press(key: Keystroke) {
   if @review is not none { return }
   @attempt.press(key)
-  finished = Review.of(@attempt, []) else return
-  number = @round.number
-  is_counted = @saved.change(it => it.finish(number, finished))
+  if not @attempt.is_done() { return }
+
+  // The review is made from the newest progress, since another tab may just have set something
+  // aside.
+  (number, done) = (@round.number, @attempt)
+  (finished, is_counted) = @saved.change(it => {
+    verdict = Review.of(done, it.set_aside) else panic("a finished job has a review")
+    (verdict, it.finish(number, verdict))
+  })
+
   @last_finish = match @last_finish {
     _ if is_counted => :counted
     none => :moved_past
@@ -143,14 +154,27 @@ pub fn erase_progress() {
   begin(round_for(@so_far, @keyboard))
 }
 
-// A word jump stops in different places on the two keyboards, so an unfinished job is set afresh.
-// A finished one couldn't count again, so she goes on to the next.
+pub fn put_aside(shortcut: Shortcut) {
+  @saved.change(it => it.put_aside(shortcut))
+  if @so_far.set_aside.has(shortcut) { set_afresh(@keyboard) }
+}
+
+pub fn bring_back(shortcut: Shortcut) {
+  @saved.change(it => it.bring_back(shortcut))
+  set_afresh(@keyboard)
+}
+
+// A word jump stops in different places on the two keyboards.
 pub fn choose_keyboard(layout: Keyboard) {
   @chosen_keyboard.set(layout)
   focus_editor()
-  if layout == @keyboard { return }
+  if layout != @keyboard { set_afresh(layout) }
+}
+
+// A finished job couldn't count again, so she goes on to the next.
+fn set_afresh(layout: Keyboard) {
   if @last_finish is not none { return go_on(layout) }
-  begin(@round.set_for(layout, @so_far.known()))
+  begin(@round.set_for(layout, @so_far))
 }
 
 fn begin(take next: Round) {

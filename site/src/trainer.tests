@@ -6,7 +6,7 @@ import ./jobs/memos { memos, rants }
 import ./rules/progress { Tally }
 import ./rules/search { shortest_route }
 import ./rules/shortcut { plain_keys }
-import ./steps { open_with, press_times }
+import ./steps { back_to_job, open_with, press_times, put_aside_in }
 
 with test_tabs
 
@@ -339,6 +339,110 @@ test "a proofread that one tab ends doesn't come back, though the other had aske
   ask_for_proofread(second)
   expect job_label(second) == "Job 6" and second.has_text(css(".subject"), "Friday's fridge clean")
   expect saved_in(second).tally(:select_word_left).last_job is none
+}
+
+test "job 1 goes to the next shortcut, and the one that's set aside waits until it's back" {
+  set_time_limit(120s)
+  tab = open_tab("/")
+  put_aside_in(tab, [:erase_word_left])
+  expect tab.texts(css("h1")) == ["You’re using 0 of 16 shortcuts."]
+  back_to_job(tab)
+  handed_on = tab.texts(css("hgroup, #editor"))
+  expect handed_on[0] == "Job 1 Fix the typo in “feedingg”."
+  tab.reload()
+  expect tab.texts(css("hgroup, #editor")) == handed_on and saved_in(tab).focus == :word_right
+  for _ in 0..40 {
+    tab.click("Skip")
+    expect saved_in(tab).focus != :erase_word_left
+  }
+
+  tab.click("Your shortcuts")
+  tab.click("Bring back: Delete the word behind")
+  back_to_job(tab)
+  expect job_label(tab) == "Job 41" and saved_in(tab).focus != :erase_word_left
+  tab.click("Skip")
+  expect saved_in(tab).focus == :erase_word_left
+}
+
+// Job 6 is for Shift+Home, and its hint says that she'll also need Ctrl+←.
+fn at_job_six() -> Progress {
+  var earlier = Progress { job_number: 5, focus: :select_line_start }
+  earlier.tallies[:select_line_start] = Tally { overlooked: 1, misses: 1 }
+  for shortcut in [Shortcut.top, :bottom, :select_up, :select_down] {
+    earlier.tallies[shortcut] = Tally { used: 1 }
+  }
+
+  earlier
+}
+
+test "either button starts an unfinished job over, with a hint that goes by what's set aside" {
+  tab = open_with(at_job_six())
+  expect tab.texts(css(".hint .caps")) == ["Shift Home", "Ctrl ←"]
+  press_times(tab, "left", 2)
+  put_aside_in(tab, [:word_left])
+  back_to_job(tab)
+  expect tab.texts(css("hgroup p, .count, .hint .caps")) == ["Job 6", "0 keystrokes", "Shift Home"]
+
+  press_times(tab, "left", 2)
+  tab.click("Your shortcuts")
+  tab.click("Bring back: Jump a word back")
+  back_to_job(tab)
+  expect tab.texts(css("hgroup p, .count, .hint .caps"))
+    == ["Job 6", "0 keystrokes", "Shift Home", "Ctrl ←"]
+}
+
+test "after a finish it goes on to the next job, and hands that on if it's due to the shortcut" {
+  tab = open_tab("/")
+  press_times(tab, "backspace", 10)
+  if each(false, true) { tab.press("escape") }
+  put_aside_in(tab, [:word_right])
+  expect tab.texts(css("h1")) == ["You’re using 0 of 16 shortcuts."]
+  back_to_job(tab)
+
+  // Ctrl+Backspace is more urgent than End, but has just had a job.
+  expect tab.texts(css("hgroup, .count")) == ["Job 2 Add the missing period.", "0 keystrokes"]
+  expect saved_in(tab).focus == :line_end and saved_in(tab).jobs_done == 1
+}
+
+test "with one of four set aside, job 5 is a single change" {
+  tab = open_with(before_job_five(4))
+  put_aside_in(tab, [:word_right])
+  expect tab.texts(css("h1")) == ["You’re using 3 of 16 shortcuts."]
+  back_to_job(tab)
+  expect job_label(tab) == "Job 4"
+  tab.click("Skip")
+  expect job_label(tab) == "Job 5" and not is_proofreading(tab)
+}
+
+test "a proofread starts over with the same slips, and the choice holds for both keyboards" {
+  tab = open_with(Progress { is_proofread: true })
+  memo = tab.texts(css("hgroup, #editor, .count"))
+  tab.press("delete")
+  put_aside_in(tab, [:erase_word_left])
+  tab.click("Mac")
+  expect tab.texts(css("h1")) == ["You’re using 0 of 16 shortcuts."]
+  back_to_job(tab)
+  expect tab.texts(css("hgroup, #editor, .count")) == memo
+}
+
+test "a verdict goes by what's set aside when the job ends, though another tab has just chosen it" {
+  (first, second) = (open_tab("/"), open_tab("/"))
+  press_times(first, "backspace", 9)
+  put_aside_in(second, [:erase_word_left, :erase_word_right])
+  if each(false, true) { wait(1s) }
+  first.press("backspace")
+  expect first.texts(css("h1")) == ["10 keystrokes. It can be done in 2."]
+  expect first.texts(css(".lessons .caps, .lessons p"))
+    == ["Ctrl Shift ←", "Doing without it costs 8 keystrokes."]
+  expect saved_in(first).tally(:erase_word_left) == Tally {} and saved_in(first).jobs_done == 1
+}
+
+test "changing keyboards doesn't set a job afresh for a shortcut that another tab has set aside" {
+  (first, second) = (open_tab("/"), open_tab("/"))
+  put_aside_in(second, [:erase_word_left])
+  wait(1s)
+  first.click("Mac")
+  expect first.texts(css("hgroup")) == ["Job 1 Fix the typo in “feedingg”."]
 }
 
 type Action = finish | start_over | go_on | change_keyboards | proofread

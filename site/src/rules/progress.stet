@@ -192,6 +192,7 @@ pub fn Progress.ask_for(edit self, focus: Shortcut?) {
 
 // Returns false, and counts nothing, if that job has already been finished or skipped.
 pub fn Progress.finish(edit self, job_number: Size, review: Review) -> Bool {
+  proved require review.set_aside == @set_aside
   claim result == (job_number == old @job_number)
   claim if result { @job_number == job_number + 1 } else { identical(self, old self) }
   claim if result {
@@ -202,6 +203,12 @@ pub fn Progress.finish(edit self, job_number: Size, review: Review) -> Bool {
     every shortcut: Shortcut {
       is_tallied((old self).tally(shortcut), @tally(shortcut), review, shortcut)
     }
+  }
+
+  // A shortcut that's set aside is never overlooked.
+  claim every shortcut in old @set_aside {
+    @tally(shortcut).overlooked == (old self).tally(shortcut).overlooked
+      and @tally(shortcut).misses <= (old self).tally(shortcut).misses
   }
 
   if job_number != @job_number { return false }

@@ -19,10 +19,23 @@ figcaption b { font: 700 2rem var(--font-heading) }
 .shortcut-table { padding: 0.5rem 1rem; --row-background: var(--paper) }
 .shortcut-table :global(:is(table, tr, th)) { --row-background: var(--paper); background: var(--paper) }
 .shortcut-table :global(td) { padding-block: 0.45rem }
+.row-actions { display: flex; justify-content: end; gap: 0.5rem; white-space: nowrap }
 
 header, footer { display: flex; flex-wrap: wrap; align-items: center; justify-content: space-between }
 header { gap: 0.6rem 1.5rem }
 
 @media (max-width: 40rem) {
   .bars small:first-child { justify-self: center; margin-bottom: 0.2rem; line-height: 1; writing-mode: vertical-lr }
+}
+
+/* Side by side, the two buttons would leave too little room for the shortcut's name. */
+@media (max-width: 23rem) {
+  .row-actions { flex-direction: column }
+}
+
+/* At these widths a row that didn't wrap would push its buttons out of sight. */
+@media (48rem < width < 75rem) {
+  .row-actions { flex-direction: column }
+  .shortcut-table :global(td:first-child) { white-space: normal }
+  .shortcut-table :global(th button) { height: auto; white-space: normal; text-align: inherit }
 }

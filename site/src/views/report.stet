@@ -10,7 +10,9 @@ import ./caps { ShortcutCaps }
 pub view Report() {
   <section class="report">
     <header>
-      <h1>"You’re using {trainer.so_far.known().size} of {Shortcut.all.size} shortcuts."</h1>
+      <h1>
+        "You’re using {trainer.so_far.known().size} of {trainer.so_far.kept().size} shortcuts."
+      </h1>
       <button on.click={trainer.proofread()}>"Proofread a memo"</button>
     </header>
     <RecentJobs scores={trainer.so_far.recent_scores}/>
@@ -96,7 +98,7 @@ const columns = [
   data_table.column("used", "Used", numeric: true),
   data_table.column("overlooked", "Overlooked", numeric: true),
   data_table.column("lost", "Would have saved", numeric: true),
-  data_table.actions_column("Get a job", width: 120),
+  data_table.actions_column("Actions", width: 120),
 ]
 
 table tone_of(standing: Standing) -> Literal {
@@ -111,21 +113,38 @@ view ShortcutTable() {
   live table = data_table.table(@rows, row => row.title, columns, default_sort: "urgency")
 
   <div class="paper shortcut-table">
-    <data_table.Table table={@table} label="Shortcuts">
+    <data_table.Table table={@table} label="Shortcuts" class="in-pane">
       view cell(row, field) {
         standing = Standing.all[row.urgency]
         match field {
           "shortcut" => <ShortcutCaps shortcut={row.shortcut} keyboard={trainer.keyboard}/>
           "urgency" => <span class="badge {tone_of(standing)}">{standing.label}</span>
-          "actions" => <button
-            aria-label="Practice: {row.title}"
-            on.click={trainer.practice(row.shortcut)}
-          >
-            "Practice"
-          </button>
+          "actions" => <Actions shortcut={row.shortcut} is_set_aside={standing == :set_aside}/>
           else => "{@table.cell_text(row, field)}"
         }
       }
     </data_table.Table>
+  </div>
+}
+
+// One button both sets aside and brings back, so that it keeps the focus.
+view Actions(shortcut: Shortcut, is_set_aside: Bool) {
+  label = if is_set_aside { "Bring back" } else { "Set aside" }
+
+  <div class="row-actions">
+    if not is_set_aside {
+      <button aria-label="Practice: {shortcut.title}" on.click={trainer.practice(shortcut)}>
+        "Practice"
+      </button>
+    }
+    <button
+      aria-label="{label}: {shortcut.title}"
+      disabled={not is_set_aside and not trainer.so_far.can_put_aside(shortcut)}
+      on.click={
+        if is_set_aside { trainer.bring_back(shortcut) } else { trainer.put_aside(shortcut) }
+      }
+    >
+      {label}
+    </button>
   </div>
 }

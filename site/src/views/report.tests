@@ -1,6 +1,6 @@
 import test_tabs { BrowserTab, css, open_tab }
 import ../rules/progress { Tally }
-import ../steps { open_with, press_times }
+import ../steps { back_to_job, open_with, press_times, put_aside_in }
 
 with test_tabs
 
@@ -29,9 +29,9 @@ test "the table and the chart add up what she did" {
   tab = after_three_jobs()
   expect tab.texts(css("h1")) == ["You’re using 1 of 17 shortcuts."]
   expect tab.texts(css("tbody tr"))[..3] == [
-    "Delete the word behind Ctrl Backspace Keeps slipping 0 2 19 Practice",
-    "Jump a word forward Ctrl → In use 1 0 0 Practice",
-    "Jump to the end of the line End Not met yet 0 0 0 Practice",
+    "Delete the word behind Ctrl Backspace Keeps slipping 0 2 19 Practice Set aside",
+    "Jump a word forward Ctrl → In use 1 0 0 Practice Set aside",
+    "Jump to the end of the line End Not met yet 0 0 0 Practice Set aside",
   ]
   expect tab.texts(css("figcaption p")) == ["6 keystrokes needed", "19 more that you spent"]
   expect tab.texts(css(".bars li")) == ["10 1", "4 4", "11 1"]
@@ -56,7 +56,7 @@ test "a shortcut that she has learned keeps its history" {
   tab.press("ctrl+backspace")
   tab.click("Your shortcuts")
   expect tab.texts(css("tbody tr"))[0]
-    == "Delete the word behind Ctrl Backspace In use 1 3 25 Practice"
+    == "Delete the word behind Ctrl Backspace In use 1 3 25 Practice Set aside"
   expect tab.texts(css("p.needed")) == ["1 keystroke needed"]
 }
 
@@ -70,7 +70,7 @@ test "she can ask for a job on any shortcut, and it's counted" {
   tab.press("delete")
   tab.click("Your shortcuts")
   expect tab.texts(css("tbody tr"))
-    .has("Select to the very end Ctrl Shift End In use 1 0 0 Practice")
+    .has("Select to the very end Ctrl Shift End In use 1 0 0 Practice Set aside")
 }
 
 test "a look at the table doesn't disturb a job that's half done" {
@@ -92,4 +92,51 @@ test "progress is erased only when she confirms it" {
   expect tab.count(css("tbody tr"), showing: "Not met yet") == 17
   tab.click(css("[role=tab]", text: "Practice"))
   expect tab.texts(css("hgroup")) == ["Job 1 Take out “basically”."]
+}
+
+test "a row that's set aside keeps its counts, and has its standing again when it's brought back" {
+  var earlier = Progress {}
+  earlier.tallies[:select_line_start] = Tally { overlooked: 2, misses: 2, keystrokes_lost: 30 }
+  tab = open_with(earlier)
+  put_aside_in(tab, [:select_line_start])
+  expect tab.texts(css("tbody tr"))[16]
+    == "Select to the start of the line Shift Home Set aside 0 2 30 Bring back"
+  expect tab.is_focused("Bring back: Select to the start of the line")
+  tab.click("Bring back: Select to the start of the line")
+  expect tab.texts(css("tbody tr"))[0]
+    == "Select to the start of the line Shift Home Keeps slipping 0 2 30 Practice Set aside"
+  expect tab.texts(css("h1")) == ["You’re using 0 of 17 shortcuts."]
+}
+
+test "the last two can't be set aside, they take turns, and erasing brings the rest back" {
+  set_time_limit(120s)
+  tab = open_tab("/")
+  put_aside_in(tab, Shortcut.all.filter(it => it is not :line_start | :line_end))
+  expect tab.texts(css("h1")) == ["You’re using 0 of 2 shortcuts."]
+  expect tab.is_disabled("Set aside: Jump to the start of the line")
+  expect tab.is_disabled("Set aside: Jump to the end of the line")
+  back_to_job(tab)
+  for _ in 0..3 {
+    expect tab.texts(css("h1")) == ["Add the missing period."]
+    tab.click("Skip")
+    expect tab.texts(css("h1")) == ["Start the sentence with a capital."]
+    tab.click("Skip")
+  }
+
+  tab.click("Your shortcuts")
+  tab.click("Erase my progress")
+  tab.click("Erase")
+  expect tab.texts(css("h1")) == ["You’re using 0 of 17 shortcuts."]
+}
+
+test "a row's buttons are in sight at any width, and leave room for its name" {
+  set_time_limit(120s)
+  tab = open_tab("/")
+  tab.resize(each(320, 390, 844, 900, 1280), 800)
+  put_aside_in(tab, [:select_line_start])
+  paper = tab.bounding_box(css(".shortcut-table"))
+  expect tab.bounding_boxes(css("tbody button"))
+    .all(box => paper.x <= box.x and box.x + box.width <= paper.x + paper.width)
+  expect tab.bounding_boxes(css("tbody td:first-child")).all(box => box.width >= 90.0)
+  expect not tab.overflows_horizontally(css("html"))
 }
