@@ -22,8 +22,17 @@ fn Round.job(self) -> Job {
   }
 }
 
-pub fn Round.hint(self) -> Turn? {
-  if @work is :single_change(turn) and turn.has_hint { turn } else { none }
+// Another tab may have set aside a shortcut that the hint names, and then it isn't shown.
+fn Round.hint(self, set_aside: [Shortcut]) -> Turn? {
+  claim if result is some(turn) {
+    every shortcut in set_aside {
+      shortcut != turn.focus and not turn.drill.partners.has(shortcut)
+    }
+  }
+
+  :single_change(turn) = @work else return none
+  is_outdated = set_aside.any(it => it == turn.focus or turn.drill.partners.has(it))
+  if turn.has_hint and not is_outdated { turn } else { none }
 }
 
 pub table Screen | label: Str {
@@ -43,13 +52,21 @@ pub live keyboard = @round.job().start.keyboard
 pub var attempt = Attempt(@round.job())
 pub var review: Review? = none
 
-// The route that she was shown for this job, to follow if she tries it again.
-pub var crib: List<Keystroke>? = none
+pub live hint = @round.hint(@so_far.set_aside)
+
+// The route that she was shown for this job, to follow if she tries it again. Like the hint, it
+// goes if another tab sets one of its shortcuts aside.
+var suggested: List<Keystroke>? = none
+
+pub live crib: List<Keystroke>? = match @suggested {
+  some(route) if not @so_far.set_aside.any(it => route.has(it.keystroke)) => route
+  else => none
+}
 
 // The on-screen keyboard lights the crib's next key for as long as she follows it.
 pub live hinted_key: Keystroke? = match @crib {
   some(route) if route.starts_with(@attempt.keys) => route.get(@attempt.keys.size)
-  none => @round.hint()?.focus.keystroke
+  none => @hint?.focus.keystroke
   else => none
 }
 
@@ -114,7 +131,7 @@ pub fn press(key: Keystroke) {
     some(_) => :repeated
   }
 
-  @crib = finished.advice?.route
+  @suggested = finished.advice?.route
   @review = finished
 }
 
@@ -179,7 +196,7 @@ fn set_afresh(layout: Keyboard) {
 
 fn begin(take next: Round) {
   @round = next
-  @crib = none
+  @suggested = none
   @last_finish = none
   start_over()
 }

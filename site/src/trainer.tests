@@ -3,6 +3,7 @@ import random
 import test_tabs { BrowserTab, css, open_blank_tab, open_tab, wait }
 import ./display/chords { chord_for }
 import ./jobs/memos { memos, rants }
+import ./rules/helpers { home_and_end }
 import ./rules/progress { Tally }
 import ./rules/search { shortest_route }
 import ./rules/shortcut { plain_keys }
@@ -445,6 +446,82 @@ test "changing keyboards doesn't set a job afresh for a shortcut that another ta
   expect first.texts(css("hgroup")) == ["Job 1 Fix the typo in “feedingg”."]
 }
 
+test "a hint goes when another tab sets aside a shortcut that it names, and her keys stay" {
+  first = open_with(at_job_six())
+  press_times(first, "left", 2)
+  (shortcut, is_named) =
+    each((Shortcut.select_line_start, true), (Shortcut.word_left, true), (Shortcut.line_end, false))
+  put_aside_in(open_tab("/"), [shortcut])
+  wait(1s)
+  expect (first.count(css(".hint, .hinted")) == 0) == is_named
+  expect first.texts(css("hgroup p, .count")) == ["Job 6", "2 keystrokes"]
+}
+
+test "so does the short way beside a second go, and an old lesson isn't said to be coming back" {
+  first = open_tab("/")
+  press_times(first, "backspace", 10)
+  put_aside_in(open_tab("/"), [:erase_word_left])
+  wait(1s)
+  expect first.count(css(".lessons li")) == 1 and first.count(css(".lessons .badge")) == 0
+  first.press("escape")
+  expect first.count(css(".hint, .hinted")) == 0
+}
+
+test "a hint promises nothing where its shortcut saves nothing without those that are set aside" {
+  var earlier = Progress { focus: :select_word_left, set_aside: home_and_end }
+  earlier.tallies[:select_word_left] = Tally { overlooked: 1, misses: 1 }
+  expect open_with(earlier).texts(css(".hint p")) == ["Ctrl Shift ←", "Select a word back."]
+}
+
+fn finish_plainly(round: Round, tab: BrowserTab) {
+  route = shortest_route(round.job(), plain_keys, 200) else panic("plain keys can do it")
+  for key in route { tab.press(chord_for(key, round.job().start.keyboard).key) }
+}
+
+test "whatever two tabs set aside and bring back, none of those is hinted at or overlooked" {
+  set_time_limit(120s)
+  var rng = random.new(each(0..4))
+  slipping = Map.of(Shortcut.all, shortcut => (shortcut, Tally { overlooked: 2, misses: 2 }))
+  tabs = [open_with(Progress { tallies: slipping }), open_tab("/")]
+  var rounds = List.filled(2, round_for(saved_in(tabs[0]), :windows))
+  for _ in 0..16 {
+    (which, step) = (rng.below(2), rng.below(4))
+    tab = tabs[which]
+    before = saved_in(tab)
+    match step {
+      0 => put_aside_in(tab, [before.focus])
+      1 => {
+        shortcut = before.set_aside.first() else continue
+        tab.click("Your shortcuts")
+        tab.click("Bring back: {shortcut.title}")
+      }
+      2 => tab.click("Skip")
+      else => {
+        finish_plainly(rounds[which], tab)
+        lessons = tab.texts(css(".lessons strong"))
+        expect before.set_aside.all(it => not lessons.has("{it.title}"))
+        tab.click("Next job")
+      }
+    }
+
+    if step <= 1 { back_to_job(tab) }
+    wait(100ms)
+    after = saved_in(tab)
+    rounds[which] = if step <= 1 {
+      rounds[which].set_for(:windows, after)
+    } else {
+      round_for(after, :windows)
+    }
+
+    for shortcut in after.set_aside {
+      expect after.tally(shortcut).overlooked == before.tally(shortcut).overlooked
+      expect after.tally(shortcut).last_job == before.tally(shortcut).last_job
+      caps = chord_for(shortcut.keystroke, :windows).caps(:windows).join(" ")
+      for either in tabs { expect not either.texts(css(".hint .caps")).has(caps) }
+    }
+  }
+}
+
 type Action = finish | start_over | go_on | change_keyboards | proofread
 
 // A model of one tab. `heading` is what follows the job's number, and is empty except in a replay.
@@ -457,8 +534,7 @@ fn Sitting.act(edit self, action: Action, tab: BrowserTab) {
   is_finishing = action == :finish and @heading.is_empty()
   match action {
     :finish => if is_finishing {
-      route = shortest_route(@round.job(), plain_keys, 200) else panic("plain keys can do it")
-      for key in route { tab.press(chord_for(key, layout).key) }
+      finish_plainly(@round, tab)
       @heading = match (is_current, @has_finished) {
         (true, _) => " done"
         (false, false) => " done, just for practice"

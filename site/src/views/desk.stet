@@ -37,7 +37,7 @@ pub view Desk() {
       <p class="target">{text_of(trainer.attempt.job.target)}</p>
       if trainer.crib is some(route) {
         <Crib route={route}/>
-      } else if trainer.round.hint() is some(turn) {
+      } else if trainer.hint is some(turn) {
         <Hint turn={turn}/>
       } else if trainer.so_far.jobs_done == 0 {
         <Welcome/>
@@ -72,7 +72,8 @@ view Crib(route: [Keystroke]) {
 }
 
 view Hint(turn: Turn) {
-  focus = turn.focus
+  // With other shortcuts set aside, it may save nothing, and then the hint promises nothing.
+  (focus, saving) = (turn.focus, turn.drill.saving)
 
   <div class="hint">
     <h2 class="eyebrow">"Here’s that shortcut again"</h2>
@@ -81,9 +82,12 @@ view Hint(turn: Turn) {
     </p>
     <p>
       <strong>"{focus.title}."</strong>
-      " It saves {turn.drill.saving.with_noun("keystroke", "keystrokes")} in this job."
+      if saving > 0 {
+        " It saves {saving.with_noun("keystroke", "keystrokes")} in this job."
+      }
     </p>
     for partner in turn.drill.partners {
+      if saving == 0 { continue }
       <p>
         "You’ll also need "<ShortcutCaps shortcut={partner} keyboard={trainer.keyboard}/>
         " to {partner.title.lower_ascii()}."

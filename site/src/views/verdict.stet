@@ -123,6 +123,7 @@ view LessonCard(lesson: Lesson, keyboard: Keyboard) {
         <strong>{lesson.shortcut.title}</strong>" "
         match trainer.so_far.tally(lesson.shortcut).misses {
           0 => {}
+          _ if trainer.so_far.set_aside.has(lesson.shortcut) => {}
           1 => <span class="badge warning">"It’ll be back"</span>
           misses => <span class="badge danger">"Missed {misses} times running"</span>
         }

@@ -85,7 +85,7 @@ test "a shortcut that made no difference stays unmet, and another still gets its
   expect tab.texts(css(".wasted .caps")) == ["Ctrl Delete"] and tab.count(css(".used")) == 0
   tab.click("Your shortcuts")
   expect tab.texts(css("tbody tr"))
-    .has("Delete the word ahead Ctrl Delete Not met yet 0 0 0 Practice")
+    .has("Delete the word ahead Ctrl Delete Not met yet 0 0 0 Practice Set aside")
 }
 
 test "a jump that she went back on made no difference, and is listed apart from the one back" {
