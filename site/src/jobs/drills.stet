@@ -46,9 +46,6 @@ pub fn drill_for(
 
   claim is_as_promised(result, shortcut, keys, set_aside)
 
-  // No hint names a shortcut that's set aside.
-  claim every partner in result.partners { not set_aside.has(partner) }
-
   best_of(
     drafts(shortcut, known, keyboard, variant),
     shortcut,
@@ -58,7 +55,7 @@ pub fn drill_for(
 }
 
 // She can take a route that no direct one beats with what the hint tells her, and the saving that
-// the hint shows is held to the same rules as a lesson's.
+// the hint shows is held to the same rules as a lesson's. Neither has a shortcut that's set aside.
 spec fn is_as_promised(
   drill: Drill,
   shortcut: Shortcut,
@@ -72,6 +69,9 @@ spec fn is_as_promised(
       and route.size == drill.keystrokes
       and needs_at_least(drill.job, full_toolkit(known, set_aside), route.size)
       and names_its_keys(route, shortcut, drill.partners, known)
+      and (every other in set_aside {
+        not route.has(other.keystroke) and not drill.partners.has(other)
+      })
       and if drill.saving > 0 {
         is_fair(lesson, drill.job, known, route)
           and is_in_full(lesson, drill.job, known, route, max_letters)

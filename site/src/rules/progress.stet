@@ -138,14 +138,14 @@ pub fn Progress.known(self) -> List<Shortcut> {
 }
 
 pub fn Progress.can_put_aside(self, shortcut: Shortcut) -> Bool {
-  not @set_aside.has(shortcut) and kept_of(@set_aside + [shortcut]).size >= fewest_kept
+  not @set_aside.has(shortcut) and @kept().size > fewest_kept
 }
 
 // Does nothing if it's one of her last two. If the current job was for it, that goes to the next
 // shortcut in turn, under the same number.
 pub fn Progress.put_aside(edit self, shortcut: Shortcut) {
   claim identical(self, Progress { ..old self, set_aside: @set_aside, focus: @focus })
-  claim if kept_of(old @set_aside + [shortcut]).size >= 2 {
+  claim if (old @kept()).size > 2 {
     every other: Shortcut {
       @set_aside.has(other) == (other == shortcut or (old @set_aside).has(other))
     }
