@@ -30,6 +30,9 @@ pub fn drill_for(
   keyboard: Keyboard,
   variant: Size,
 ) -> Drill {
+  // A shortcut that's set aside gets no job, and no other's is measured with it.
+  proved require every other in set_aside { other != shortcut and not known.has(other) }
+
   spec jobs = drafts(shortcut, known, keyboard, variant)
   spec keys = other_keys(shortcut, known)
   claim jobs.has(result.job) and saving_in(result.job, shortcut, keys, set_aside) == result.saving
@@ -46,12 +49,9 @@ pub fn drill_for(
 
   claim is_as_promised(result, shortcut, keys, set_aside)
 
-  best_of(
-    drafts(shortcut, known, keyboard, variant),
-    shortcut,
-    other_keys(shortcut, known),
-    set_aside,
-  ) else panic("every shortcut has a recipe")
+  (drafted, others) = (drafts(shortcut, known, keyboard, variant), other_keys(shortcut, known))
+  prove identical(drafted, jobs) and identical(others, keys)
+  best_of(drafted, shortcut, others, set_aside) else panic("every shortcut has a recipe")
 }
 
 // She can take a route that no direct one beats with what the hint tells her, and the saving that
