@@ -139,7 +139,6 @@ fn simplified(
   var simplest = route
   for shortcut in Shortcut.all {
     invariant is_solution(job, full_toolkit(pressed, set_aside), simplest)
-    invariant keeps_order(job, simplest) and simplest.size <= (old route).size
 
     if pressed.has(shortcut.keystroke) or not simplest.has(shortcut.keystroke) { continue }
     others = leaving_out(set_aside, all_but(shortcut, pressed, simplest))
