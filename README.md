@@ -13,13 +13,13 @@ It's a web page with no server, written in Stet. Stet's pages are experimental, 
 
 Make the change with the keyboard. Red text has to go, and a green flag shows what's missing. The job ends as soon as the text is right, and both routes replay. Then Enter gives you the next job, and Esc lets you try this one again with the short way beside it.
 
-**Your shortcuts** shows how you're doing with each of the 17, and sets a job for any that you choose, or a proofread. There are Windows and Mac keys, and the keyboard on the screen can be tapped. Progress is kept in your browser.
+**Your shortcuts** shows how you're doing with each of the 17, and sets a job for any that you choose, or a proofread. You can also set shortcuts aside there. There are Windows and Mac keys, and the keyboard on the screen can be tapped. Progress is kept in your browser.
 
 ## Proofreads
 
 A *proofread* is a memo with three slips, of different kinds and on different lines, and no hint. The caret begins at the top, and you may go in any order.
 
-- **When.** Jobs 5, 10, 15 and so on are proofreads if four or more shortcuts are in use when the job before ends, unless that was a proofread too. "Proofread a memo" sets one at any time, and "Practice" always sets a single change. A proofread is no shortcut's turn, and any of the 17 may have the job after it.
+- **When.** Jobs 5, 10, 15 and so on are proofreads if four or more shortcuts are in use when the job before ends, unless that was a proofread too. "Proofread a memo" sets one at any time, and "Practice" always sets a single change. A proofread is no shortcut's turn, and any that isn't set aside may have the job after it.
 - **Which.** Proofreads go through all 16 memos before one comes back, with different slips. A reload or a change of keyboards keeps the memo and its slips.
 - **A correction is *made*** while its right line stands whole as one of the text's lines. The job ends only when the whole text is right.
 - ***Your order*** is the order in which the corrections were made for good. In a tie, the upper line goes first.
@@ -64,10 +64,11 @@ These hold for every job and every sequence of keystrokes. They're in [review.st
 | **A proofread's suggestion makes the corrections in your order.** | Whether a text has a correction's right line is only tested. |
 | **In a proofread, a shortcut is overlooked only if doing without it costs three keystrokes or more.** | It covers direct routes in your order, your own, and every route of up to six that doesn't paste. A longer one in another order may cost less. |
 | **The keystrokes listed for the corrections add up to the total,** both yours and the suggestion's, and none is negative. | That each correction is listed with its own count is only tested, against a model. |
+| **A shortcut that's set aside is never suggested or overlooked.** | That a change in another tab is seen in time is only tested. |
 | A shortcut counts as used just if you pressed it and it made a difference. | It's proved that your keys are replayed in order, less that shortcut. Which Undos are left out too is only tested. |
 | A shortcut that you didn't press always gets its lesson, unless some way of doing without it is as short as the suggestion, or within two of it in a proofread. | There are no lessons if nothing is suggested. |
 | A saving is exactly how much longer the best way of doing without the shortcut is, among direct routes and your own. | |
-| No direct route of letters, plain keys, the 17 shortcuts and your own keys is shorter than the suggested one, or than yours when nothing is suggested. | An indirect one may be, and so may one with a Mac's ⌘+⌫ or ⌘+fn ⌫. |
+| No direct route of letters, plain keys, the 17 shortcuts and your own keys, less any that's set aside, is shorter than the suggested one, or than yours when nothing is suggested. | An indirect one may be, and so may one with a Mac's ⌘+⌫ or ⌘+fn ⌫. |
 
 These are in [progress.stet](site/src/rules/progress.stet) and [drills.stet](site/src/jobs/drills.stet), on the functions that the page calls.
 
@@ -75,8 +76,10 @@ These are in [progress.stet](site/src/rules/progress.stet) and [drills.stet](sit
 |-|-|
 | Finishing a job adds one miss, and the lesson's saving, to each shortcut that was overlooked. Each one that made a difference gains a use and loses its misses, and no other's counts change. Only the current job can be finished or skipped, which moves on to the next, and skipping counts nothing. | That the page passes in the right job, and changes the counts in no other way but erasing them, is only tested. |
 | The next job's shortcut is chosen in the order that's given below. | Choosing one yourself is only tested, and so is that a shortcut's next job is a new one. |
+| **No job is set for a shortcut that's set aside,** no other's is measured with it, and no hint names it. | That the page draws just that hint, and takes away one that another tab has outdated, is only tested. |
+| Setting a shortcut aside works just if you keep more than two, and bringing one back always does. Neither changes a count, a wait or the job's number. A job that was for it goes to the next in turn. | Finding which shortcut had the job before, so as to pass it over, is only tested. So is what the buttons do to the job on the screen. |
 | The next job is a proofread just when the rule above says so, and a proofread ends no shortcut's wait. | Asking for a proofread or for practice is only tested. |
-| The single change that's set has the greatest measured saving of all the drafts, whatever its length. It only needs over six keystrokes if every draft that ties with it does too. It can be done with letters, plain keys, the shortcuts that you already use and those that its hint would name. If its saving is above 0, it keeps the rules for a lesson and its saving, within the same limits, with the shortcuts that you already use in place of the keys that you pressed. | The drafting is only tested, and so is that some draft saves something. A hint's search stops at 1,000 keystrokes. |
+| The single change that's set has the greatest measured saving of all the drafts, whatever its length. It only needs over six keystrokes if every draft that ties with it does too. It can be done with letters, plain keys, the shortcuts that you already use and those that its hint would name. If its saving is above 0, it keeps the rules for a lesson and its saving, within the same limits, with the shortcuts that you already use in place of the keys that you pressed. | The drafting is only tested, and so is that some draft saves something when nothing is set aside. A hint's search stops at 1,000 keystrokes. |
 
 All of the proofs take the editor as it is, and say nothing about how long a search takes or about a call that panics.
 
@@ -93,6 +96,7 @@ All of the proofs take the editor as it is, and say nothing about how long a sea
 ### Checked as it runs
 
 - That a job's text has neither U+0000 nor U+FFFF, which the search of every route types in place of real letters.
+- That you keep at least two shortcuts, and that the saved job is for one of them. Saved progress that breaks this is treated as damaged.
 - That a proofread's target has all of its corrections, and that making them in turn makes none too soon and undoes none.
 
 ## Choices that the brief left open
@@ -110,7 +114,7 @@ All of the proofs take the editor as it is, and say nothing about how long a sea
 - Only your first finish of a job counts. Starting over before then is free, and changing keyboards starts the job over. After it, changing keyboards goes on to the next job, even during a second go.
 - A job that another tab has moved past doesn't count. Its first finish here is headed "done, just for practice".
 - Using a shortcut in a job that counts clears its misses. One that has two or more "keeps slipping".
-- Two jobs in three go to the shortcuts that keep slipping, or else to those that were overlooked once. The rest go round all 17. Whichever has waited longest goes first, and none gets two jobs running unless you ask.
+- Two jobs in three go to the shortcuts that keep slipping, or else to those that were overlooked once. The rest go round all that aren't set aside. Whichever has waited longest goes first, and none gets two jobs running unless you ask.
 - Each shortcut goes through all 16 memos before it has one again. "Select everything" has 5 replies of its own instead.
 - A job gives its shortcut away only if you've overlooked it or asked for it. That hint also names any other shortcut that its saving depends on, unless you already use it.
 - A hint that you asked for doesn't outlast a reload, though its job does.
@@ -120,6 +124,11 @@ All of the proofs take the editor as it is, and say nothing about how long a sea
 - A mumble early in a line and one late in it count as one kind, so no proofread has both. A memo that comes back has none of the kinds that it had the time before.
 - A proofread that you skip has had its memo's turn. One that "Practice" replaces before you've seen it hasn't.
 - If two tabs have different kinds of job under one number, the one that ends first decides whether it was a proofread.
+- A shortcut that's set aside still works, and counts as used if it makes a difference. If you pressed it, it's one of your own keys when another's saving is worked out, so you aren't blamed for a shortcut that would have saved nothing over it.
+- With shortcuts set aside, it may be that no draft saves anything. With no Home or End, that's often so for the two that select a word, since deleting the word does as well. Such a shortcut still gets its turn, and its hint gives no saving and names no other.
+- Like a change of keyboards, setting a shortcut aside leaves another tab's job and keystrokes alone, even if that job was for it. A hint or a short way there that names it is taken away. A verdict that's already showing stays.
+- A job that's handed on passes over the shortcut that had the job before. A proofread that's already due stays one, though fewer than four shortcuts may now be in use.
+- Shortcuts that are set aside come last when the table is sorted by standing.
 
 ## The code
 
