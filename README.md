@@ -79,7 +79,7 @@ These are in [progress.stet](site/src/rules/progress.stet) and [drills.stet](sit
 | **No job is set for a shortcut that's set aside,** no other's is measured with it, and no hint names it. | That the page draws just that hint, and takes away one that another tab has outdated, is only tested. |
 | Setting a shortcut aside works just if you keep more than two, and bringing one back always does. Neither changes a count, a wait or the job's number. A job that was for it goes to the next in turn. | Finding which shortcut had the job before, so as to pass it over, is only tested. So is what the buttons do to the job on the screen. |
 | The next job is a proofread just when the rule above says so, and a proofread ends no shortcut's wait. | Asking for a proofread or for practice is only tested. |
-| The single change that's set has the greatest measured saving of all the drafts, whatever its length. It only needs over six keystrokes if every draft that ties with it does too. It can be done with letters, plain keys, the shortcuts that you already use and those that its hint would name. If its saving is above 0, it keeps the rules for a lesson and its saving, within the same limits, with the shortcuts that you already use in place of the keys that you pressed. | The drafting is only tested, and so is that some draft saves something when nothing is set aside. A hint's search stops at 1,000 keystrokes. |
+| The single change that's set has the greatest measured saving of all the drafts, whatever its length. It only needs over six keystrokes if every draft that ties with it does too. It can be done with letters, plain keys, the shortcuts that you already use and those that its hint would name. If its saving is above 0, it keeps the rules for a lesson and its saving, within the same limits, with the shortcuts that you already use in place of the keys that you pressed. | The drafting is only tested, and so is that some draft saves something when nothing is set aside. If the saving is 0, the page leaves those names out. A hint's search stops at 1,000 keystrokes. |
 
 All of the proofs take the editor as it is, and say nothing about how long a search takes or about a call that panics.
 
