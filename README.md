@@ -44,7 +44,7 @@ Either button acts on the job as changing keyboards does, but you stay on the ta
 
 ## The rules that it keeps
 
-A *direct route* travels to the change, by any moves and selections, and makes all of it there. In a proofread it does that for each correction, in your order. The page suggests only those, and [direct.stet](site/src/rules/direct.stet) defines them exactly. To *do without* a shortcut is to finish with letters, plain keys, any keys that you pressed, and the suggestion's other keys.
+A *direct route* travels to the change, by any moves and selections, and makes all of it there, without the clipboard or Undo. In a proofread it does that for each correction, in your order. The page suggests only those, and [direct.stet](site/src/rules/direct.stet) defines them exactly. To *do without* a shortcut is to finish with letters, plain keys, any keys that you pressed, and the suggestion's other keys.
 
 A shortcut that you pressed *made no difference* if your same keys would also have finished the job with every press of it left out, along with any Undo that took one of those presses back. It's then neither used nor overlooked: it gets no tick and no lesson, none of its counts change, and the verdict lists it apart. For the suggestion and for other lessons, it's still one of your own keys. Any other that you pressed is used. That rule has limits:
 
@@ -54,34 +54,41 @@ A shortcut that you pressed *made no difference* if your same keys would also ha
 
 ### Proved
 
-These hold for every job and every sequence of keystrokes. They're in [review.stet](site/src/rules/review.stet).
+Four gaps are shared by several rules:
 
-| Rule | Where the proof stops |
+- **Long roundabout routes.** An overlooked shortcut is checked against direct routes, your own route, and every route of up to six keystrokes that doesn't paste. So a longer trick, a route that pastes, or another order in a proofread may do as well without it.
+- **Two tabs.** The proofs know a job only by its number, and take it to be the job that's saved. If another tab has changed or erased that job, the wrong shortcut may lose its turn, a job may come back, or a second go may count. [REVIEWS.md](REVIEWS.md) has examples.
+- **The editor.** The proofs take it as it is. What each key does is only tested, and so is telling whether a correction has been made.
+- **The page.** What it draws and saves is only tested. No proof says how long a search takes, or covers a call that panics.
+
+The rules for a verdict hold for every job and every sequence of keystrokes. Their claims are in [review.stet](site/src/rules/review.stet).
+
+| Rule | Where else the proof stops |
 |-|-|
 | **Any keys that produce exactly the target text complete the job,** and no others do. | |
 | **A suggested route produces that same text, in fewer keystrokes than you used.** | |
-| **A shortcut is never counted as overlooked where it would have saved nothing.** You didn't press it, the suggestion does, and every way of doing without it is longer, however roundabout. | Where the suggestion has over six keystrokes, it only covers direct routes, your own, and every route of up to six. It leaves out routes that paste, except your own. |
-| **A proofread's suggestion makes the corrections in your order.** | Whether a text has a correction's right line is only tested. |
-| **In a proofread, a shortcut is overlooked only if doing without it costs three keystrokes or more.** | It covers direct routes in your order, your own, and every route of up to six that doesn't paste. A longer one in another order may cost less. |
-| **The keystrokes listed for the corrections add up to the total,** both yours and the suggestion's, and none is negative. | That each correction is listed with its own count is only tested, against a model. |
+| **A shortcut is never counted as overlooked where it would have saved nothing.** You didn't press it, the suggestion does, and doing without it takes more keystrokes. | A shortcut that's in neither your route nor the suggestion may have done as well. |
+| **A proofread's suggestion makes the corrections in your order.** | |
+| **In a proofread, a shortcut is overlooked only if doing without it costs three keystrokes or more.** | |
+| **The keystrokes listed for the corrections add up to the total,** both yours and the suggestion's, and none is negative. | That each correction is listed with its own count is only tested. |
 | **A shortcut that's set aside is never suggested or overlooked.** | That a change in another tab is seen in time is only tested. |
-| A shortcut counts as used just if you pressed it and it made a difference. | It's proved that your keys are replayed in order, less that shortcut. Which Undos are left out too is only tested. |
-| A shortcut that you didn't press always gets its lesson, unless some way of doing without it is as short as the suggestion, or within two of it in a proofread. | There are no lessons if nothing is suggested. |
+| A shortcut counts as used if you pressed it and it made a difference, and not otherwise. | Which Undos are left out along with its presses is only tested. |
+| Each shortcut in the suggestion that you didn't press gets a lesson, unless doing without it costs nothing, or less than three keystrokes in a proofread. | |
 | A saving is exactly how much longer the best way of doing without the shortcut is, among direct routes and your own. | |
-| No direct route of letters, plain keys, the 17 shortcuts and your own keys, less any that's set aside, is shorter than the suggested one, or than yours when nothing is suggested. | An indirect one may be, and so may one with a Mac's ⌘+⌫ or ⌘+fn ⌫. |
+| No direct route is shorter than the suggestion, or than yours when nothing is suggested. | One may be shorter if it uses a shortcut that's set aside, or a Mac's ⌘+⌫ or ⌘+fn ⌫ that you didn't press. |
 
-These are in [progress.stet](site/src/rules/progress.stet) and [drills.stet](site/src/jobs/drills.stet), on the functions that the page calls.
+The rules for your progress and your jobs have their claims in [progress.stet](site/src/rules/progress.stet), [drills.stet](site/src/jobs/drills.stet) and [trainer.stet](site/src/trainer.stet). To set a single change, the page makes several *drafts* of it, and measures what the shortcut saves in each.
 
-| Rule | Where the proof stops |
+| Rule | Where else the proof stops |
 |-|-|
-| Finishing a job adds one miss, and the lesson's saving, to each shortcut that was overlooked. Each one that made a difference gains a use and loses its misses, and no other's counts change. Only the current job can be finished or skipped, which moves on to the next, and skipping counts nothing. | That the page passes in the right job, and changes the counts in no other way but erasing them, is only tested. |
-| The next job's shortcut is chosen in the order that's given below. | Choosing one yourself is only tested, and so is that a shortcut's next job is a new one. |
-| **No job is set for a shortcut that's set aside,** no other's is measured with it, and no hint names it. | That the page draws just that hint, and takes away one that another tab has outdated, is only tested. |
-| Setting a shortcut aside works just if you keep more than two, and bringing one back always does. Neither changes a count, a wait or the job's number. A job that was for it goes to the next in turn. | Finding which shortcut had the job before, so as to pass it over, is only tested. So is what the buttons do to the job on the screen. |
-| The next job is a proofread just when the rule above says so, and a proofread ends no shortcut's wait. | Asking for a proofread or for practice is only tested. |
-| The single change that's set has the greatest measured saving of all the drafts, whatever its length. It only needs over six keystrokes if every draft that ties with it does too. It can be done with letters, plain keys, the shortcuts that you already use and those that its hint would name. If its saving is above 0, it keeps the rules for a lesson and its saving, within the same limits, with the shortcuts that you already use in place of the keys that you pressed. | The drafting is only tested, and so is that some draft saves something when nothing is set aside. If the saving is 0, the page leaves those names out. A hint's search stops at 1,000 keystrokes. |
-
-All of the proofs take the editor as it is, and say nothing about how long a search takes or about a call that panics.
+| Finishing a job adds one miss, and the lesson's saving, to each shortcut that was overlooked. Each one that was used gains a use and loses its misses. No other's counts change. | That nothing else changes the counts, apart from erasing them, is only tested. |
+| Only the current job can be finished or skipped, and either moves on to the next. Skipping counts nothing. | That the page passes in the right job is only tested. |
+| Two jobs in three go to the shortcuts that keep slipping, or else to those that were overlooked once. The rest go round all that you keep. Whichever has waited longest goes first, and none gets two jobs running. | That a shortcut's next job is a new one is only tested. So is choosing a shortcut yourself. |
+| **No job is set for a shortcut that's set aside,** no other job is measured with it, and no hint names it. | |
+| You can set aside any shortcut but your last two, and can always bring one back. Neither changes a count, a wait or the job's number. A job that was for it goes to the next shortcut in turn. | Finding which shortcut had the job before, so as to pass it over, is only tested. So is what the buttons do to the job on the screen. |
+| The next job is a proofread exactly when [Proofreads](#proofreads) says so, and a proofread is no shortcut's turn. | Asking for a proofread or for practice is only tested. |
+| You get the draft with the greatest measured saving, whatever its length. In a tie, one of up to six keystrokes goes first. | Making the drafts is only tested, and so is that none is measured too low. So the proof doesn't say that your job saves anything. |
+| A hint's saving keeps the rules for a lesson's, with the shortcuts that you already use in place of the keys that you pressed. The hint names any other shortcut that the saving needs, unless you already use it. | It says nothing of a hint that gives no saving. A hint's search stops at 1,000 keystrokes. |
 
 ### Only tested
 
@@ -90,6 +97,7 @@ All of the proofs take the editor as it is, and say nothing about how long a sea
 - Which press an Undo took back, against a model, with drawn keys.
 - That the most valuable lesson comes first, and that a suggestion prefers plain keys and your own.
 - Which finishes count and how they're headed, against a model, with drawn steps in two tabs.
+- That some draft saves something, when nothing is set aside.
 - Which memo and slips a proofread has, how they're marked, and that each stage of a direct route through it mends just its own line.
 - The recent scores, and all that the page draws and saves.
 
