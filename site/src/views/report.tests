@@ -1,4 +1,4 @@
-import test_tabs { BrowserTab, css, open_tab }
+import test_tabs { BoundingBox, BrowserTab, css, open_tab }
 import ../rules/progress { Tally }
 import ../steps { back_to_job, open_with, press_times, put_aside_in }
 
@@ -139,4 +139,36 @@ test "a row's buttons are in sight at any width, and leave room for its name" {
     .all(box => paper.x <= box.x and box.x + box.width <= paper.x + paper.width)
   expect tab.bounding_boxes(css("tbody td:first-child")).all(box => box.width >= 90.0)
   expect not tab.overflows_horizontally(css("html"))
+}
+
+fn is_inside(inner: BoundingBox, outer: BoundingBox) -> Bool {
+  outer.x <= inner.x and inner.x + inner.width <= outer.x + outer.width + 0.01
+}
+
+test "no button is cut off by its cell" {
+  set_time_limit(120s)
+  tab = open_tab("/")
+  tab.resize(each(320, 390, 800, 1199, 1200, 1280, 1920), 800)
+  put_aside_in(tab, [:select_line_start])
+  (buttons, cells) =
+    (tab.bounding_boxes(css("tbody button")), tab.bounding_boxes(css("tbody td:has(button)")))
+  expect buttons.size == 33 and not tab.overflows_horizontally(css("html"))
+  for button in buttons {
+    expect cells.any(cell => cell.overlaps(button) and is_inside(button, cell))
+  }
+}
+
+test "on a laptop, the middle of a Practice button takes a click" {
+  tab = open_tab("/")
+  tab.click("Your shortcuts")
+  button = tab.bounding_box("Practice: Jump a word back")
+  page = tab.bounding_box(css(".page"))
+  tab.point_at(
+    css(".page"),
+    button.x + button.width / 2.0 - page.x,
+    button.y + button.height / 2.0 - page.y,
+  )
+  tab.pointer_down()
+  tab.pointer_up()
+  expect tab.texts(css("hgroup")) == ["Job 2 Fix the typo in “unlabeledd”."]
 }
