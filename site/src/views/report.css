@@ -33,9 +33,18 @@ header { gap: 0.6rem 1.5rem }
   .row-actions { flex-direction: column }
 }
 
-/* At these widths a row that didn't wrap would push its buttons out of sight. */
-@media (48rem < width < 75rem) {
-  .row-actions { flex-direction: column }
+/* A row that didn't wrap would push its buttons out of sight. */
+@media (48rem < width) {
   .shortcut-table :global(td:first-child) { white-space: normal }
   .shortcut-table :global(th button) { height: auto; white-space: normal; text-align: inherit }
+}
+
+@media (48rem < width < 75rem) {
+  .row-actions { flex-direction: column }
+}
+
+/* Just before the rows become cards, wrapping alone isn't enough. */
+@media (48rem < width <= 60rem) {
+  .shortcut-table :global(table) { font-size: 0.875rem }
+  .shortcut-table :global(:is(th, .badge)) { font-size: 0.8125rem }
 }

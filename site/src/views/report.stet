@@ -98,7 +98,8 @@ const columns = [
   data_table.column("used", "Used", numeric: true),
   data_table.column("overlooked", "Overlooked", numeric: true),
   data_table.column("lost", "Would have saved", numeric: true),
-  data_table.actions_column("Actions", width: 120),
+  // A column with a width cuts off whatever is wider, so this one goes by its buttons.
+  data_table.Column { ..data_table.actions_column("Actions"), width: none },
 ]
 
 table tone_of(standing: Standing) -> Literal {
