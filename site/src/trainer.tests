@@ -478,6 +478,41 @@ fn finish_plainly(round: Round, tab: BrowserTab) {
   for key in route { tab.press(chord_for(key, round.job().start.keyboard).key) }
 }
 
+test "with no Home or End, selecting a word saves something in every memo, and gets its lesson" {
+  set_time_limit(120s)
+  (shortcut, layout) = (each(Shortcut.select_word_left, :select_word_right), each(Keyboard.all))
+  tab = open_tab("/")
+  tab.click(layout.label)
+  put_aside_in(tab, home_and_end)
+  caps = chord_for(shortcut.keystroke, layout).caps(layout).join(" ")
+  var subjects = Set<Text>()
+  for _ in memos {
+    tab.click("Practice: {shortcut.title}")
+    expect tab.has_text(css(".hint"), "{shortcut.title}. It saves")
+    subjects.add(tab.texts(css(".subject"))[0])
+    finish_plainly(round_for(saved_in(tab), layout), tab)
+    expect tab.texts(css(".shortest .caps")).has(caps)
+      and tab.texts(css(".lessons .caps")).has(caps)
+    tab.click("Your shortcuts")
+  }
+
+  expect subjects.size == 16
+}
+
+test "so does each of the nine that are left, when all of them are in use" {
+  set_time_limit(120s)
+  kept = Shortcut.all.filter(it => not home_and_end.has(it))
+  (shortcut, layout) = (each(kept), each(Keyboard.all))
+  tallies = Map.of(kept, it => (it, Tally { used: 1 }))
+  tab = open_with(Progress { tallies, set_aside: home_and_end })
+  tab.click(layout.label)
+  for _ in memos {
+    tab.click("Your shortcuts")
+    tab.click("Practice: {shortcut.title}")
+    expect tab.has_text(css(".hint"), "{shortcut.title}. It saves")
+  }
+}
+
 test "whatever two tabs set aside and bring back, none of those is hinted at or overlooked" {
   set_time_limit(120s)
   var rng = random.new(each(0..4))
