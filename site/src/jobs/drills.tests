@@ -175,3 +175,31 @@ test "whatever is set aside, a job and its verdict do without it, even if she pr
   expect found.route.size == drill.keystrokes and shortcuts_in(found.route).all(it => kept.has(it))
   expect found.lessons.all(lesson => kept.has(lesson.shortcut))
 }
+
+// Knowing fewer shortcuts leaves her fewer ways around this one, and roaming only adds drafts.
+test "with nothing set aside or no Home or End, every job has a draft that needs its shortcut" {
+  set_time_limit(120s)
+  set_aside = each(List<Shortcut>(), home_and_end)
+  kept = Shortcut.all.filter(it => not set_aside.has(it))
+  (shortcut, keyboard) = (each(kept), each(Keyboard.all))
+  var tried = Set<List<Job>>()
+
+  // That pairs each of the 16 memos with each item of a list, the longest of which has 7.
+  for variant in 0..16 * 7 {
+    jobs = drafts(shortcut, [], keyboard, variant)
+    if tried.has(jobs) { continue }
+    expect jobs.any(
+      job => (saving_in(job, shortcut, other_keys(shortcut, kept), set_aside) else 0) > 0
+    )
+    tried.add(jobs)
+  }
+}
+
+test "with no Home or End, any job saves something, whatever is in use" (seed: u32) {
+  set_time_limit(120s)
+  var rng = random.new(seed)
+  kept = Shortcut.all.filter(it => not home_and_end.has(it))
+  (shortcut, keyboard) = (drawn(kept, 1, edit rng)[0], drawn(Keyboard.all, 1, edit rng)[0])
+  known = drawn(kept, rng.below(kept.size + 1), edit rng)
+  expect drill_for(shortcut, known, home_and_end, keyboard, rng.below(10_000)).saving > 0
+}
