@@ -468,7 +468,7 @@ test "so does the short way beside a second go, and an old lesson isn't said to 
 }
 
 test "a hint promises nothing where its shortcut saves nothing without those that are set aside" {
-  var earlier = Progress { focus: :select_word_left, set_aside: home_and_end }
+  var earlier = Progress { focus: :select_word_left, set_aside: home_and_end + [:select_down] }
   earlier.tallies[:select_word_left] = Tally { overlooked: 1, misses: 1 }
   expect open_with(earlier).texts(css(".hint p")) == ["Ctrl Shift ←", "Select a word back."]
 }

@@ -21,8 +21,8 @@ const shortcuts_to_roam = 4
 // When savings tie, a job of up to this many keystrokes goes before a longer one.
 const longest_short_job = 6
 
-// The same variant always gives the same job, so a reload doesn't change it. With some shortcuts
-// set aside, it may be that no draft saves anything.
+// The same variant always gives the same job, so a reload doesn't change it. With some choices
+// of shortcuts set aside, it may be that no draft saves anything.
 pub fn drill_for(
   shortcut: Shortcut,
   known: [Shortcut],
@@ -33,7 +33,7 @@ pub fn drill_for(
   // A shortcut that's set aside gets no job, and no other's is measured with it.
   proved require every other in set_aside { other != shortcut and not known.has(other) }
 
-  spec jobs = drafts(shortcut, known, keyboard, variant)
+  spec jobs = drafts(shortcut, known, set_aside, keyboard, variant)
   spec keys = other_keys(shortcut, known)
   claim jobs.has(result.job) and saving_in(result.job, shortcut, keys, set_aside) == result.saving
   claim every job in jobs {
@@ -49,7 +49,8 @@ pub fn drill_for(
 
   claim is_as_promised(result, shortcut, keys, set_aside)
 
-  (drafted, others) = (drafts(shortcut, known, keyboard, variant), other_keys(shortcut, known))
+  (drafted, others) =
+    (drafts(shortcut, known, set_aside, keyboard, variant), other_keys(shortcut, known))
   prove identical(drafted, jobs) and identical(others, keys)
   best_of(drafted, shortcut, others, set_aside) else panic("every shortcut has a recipe")
 }
@@ -120,9 +121,15 @@ fn other_keys(shortcut: Shortcut, known: [Shortcut]) -> List<Keystroke> {
   keystrokes_of(known.filter(other => other != shortcut))
 }
 
-fn drafts(shortcut: Shortcut, known: [Shortcut], keyboard: Keyboard, variant: Size) -> List<Job> {
+fn drafts(
+  shortcut: Shortcut,
+  known: [Shortcut],
+  set_aside: [Shortcut],
+  keyboard: Keyboard,
+  variant: Size,
+) -> List<Job> {
   is_roaming = other_keys(shortcut, known).size >= shortcuts_to_roam and variant % 2 == 1
-  candidates(shortcut, keyboard, variant, is_roaming)
+  candidates(shortcut, set_aside, keyboard, variant, is_roaming)
 }
 
 fn best_of(jobs: [Job], shortcut: Shortcut, known: [Keystroke], set_aside: [Shortcut]) -> Drill? {
@@ -278,13 +285,30 @@ table recipe(shortcut: Shortcut) -> (List<Slip>, List<Start>) {
   :select_all        => ([:rant], [:last_line])
 }
 
+// Deleting a word is as quick as selecting it, so selecting one only pays as part of a longer
+// selection. For a mumble, that runs to an edge of the line. If she can't select to either edge,
+// she gets an interruption instead, where it runs a line up or down.
+fn needs_interruption(shortcut: Shortcut, set_aside: [Shortcut]) -> Bool {
+  set_aside.has(:select_line_start) and set_aside.has(:select_line_end) and match shortcut {
+    :select_word_left => not set_aside.has(:select_down)
+    :select_word_right => not set_aside.has(:select_up)
+    else => false
+  }
+}
+
 fn candidates(
   shortcut: Shortcut,
+  set_aside: [Shortcut],
   keyboard: Keyboard,
   variant: Size,
   is_roaming: Bool,
 ) -> List<Job> {
-  (kinds, usual_starts) = recipe(shortcut)
+  (usual_kinds, usual_starts) = recipe(shortcut)
+  kinds: List<Slip> = if needs_interruption(shortcut, set_aside) {
+    [:interruption]
+  } else {
+    usual_kinds
+  }
 
   // The first of two equal jobs is kept, so the one with more travel goes first.
   starts: List<Start> = if is_roaming { [Start.anywhere] + usual_starts } else { usual_starts }

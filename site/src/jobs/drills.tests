@@ -83,7 +83,7 @@ test "in real jobs, not even an indirect route is as short without an overlooked
 test "nor is one when the caret starts anywhere" {
   set_time_limit(120s)
   (shortcut, keyboard) = (each(Shortcut.all), each(Keyboard.all))
-  for job in candidates(shortcut, keyboard, 11, is_roaming: true).first_items(4) {
+  for job in candidates(shortcut, [], keyboard, 11, is_roaming: true).first_items(4) {
     // Brute force takes too long beyond six keystrokes.
     if advise(job, [], [], 7) is some(found) { expect_no_way_around(job, found) }
   }
@@ -131,10 +131,10 @@ test "brute force agrees with the review of any real job, whichever keys she tri
 
 test "once she knows four other shortcuts, every second job may start anywhere" {
   four: List<Shortcut> = [:top, :bottom, :select_up, :select_down]
-  usual = drafts(:line_end, [], :windows, 3)
-  expect drafts(:line_end, four, :windows, 3).size > usual.size
-  expect drafts(:line_end, four[..3] + [Shortcut.line_end], :windows, 3) == usual
-  expect drafts(:line_end, four, :windows, 2) == drafts(:line_end, [], :windows, 2)
+  usual = drafts(:line_end, [], [], :windows, 3)
+  expect drafts(:line_end, four, [], :windows, 3).size > usual.size
+  expect drafts(:line_end, four[..3] + [Shortcut.line_end], [], :windows, 3) == usual
+  expect drafts(:line_end, four, [], :windows, 2) == drafts(:line_end, [], [], :windows, 2)
 }
 
 test "a job is measured without a shortcut that's set aside, and doesn't need it" {
@@ -144,17 +144,24 @@ test "a job is measured without a shortcut that's set aside, and doesn't need it
   expect without.partners.is_empty() and without.saving == 16
 }
 
-test "with no Home or End, only selecting a word can be left with a job where it saves nothing" {
+test "with no Home or End, every shortcut gets a job where it saves something" {
   set_time_limit(120s)
   kept = Shortcut.all.filter(it => not home_and_end.has(it))
   (shortcut, keyboard) = (each(kept), each(Keyboard.all))
   for number in 0..=kept.size {
     drill = drill_for(shortcut, kept[..number], home_and_end, keyboard, number)
-    expect drill.saving > 0 or shortcut is :select_word_left | :select_word_right
+    expect drill.saving > 0
   }
+}
 
-  // Its drafts are made for selecting to the end of the line, and then a word back.
-  expect drill_for(:select_word_left, [], home_and_end, :windows, 0).saving == 0
+test "with no Home or End, selecting a word gives back what selecting a line took too much of" {
+  back = drill_for(:select_word_left, [], home_and_end, :windows, 0)
+  expect marked(back.job.start).contains("\nPlease |(hang on, that is my phone)\navoid feeding")
+  expect back.partners == [:select_down] and back.keystrokes == 3 and back.saving == 5
+
+  forward = drill_for(:select_word_right, Shortcut.all[..2], home_and_end, :windows, 0)
+  expect marked(forward.job.start).contains("\nPlease (hang on, that is my phone)\n|avoid feeding")
+  expect forward.partners == [:select_up] and forward.keystrokes == 3 and forward.saving == 5
 }
 
 test "whatever is set aside, a job and its verdict do without it, even if she pressed it" {
@@ -186,7 +193,7 @@ test "with nothing set aside or no Home or End, every job has a draft that needs
 
   // That pairs each of the 16 memos with each item of a list, the longest of which has 7.
   for variant in 0..16 * 7 {
-    jobs = drafts(shortcut, [], keyboard, variant)
+    jobs = drafts(shortcut, [], set_aside, keyboard, variant)
     if tried.has(jobs) { continue }
     expect jobs.any(
       job => (saving_in(job, shortcut, other_keys(shortcut, kept), set_aside) else 0) > 0

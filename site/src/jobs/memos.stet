@@ -177,6 +177,12 @@ pub const asides: List<Text> = [
 
 pub const mumbles: List<Text> = ["um, er, well, um, ", "er, hm, oh, yes, ", "uh, so, like, um, "]
 
+pub const interruptions: List<Text> = [
+  "(hang on, that is my phone)",
+  "(no, Dave, not now, I am busy)",
+  "(oh, is it time for tea?)",
+]
+
 pub const stray_lines: List<Text> = [
   "milk, eggs, cat food, a new job",
   "[TO DO: say a nice thing here]",

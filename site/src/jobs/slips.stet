@@ -12,6 +12,7 @@ pub type Slip =
   | aside
   | early_mumble
   | late_mumble
+  | interruption
   | stray_line
   | header
   | footer
@@ -55,6 +56,10 @@ pub fn draft(slip: Slip, variant: Size, row: Size) -> Draft {
       added(line.word_starts()[1], in_turn(memos.mumbles, variant), "Cut the mumbling.")
     :late_mumble =>
       added(line.word_starts().reversed()[0], in_turn(memos.mumbles, variant), "Cut the mumbling.")
+    :interruption => {
+      interruption = in_turn(memos.interruptions, variant)
+      added(line.word_starts()[1], "{interruption}\n", "Cut the interruption.")
+    }
     :stray_line =>
       added(line.start, "{in_turn(memos.stray_lines, variant)}\n", "Remove the stray line.")
     :header => added(0, "{in_turn(memos.headers, variant)}\n", "Clear the clutter off the top.")

@@ -15,6 +15,8 @@ test "each slip spoils the line where it should" {
   expect shown(:aside) == "Please avoid feeding it sticky labels.[ (Or so I am told.)>]"
   expect shown(:early_mumble) == "Please [um, er, well, um, >]avoid feeding it sticky labels."
   expect shown(:late_mumble) == "Please avoid feeding it sticky [um, er, well, um, >]labels."
+  expect shown(:interruption)
+    == "Please [(hang on, that is my phone)\n>]avoid feeding it sticky labels."
 }
 
 test "every draft is plain ASCII that fits the editor, and mending it gives back the memo" {
