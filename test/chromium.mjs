@@ -128,7 +128,8 @@ export async function withTab(steps) {
 // Fails the script if there are any faults, and lets it go on to find others.
 export function expectNone(faults, where) {
   if (faults.length === 0) return;
-  console.log(`${where}: ${faults[0]}${faults.length > 1 ? `, and ${faults.length - 1} more` : ""}`);
+  const more = faults.length > 4 ? `, and ${faults.length - 4} more` : "";
+  console.log(`${where}: ${faults.slice(0, 4).join("; ")}${more}`);
   process.exitCode = 1;
 }
 

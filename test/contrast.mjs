@@ -68,16 +68,100 @@ async function firstJob(tab) {
   return faults;
 }
 
+// These only tint something whose words say the same.
+const tints = ["primary", "success", "warning", "danger", "muted"];
+
+// Finds the marks on the screen. A mark is a class or a state that gives an element its background,
+// and doesn't make it any wider or narrower.
+function findMarks(tints) {
+  // A color that was fading, or a caret that was blinking, would be caught halfway.
+  const still = new CSSStyleSheet();
+  still.replaceSync("*, ::after { transition: none !important; animation: none !important }");
+  document.adoptedStyleSheets = [still];
+
+  window.marks = [];
+  for (const element of document.querySelectorAll(".page *")) {
+    const { width, height } = element.getBoundingClientRect();
+    const names = [...element.classList].filter(name => !tints.includes(name));
+    const toggles = names.map(name => [name, () => element.classList.toggle(name)]);
+    if (element.ariaPressed === "true") {
+      toggles.push(["aria-pressed", () => { element.ariaPressed = element.ariaPressed !== "true"; }]);
+    }
+
+    for (const [name, toggle] of width * height > 0 ? toggles : []) {
+      const marked = getComputedStyle(element).backgroundColor;
+      if (marked === "rgba(0, 0, 0, 0)") continue;
+      toggle();
+      const isMark = getComputedStyle(element).backgroundColor !== marked
+        && element.getBoundingClientRect().width === width;
+      toggle();
+      if (isMark) marks.push({ name, element, toggle });
+    }
+  }
+
+  return marks.map(({ name, element }) => `${name} on “${element.textContent.slice(0, 20)}”`);
+}
+
+// Taking any mark away has to make a clear difference, to more pixels than one of its edges has.
+async function lostMarks(tab, theme) {
+  await setColors(tab, theme, "none");
+  const names = await tab.run(findMarks, tints), faults = [];
+  await setColors(tab, theme, "active");
+  for (const [at, name] of names.entries()) {
+    const box = await tab.run(at => marks[at].element.getBoundingClientRect().toJSON(), at);
+    const marked = await picture(tab, box);
+    await tab.run(at => marks[at].toggle(), at);
+    const plain = await picture(tab, box);
+    await tab.run(at => marks[at].toggle(), at);
+    const changed = marked.filter((it, pixel) => contrast(it, plain[pixel]) >= clear).length;
+    if (changed <= Math.min(box.width, box.height)) faults.push(`${name} can't be seen`);
+  }
+
+  return faults;
+}
+
+function setColors(tab, theme, forced) {
+  return tab.send("Emulation.setEmulatedMedia", {
+    features: [
+      { name: "forced-colors", value: forced },
+      { name: "prefers-color-scheme", value: theme },
+      { name: "prefers-reduced-motion", value: "reduce" },
+    ],
+  });
+}
+
 await withTab(async tab => {
-  await tab.resize(1280, 1200);
+  await tab.resize(1280, 1400);
   for (const theme of ["light", "dark"]) {
-    await tab.send("Emulation.setEmulatedMedia", {
-      features: [
-        { name: "forced-colors", value: "active" },
-        { name: "prefers-color-scheme", value: theme },
-        { name: "prefers-reduced-motion", value: "reduce" },
-      ],
+    await setColors(tab, theme, "active");
+    expectNone(await firstJob(tab), `Job 1, ${theme}`);
+
+    // This job has a hint. She selects right and wrong text and a line break, and taps Ctrl.
+    await tab.open({
+      focus: "select_line_end",
+      tallies: [["select_line_end", { overlooked: 1, misses: 1 }]],
+      recent_scores: [{ used: 140, needed: 12 }, { used: 3, needed: 2 }, { used: 1, needed: 1 }],
     });
-    for (const fault of await firstJob(tab)) expectNone([fault], `Job 1, ${theme}`);
+    await tab.press("Shift+ArrowDown");
+    await tab.click("Ctrl");
+    expectNone(await lostMarks(tab, theme), `A job, ${theme}`);
+
+    // After one keystroke, both replays have a selection.
+    await tab.press("Shift+ArrowUp");
+    await tab.press("Delete", 19);
+    await tab.run(() => {
+      const slider = document.querySelector("input");
+      slider.value = 1;
+      slider.dispatchEvent(new Event("input", { bubbles: true }));
+    });
+    await tab.drawn();
+    for (const lane of [".lane:not(.shortest)", ".shortest"]) {
+      const isSeen = await standsOut(tab, `${lane} .selected.wrong`, ".lane header");
+      expectNone(isSeen ? [] : ["no selection"], `The replay in ${lane}, ${theme}`);
+    }
+
+    expectNone(await lostMarks(tab, theme), `A verdict, ${theme}`);
+    await tab.click("Your shortcuts");
+    expectNone(await lostMarks(tab, theme), `The table, ${theme}`);
   }
 });
