@@ -52,3 +52,9 @@ button[aria-pressed="true"] { background: var(--foreground); color: var(--paper)
   .block { flex: 0 0 100%; grid-auto-rows: 2.3rem }
   .block + .block { flex: 0 0 55%; grid-template-rows: 2.2rem 2.2rem 0.2rem }
 }
+
+/* A contrast theme takes backgrounds away, and an outline is lost in a cap's own edge. */
+@media (forced-colors: active) {
+  .hinted, .hinted:hover { forced-color-adjust: none; border-color: ButtonText; background: Highlight; color: HighlightText }
+  .pressed { outline-color: currentColor; outline-offset: -5px }
+}

@@ -16,6 +16,13 @@ figcaption b { font: 700 2rem var(--font-heading) }
 .bars .needed { background: var(--short) }
 .bars .extra { border-radius: 4px 4px 0 0; background: light-dark(#eb9a52, var(--long)) }
 
+/* A contrast theme has no green or orange, so what she needed is solid and the rest is hollow. */
+@media (forced-colors: active) {
+  figcaption p::after { content: ""; display: inline-block; width: 0.8em; height: 0.8em; margin-left: 0.5em }
+  .bars .needed, p.needed::after { min-height: 3px; background: CanvasText }
+  .bars .extra, p.extra::after { min-height: 3px; border: 1px solid }
+}
+
 .shortcut-table { padding: 0.5rem 1rem; --row-background: var(--paper) }
 .shortcut-table :global(:is(table, tr, th)) { --row-background: var(--paper); background: var(--paper) }
 .shortcut-table :global(td) { padding-block: 0.45rem }

@@ -56,10 +56,12 @@ view RecentJobs(scores: [Score]) {
         for i, score in scores key i {
           <li aria-label="{score.used} used, {score.needed} needed">
             <small>"{score.used}"</small>
-            <span
-              class="extra"
-              style.height="{bar_height(score.used - score.needed, most)}rem"
-            ></span>
+            if score.used > score.needed {
+              <span
+                class="extra"
+                style.height="{bar_height(score.used - score.needed, most)}rem"
+              ></span>
+            }
             <span class="needed" style.height="{bar_height(score.needed, most)}rem"></span>
             <small>"{score.needed}"</small>
           </li>

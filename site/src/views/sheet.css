@@ -60,3 +60,9 @@ ins::after {
   border: 0.25em solid transparent;
   border-top: 0.35em solid var(--short);
 }
+
+/* A contrast theme takes backgrounds away, so these are given the theme's own colors. */
+@media (forced-colors: active) {
+  .selected { forced-color-adjust: none; background: Highlight; color: HighlightText }
+  ins { forced-color-adjust: none; --short: CanvasText; --paper: Canvas }
+}
