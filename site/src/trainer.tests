@@ -624,3 +624,43 @@ test "whatever she does in two tabs, a new job counts, and each finish is headed
     wait(100ms)
   }
 }
+
+fn job_heading(tab: BrowserTab) -> Text { tab.texts(css("hgroup"))[0] }
+
+test "Practice takes the number of a job that she never saw, whose shortcut keeps its turn" {
+  tab = open_tab("/")
+  press_times(tab, "backspace", 10)
+  put_aside_in(tab, [:select_all])
+  tab.click("Practice: Jump a word back")
+  expect job_heading(tab) == "Job 2 Fix the typo in “unlabeledd”."
+  tab.click("Skip")
+  expect job_heading(tab) == "Job 3 One “appreciate” is plenty."
+  tab.click("Skip")
+  expect job_heading(tab) == "Job 4 Give “sandwiches” its first letter back."
+  expect saved_in(tab).focus == :word_right
+}
+
+test "once she has seen that job, Practice skips it" {
+  tab = open_tab("/")
+  press_times(tab, "backspace", 10)
+  put_aside_in(tab, [:select_all])
+  back_to_job(tab)
+  expect job_heading(tab) == "Job 2 Give “collect” its first letter back."
+  tab.click("Your shortcuts")
+  tab.click("Practice: Jump a word back")
+  expect job_label(tab) == "Job 3" and saved_in(tab).tally(:word_right).last_job == 1
+}
+
+test "a proofread that was due, but that she never saw, keeps its memo" {
+  tab = open_tab("/")
+  for key in ["ctrl+backspace", "enter"] { tab.press(key) }
+  press_times(tab, "ctrl+right", 3)
+  for key in ["c", "enter", "end", ".", "enter", "shift+end", "backspace"] { tab.press(key) }
+  expect job_label(tab) == "Job 4 done" and saved_in(tab).is_proofread
+  tab.click("Your shortcuts")
+  tab.click(each("Set aside: Select everything", "Mac"))
+  tab.click("Practice: Jump a word back")
+  expect job_label(tab) == "Job 5"
+  ask_for_proofread(tab)
+  expect job_label(tab) == "Job 6" and tab.has_text(css(".subject"), "The printer")
+}
