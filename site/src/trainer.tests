@@ -664,3 +664,64 @@ test "a proofread that was due, but that she never saw, keeps its memo" {
   ask_for_proofread(tab)
   expect job_label(tab) == "Job 6" and tab.has_text(css(".subject"), "The printer")
 }
+
+type Errand = finish | skip | look | practice | proofread | put_aside | bring_back | switch | erase
+
+fn is_editing(tab: BrowserTab) -> Bool { tab.count(css("#editor")) == 1 }
+
+fn run_errand(errand: Errand, tab: BrowserTab, edit layout: Keyboard, edit rng: random.Rng) {
+  now = saved_in(tab)
+  any_kept = now.kept()[rng.below(now.kept().size)]
+  match errand {
+    :finish => if is_editing(tab) { finish_plainly(round_for(now, layout), tab) }
+    :skip => tab.click(if is_editing(tab) { "Skip" } else { "Next job" })
+    :look => {}
+    :practice => tab.click("Practice: {any_kept.title}")
+    :proofread => tab.click("Proofread a memo")
+    :put_aside => tab.click("Set aside: {[now.focus, any_kept][rng.below(2)].title}")
+    :bring_back => if now.set_aside.last() is some(it) { tab.click("Bring back: {it.title}") }
+    :switch => {
+      layout = if layout == :mac { :windows } else { :mac }
+      tab.click(layout.label)
+    }
+    :erase => {
+      tab.click("Erase my progress")
+      tab.click("Erase")
+    }
+  }
+}
+
+// A job's number, and the shortcut whose turn it is, unless it's a proofread.
+fn job_due(now: Progress) -> (Size, Shortcut?) {
+  (now.job_number, if now.is_proofread { none } else { some(now.focus) })
+}
+
+test "whatever she does, only a job that has been on the screen uses up a turn or a memo" {
+  set_time_limit(120s)
+  var rng = random.new(each(0..10)), layout = Keyboard.windows
+  tab = open_with(before_job_five(8))
+  var shown = Set.of([job_due(saved_in(tab))])
+  for _ in 0..30 {
+    (errand, before) = (Errand.all[rng.below(Errand.all.size)], saved_in(tab))
+    if errand is :finish | :skip | :look { back_to_job(tab) } else { tab.click("Your shortcuts") }
+    if is_editing(tab) { shown.add(job_due(before)) }
+    run_errand(errand, tab, edit layout, edit rng)
+    after = saved_in(tab)
+    if errand == :erase {
+      shown.clear()
+      continue
+    }
+
+    is_used_up = shown.has(job_due(before)) and errand is :finish | :skip | :practice | :proofread
+    expect after.job_number == before.job_number + if is_used_up { 1 } else { 0 }
+    expect after.proofreads
+      == before.proofreads + if is_used_up and before.is_proofread { 1 } else { 0 }
+    for shortcut in Shortcut.all {
+      (earlier, now) = (before.tally(shortcut), after.tally(shortcut))
+      has_had_turn = (now.last_job, now.last_variant) != (earlier.last_job, earlier.last_variant)
+      expect has_had_turn == (is_used_up and job_due(before).1 == shortcut)
+    }
+
+    if is_editing(tab) { shown.add(job_due(after)) }
+  }
+}
