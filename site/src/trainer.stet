@@ -9,7 +9,7 @@ import ./rules/progress { Progress }
 import ./rules/review { Review }
 import ./rules/shortcut { Shortcut }
 
-// The job that's on the screen. The saved progress moves on as soon as she finishes it.
+// The job on the practice screen. The saved progress moves on as soon as she finishes it.
 pub data Round { number: Size, variant: Size, work: Work }
 
 pub type Work = single_change(Turn) | proofread(Job)
@@ -20,6 +20,12 @@ fn Round.job(self) -> Job {
     :single_change(turn) => turn.drill.job
     :proofread(job) => job
   }
+}
+
+// A job's number, and the shortcut that it's for, unless it's a proofread. A job that's started
+// over on the other keyboard is still the same job, but one that's handed on isn't.
+fn Round.id(self) -> (Size, Shortcut?) {
+  (@number, if @work is :single_change(turn) { some(turn.focus) } else { none })
 }
 
 // Another tab may have set aside a shortcut that the hint names, and then it isn't shown.
@@ -51,6 +57,9 @@ pub var round = round_for(@so_far, @chosen_keyboard.value else guess_keyboard())
 pub live keyboard = @round.job().start.keyboard
 pub var attempt = Attempt(@round.job())
 pub var review: Review? = none
+
+// The jobs that have been on the screen. One that's set while she's on the table hasn't yet.
+var shown_jobs = Set.of([@round.id()])
 
 pub live hint = @round.hint(@so_far.set_aside)
 
@@ -110,7 +119,10 @@ fn Round.set_for(self, layout: Keyboard, now: Progress) -> Round {
   Round { ..self, work }
 }
 
-pub fn show(next: Screen) { @screen = next }
+pub fn show(next: Screen) {
+  @screen = next
+  note_if_shown()
+}
 
 pub fn press(key: Keystroke) {
   if @review is not none { return }
@@ -154,11 +166,13 @@ pub fn practice(shortcut: Shortcut) { ask_for(shortcut) }
 
 pub fn proofread() { ask_for(none) }
 
-// Sets a single change for this shortcut, or else a proofread.
+// Sets a single change for this shortcut, or else a proofread. It skips a job that she has seen,
+// and takes the place of one that she hasn't.
 fn ask_for(focus: Shortcut?) {
   (number, was_proofread) = (@round.number, @round.work is :proofread(_))
+  was_shown = @shown_jobs.has(@round.id())
   @saved.change(it => {
-    it.skip(number, was_proofread)
+    if was_shown { it.skip(number, was_proofread) }
     it.ask_for(focus)
   })
 
@@ -168,6 +182,7 @@ fn ask_for(focus: Shortcut?) {
 
 pub fn erase_progress() {
   @saved.set(Progress {})
+  @shown_jobs.clear()
   begin(round_for(@so_far, @keyboard))
 }
 
@@ -198,7 +213,12 @@ fn begin(take next: Round) {
   @round = next
   @suggested = none
   @last_finish = none
+  note_if_shown()
   start_over()
+}
+
+fn note_if_shown() {
+  if @screen == :practice { @shown_jobs.add(@round.id()) }
 }
 
 fn focus_editor() {

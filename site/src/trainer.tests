@@ -673,7 +673,10 @@ fn run_errand(errand: Errand, tab: BrowserTab, edit layout: Keyboard, edit rng: 
   now = saved_in(tab)
   any_kept = now.kept()[rng.below(now.kept().size)]
   match errand {
-    :finish => if is_editing(tab) { finish_plainly(round_for(now, layout), tab) }
+    :finish => if is_editing(tab) {
+      tab.click("Practice editor")
+      finish_plainly(round_for(now, layout), tab)
+    }
     :skip => tab.click(if is_editing(tab) { "Skip" } else { "Next job" })
     :look => {}
     :practice => tab.click("Practice: {any_kept.title}")
@@ -724,4 +727,18 @@ test "whatever she does, only a job that has been on the screen uses up a turn o
 
     if is_editing(tab) { shown.add(job_due(after)) }
   }
+}
+
+test "a job that's started over is one that she has seen, but one that's handed on or erased isn't" {
+  tab = open_tab("/")
+  (labels, expected) = each(
+    (["Mac"].list(), "Job 2"),
+    (["Set aside: Select everything"].list(), "Job 2"),
+    (["Set aside: Delete the word behind"].list(), "Job 1"),
+    (["Erase my progress", "Erase"].list(), "Job 1"),
+  )
+  tab.click("Your shortcuts")
+  for label in labels { tab.click(label) }
+  tab.click(each("Practice: Jump a word back", "Proofread a memo"))
+  expect job_label(tab) == expected
 }

@@ -182,6 +182,13 @@ fn Progress.previous_turn(self) -> Shortcut? {
 // Makes the current job a single change for this shortcut, or else a proofread. Another tab may
 // just have set the shortcut aside, and then the job stays as it is.
 pub fn Progress.ask_for(edit self, focus: Shortcut?) {
+  // The job that it replaces gives up its number, and costs no shortcut its turn and no memo.
+  claim identical(self, Progress { ..old self, focus: @focus, is_proofread: @is_proofread })
+  claim match focus {
+    some(shortcut) => @set_aside.has(shortcut) or (@focus == shortcut and not @is_proofread)
+    none => @is_proofread
+  }
+
   if focus is some(shortcut) {
     if @set_aside.has(shortcut) { return }
     @focus = shortcut
