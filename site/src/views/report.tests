@@ -172,3 +172,24 @@ test "on a laptop, the middle of a Practice button takes a click" {
   tab.pointer_up()
   expect tab.texts(css("hgroup")) == ["Job 2 Fix the typo in “unlabeledd”."]
 }
+
+test "the chart's 60 numbers keep apart, and the page doesn't scroll sideways" {
+  set_time_limit(120s)
+  recent_scores = List.filled_by(30, at => if at % 5 == 4 {
+    Score { used: 140, needed: 12 }
+  } else {
+    Score { used: 24, needed: 2 }
+  })
+
+  tab = open_with(Progress { recent_scores })
+  tab.resize(each(320, 390, 700, 1280), 800)
+  tab.click("Your shortcuts")
+  numbers = css(".bars small")
+  expect tab.texts(numbers) == recent_scores.flat_map(it => ["{it.used}", "{it.needed}"].list())
+  expect not tab.overflows_horizontally(numbers) and not tab.overflows_horizontally(css("html"))
+  boxes = tab.bounding_boxes(numbers)
+  for box in boxes {
+    with_margins = BoundingBox { ..box, x: box.x - 4.0, width: box.width + 8.0 }
+    expect boxes.count(other => other.overlaps(with_margins)) == 1
+  }
+}
