@@ -9,9 +9,28 @@ figcaption b { font: 700 2rem var(--font-heading) }
 .needed { --tone: var(--short) }
 .extra { --tone: var(--long) }
 
-.bars { display: flex; flex: 1 20rem; align-items: end; gap: 0.6%; min-width: 0; margin: 0; padding: 0 }
-.bars li { display: grid; grid-template-columns: minmax(0, 1fr); flex: 0 1 2.5rem; min-width: 0; margin: 0; text-align: center }
-.bars small { color: var(--muted-foreground); font-size: 0.7rem }
+/* The bars narrow to fit one row, but never past the longest number. After that, they wrap. */
+.bars {
+  display: flex;
+  flex: 1 20rem;
+  flex-wrap: wrap;
+  align-items: end;
+  gap: 1.25rem 0.4rem;
+  min-width: 0;
+  margin: 0;
+  padding: 0;
+  font-size: 0.7rem;
+}
+
+.bars li {
+  display: grid;
+  grid-template-columns: minmax(0, 1fr);
+  width: clamp(var(--digits) * 1ch + 1px, 100% / var(--count) - 0.4rem, 2.5rem);
+  margin: 0;
+  text-align: center;
+}
+
+.bars small { color: var(--muted-foreground); font-size: inherit }
 .bars small:last-child { color: var(--short) }
 .bars .needed { background: var(--short) }
 .bars .extra { border-radius: 4px 4px 0 0; background: light-dark(#eb9a52, var(--long)) }
@@ -30,10 +49,6 @@ figcaption b { font: 700 2rem var(--font-heading) }
 
 header, footer { display: flex; flex-wrap: wrap; align-items: center; justify-content: space-between }
 header { gap: 0.6rem 1.5rem }
-
-@media (max-width: 40rem) {
-  .bars small:first-child { justify-self: center; margin-bottom: 0.2rem; line-height: 1; writing-mode: vertical-lr }
-}
 
 /* Side by side, the two buttons would leave too little room for the shortcut's name. */
 @media (max-width: 23rem) {

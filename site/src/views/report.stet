@@ -52,7 +52,12 @@ view RecentJobs(scores: [Score]) {
           <b>"{scores.sum(score => score.used - score.needed)}"</b>" more that you spent"
         </p>
       </figcaption>
-      <ol class="bars" aria-label="Keystrokes in each job">
+      <ol
+        class="bars"
+        aria-label="Keystrokes in each job"
+        style.--count={scores.size}
+        style.--digits={"{most}".size}
+      >
         for i, score in scores key i {
           <li aria-label="{score.used} used, {score.needed} needed">
             <small>"{score.used}"</small>
