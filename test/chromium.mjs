@@ -112,11 +112,15 @@ export async function withTab(steps) {
   const server = await serveSite(), profile = mkdtempSync(join(tmpdir(), "chromium-"));
   const chromium = startChromium(profile), send = connect(chromium);
   const exited = once(chromium, "exit");
-  try {
+  async function drive() {
     const { targetId } = await send("Target.createTarget", { url: "about:blank" });
     const { sessionId } = await send("Target.attachToTarget", { targetId, flatten: true });
     const address = `http://127.0.0.1:${server.address().port}`;
     await steps(new Tab((method, params) => send(method, params, sessionId), address));
+  }
+
+  try {
+    await Promise.race([drive(), exited.then(() => { throw new Error("Chromium stopped."); })]);
   } finally {
     send("Browser.close");
     await exited;
