@@ -4,16 +4,20 @@ A keyboard shortcut trainer. It gives you a few lines of an office memo and a sm
 
 It's a web page with no server, written in Stet. Stet's pages are experimental, and this one has only been tried in Chromium on Linux.
 
-    stet run --watch    # serves it at http://127.0.0.1:8080
-    stet prove          # proves its claims
-    stet test           # runs its tests, which need Node 22.15 or later, and Chromium
-    stet release        # writes the site to site/dist
+    stet run --watch       # serves it at http://127.0.0.1:8080
+    stet prove             # proves its claims
+    stet test --scripts    # runs its tests, which need Node 22.15 or later, and Chromium
+    stet release           # writes the site to site/dist
 
 ## Using it
 
 Make the change with the keyboard. Red text has to go, and a green flag shows what's missing. The job ends as soon as the text is right, and both routes replay. Then Enter gives you the next job, and Esc lets you try this one again with the short way beside it.
 
 **Your shortcuts** shows how you're doing with each of the 17, and sets a job for any that you choose, or a proofread. You can also set shortcuts aside there. There are Windows and Mac keys, and the keyboard on the screen can be tapped. Progress is kept in your browser.
+
+"Practice" and "Proofread a memo" skip a job that has been on the screen. If it hasn't been, the new job takes its number, and no shortcut loses its turn and no proofread its memo.
+
+The page fits a window from 320 to 1920 pixels wide, and the chart's bars go on to more rows when their numbers need the room. In a high-contrast theme, a selection and the lit keys have the theme's highlight color. A bar is then solid for the keystrokes that were needed, and hollow for the rest.
 
 ## Proofreads
 
@@ -42,6 +46,17 @@ While a shortcut is set aside:
 
 Either button acts on the job as changing keyboards does, but you stay on the table. A verdict goes by what's set aside when the job ends, in whichever tab you chose that.
 
+With nothing set aside, or just the eight that have Home or End in them, every single change saves something with the shortcut that it's set for.
+
+## Limits
+
+- **Other choices of what to set aside** can leave a shortcut with a job where it saves nothing. It still gets its turn, and its hint gives no saving and names no other.
+- **Two tabs can upset the turns, or let a second go count.** If another tab has changed or erased the job that you're on, the wrong shortcut may lose its turn, or a job may come back. [REVIEWS.md](REVIEWS.md) has examples.
+- **Roundabout routes are checked only up to six keystrokes.** So a longer trick may do as well without a shortcut that's counted as overlooked.
+- **An overlooked shortcut may only stand in for another,** as Ctrl+A can for Ctrl+End.
+- **With shortcuts set aside, a rare proofread's verdict takes a few seconds,** and the page is frozen meanwhile.
+- **The page is blank without WebAssembly,** and doesn't say why.
+
 ## The rules that it keeps
 
 A *direct route* travels to the change, by any moves and selections, and makes all of it there, without the clipboard or Undo. In a proofread it does that for each correction, in your order. The page suggests only those, and [direct.stet](site/src/rules/direct.stet) defines them exactly. To *do without* a shortcut is to finish with letters, plain keys, any keys that you pressed, and the suggestion's other keys.
@@ -57,7 +72,7 @@ A shortcut that you pressed *made no difference* if your same keys would also ha
 Four gaps are shared by several rules:
 
 - **Long roundabout routes.** An overlooked shortcut is checked against direct routes, your own route, and every route of up to six keystrokes that doesn't paste. So a longer trick, a route that pastes, or another order in a proofread may do as well without it.
-- **Two tabs.** The proofs know a job only by its number, and take it to be the job that's saved. If another tab has changed or erased that job, the wrong shortcut may lose its turn, a job may come back, or a second go may count. [REVIEWS.md](REVIEWS.md) has examples.
+- **Two tabs.** The proofs know a job only by its number, and take it to be the job that's saved. [Limits](#limits) says what can happen when it isn't.
 - **The editor.** The proofs take it as it is. What each key does is only tested, and so is telling whether a correction has been made.
 - **The page.** What it draws and saves is only tested. No proof says how long a search takes, or covers a call that panics.
 
@@ -83,10 +98,11 @@ The rules for your progress and your jobs have their claims in [progress.stet](s
 |-|-|
 | Finishing a job adds one miss, and the lesson's saving, to each shortcut that was overlooked. Each one that was used gains a use and loses its misses. No other's counts change. | That nothing else changes the counts, apart from erasing them, is only tested. |
 | Only the current job can be finished or skipped, and either moves on to the next. Skipping counts nothing. | That the page passes in the right job is only tested. |
-| Two jobs in three go to the shortcuts that keep slipping, or else to those that were overlooked once. The rest go round all that you keep. Whichever has waited longest goes first, and none gets two jobs running. | That a shortcut's next job is a new one is only tested. So is choosing a shortcut yourself. |
+| Two jobs in three go to the shortcuts that keep slipping, or else to those that were overlooked once. The rest go round all that you keep. Whichever has waited longest goes first, and none gets two jobs running. | That a shortcut's next job is a new one is only tested. A job that you ask for is outside this rule. |
 | **No job is set for a shortcut that's set aside,** no other job is measured with it, and no hint names it. | |
 | You can set aside any shortcut but your last two, and can always bring one back. Neither changes a count, a wait or the job's number. A job that was for it goes to the next shortcut in turn. | Finding which shortcut had the job before, so as to pass it over, is only tested. So is what the buttons do to the job on the screen. |
-| The next job is a proofread exactly when [Proofreads](#proofreads) says so, and a proofread is no shortcut's turn. | Asking for a proofread or for practice is only tested. |
+| The next job is a proofread exactly when [Proofreads](#proofreads) says so, and a proofread is no shortcut's turn. | |
+| Putting the job that you ask for in another's place changes no number, count or wait, and uses up no memo. | That the page first skips a job that you've seen, and no other, is only tested. |
 | You get the draft with the greatest measured saving, whatever its length. In a tie, one of up to six keystrokes goes first. | Making the drafts is only tested, and so is that none is measured too low. So the proof doesn't say that your job saves anything. |
 | A hint's saving keeps the rules for a lesson's, with the shortcuts that you already use in place of the keys that you pressed. The hint names any other shortcut that the saving needs, unless you already use it. | It says nothing of a hint that gives no saving. A hint's search stops at 1,000 keystrokes. |
 
@@ -97,7 +113,9 @@ The rules for your progress and your jobs have their claims in [progress.stet](s
 - Which press an Undo took back, against a model, with drawn keys.
 - That the most valuable lesson comes first, and that a suggestion prefers plain keys and your own.
 - Which finishes count and how they're headed, against a model, with drawn steps in two tabs.
-- That some draft saves something, when nothing is set aside.
+- That some draft saves something, with nothing set aside or no Home or End. That's tried for every memo and slip with all the other shortcuts in use, and for drawn jobs with fewer.
+- That only a job that has been on the screen uses up a turn or a memo, with drawn steps in one tab.
+- That every control shows whole, that the chart's numbers keep apart, and that marks can be seen with forced colors. The scripts in test/ check those in Chromium, which only emulates a contrast theme.
 - Which memo and slips a proofread has, how they're marked, and that each stage of a direct route through it mends just its own line.
 - The recent scores, and all that the page draws and saves.
 
@@ -130,17 +148,18 @@ The rules for your progress and your jobs have their claims in [progress.stet](s
 - A proofread's suggestion has its keystrokes shared out by the same rule as yours. Of two corrections that you make at once, the lower is listed with 0, unless it's the last and more keys follow.
 - A trick of up to six keystrokes keeps a shortcut from being overlooked in a proofread if it comes within two of the suggestion.
 - A mumble early in a line and one late in it count as one kind, so no proofread has both. A memo that comes back has none of the kinds that it had the time before.
-- A proofread that you skip has had its memo's turn. One that "Practice" replaces before you've seen it hasn't.
+- A proofread that you skip has had its memo's turn.
+- A job that you've seen is still one that you've seen when the table starts it over, even if a change of keyboards gives it another slip. One that's handed on to another shortcut is new, and so is job 1 after you erase your progress.
 - If two tabs have different kinds of job under one number, the one that ends first decides whether it was a proofread.
 - A shortcut that's set aside still works, and counts as used if it makes a difference. If you pressed it, it's one of your own keys when another's saving is worked out, so you aren't blamed for a shortcut that would have saved nothing over it.
-- With shortcuts set aside, it may be that no draft saves anything. With no Home or End, that's often so for the two that select a word, since deleting the word does as well. Such a shortcut still gets its turn, and its hint gives no saving and names no other.
+- With Shift+Home and Shift+End both set aside, the two that select a word get an interruption to cut in place of a mumble. It takes in a line break, so selecting a word back goes with Shift+↓, and a word forward with Shift+↑. If that one is set aside too, the job stays a mumble.
 - Like a change of keyboards, setting a shortcut aside leaves another tab's job and keystrokes alone, even if that job was for it. A hint or a short way there that names it is taken away. A verdict that's already showing stays.
 - A job that's handed on passes over the shortcut that had the job before. A proofread that's already due stays one, though fewer than four shortcuts may now be in use.
 - Shortcuts that are set aside come last when the table is sorted by standing.
 
 ## The code
 
-It's all in site/src.
+It's all in site/src, apart from the scripts in test/.
 
 | | |
 |-|-|
