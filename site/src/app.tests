@@ -26,6 +26,15 @@ test "each repeat of a held key is recorded, but a modifier or a click isn't" {
   expect tab.texts(css("#editor .selected")) == ["basical"]
 }
 
+test "an editing key with no effect is counted, but a key that the editor lacks isn't" {
+  tab = open_tab("/")
+  for key in ["up", "pagedown", "ctrl+down", "insert"] { tab.press(key) }
+  expect tab.texts(css(".count, .tape li")) == ["1 keystroke", "↑"]
+  tab.press("ctrl+backspace")
+  expect tab.texts(css("h1")) == ["2 keystrokes. It can be done in 1."]
+  expect tab.count(css(".lessons")) == 0 and tab.texts(css(".used .caps")) == ["Ctrl Backspace"]
+}
+
 test "a mistake is marked, and Start over clears it and the count" {
   tab = open_tab("/")
   tab.press("end")

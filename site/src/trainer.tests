@@ -7,15 +7,15 @@ import ./rules/helpers { home_and_end }
 import ./rules/progress { Tally }
 import ./rules/search { shortest_route }
 import ./rules/shortcut { plain_keys }
-import ./steps { back_to_job, open_with, press_times, put_aside_in }
+import ./steps {
+  ask_for_proofread, back_to_job, job_heading, job_label, open_with, press_times, put_aside_in,
+}
 
 with test_tabs
 
 fn saved_in(tab: BrowserTab) -> Progress {
   json.decode<Progress>(tab.stored(:local, "progress") else panic("nothing is saved"))
 }
-
-fn job_label(tab: BrowserTab) -> Text { tab.texts(css("hgroup p"))[0] }
 
 test "an overlooked shortcut comes back in a new job, with a hint, until she uses it" {
   tab = open_tab("/")
@@ -256,11 +256,6 @@ fn before_job_five(in_use: Size) -> Progress {
 }
 
 fn is_proofreading(tab: BrowserTab) -> Bool { tab.texts(css("h1")) == ["Proofread this memo."] }
-
-fn ask_for_proofread(tab: BrowserTab) {
-  tab.click("Your shortcuts")
-  tab.click("Proofread a memo")
-}
 
 test "job 5 is a proofread with no hint, whatever the keyboard, and then the turns go on" {
   tab = open_with(before_job_five(4))
@@ -624,8 +619,6 @@ test "whatever she does in two tabs, a new job counts, and each finish is headed
     wait(100ms)
   }
 }
-
-fn job_heading(tab: BrowserTab) -> Text { tab.texts(css("hgroup"))[0] }
 
 test "Practice takes the number of a job that she never saw, whose shortcut keeps its turn" {
   tab = open_tab("/")

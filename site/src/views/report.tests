@@ -49,6 +49,20 @@ test "the chart prints what each job took and what it needed, in a window of any
   expect tab.texts(css(".bars small")) == ["10", "1", "4", "4", "11", "1"]
 }
 
+test "one job can put a shortcut in use and have another overlooked" {
+  tab = open_tab("/")
+  for key in ["ctrl+shift+left", "ctrl+x"] { tab.press(key) }
+  expect tab.texts(css("h1")) == ["2 keystrokes. It can be done in 1."]
+  expect tab.texts(css(".lessons .caps, .lessons p"))
+    == ["Ctrl Backspace", "Doing without it costs 1 keystroke."]
+  tab.click("Your shortcuts")
+  expect tab.texts(css("tbody tr"))[..2] == [
+    "Delete the word behind Ctrl Backspace Overlooked 0 1 1 Practice Set aside",
+    "Select a word back Ctrl Shift ← In use 1 0 0 Practice Set aside",
+  ]
+  expect tab.texts(css(".bars li")) == ["2 1"]
+}
+
 test "a shortcut that she has learned keeps its history" {
   var earlier = Progress {}
   earlier.tallies[:erase_word_left] = Tally { overlooked: 3, misses: 2, keystrokes_lost: 25 }
