@@ -5,7 +5,7 @@ import ./jobs/drills { Drill, drill_for }
 import ./jobs/proofreads { proofread_for }
 import ./rules/job { Attempt, Job }
 import ./rules/keys { Keyboard, Keystroke }
-import ./rules/progress { Progress }
+import ./rules/progress { JobId, Kind, Progress }
 import ./rules/review { Review }
 import ./rules/shortcut { Shortcut }
 
@@ -22,10 +22,9 @@ fn Round.job(self) -> Job {
   }
 }
 
-// A job's number, and the shortcut that it's for, unless it's a proofread. A job that's started
-// over on the other keyboard is still the same job, but one that's handed on isn't.
-fn Round.id(self) -> (Size, Shortcut?) {
-  (@number, if @work is :single_change(turn) { some(turn.focus) } else { none })
+fn Round.id(self) -> JobId {
+  kind: Kind = if @work is :single_change(turn) { :single_change(turn.focus) } else { :proofread }
+  JobId { number: @number, kind }
 }
 
 // Another tab may have set aside a shortcut that the hint names, and then it isn't shown.
@@ -157,23 +156,18 @@ pub fn next_job() { go_on(@keyboard) }
 
 // This skips the job if she hasn't finished it.
 fn go_on(layout: Keyboard) {
-  (number, was_proofread) = (@round.number, @round.work is :proofread(_))
-  @saved.change(it => it.skip(number, was_proofread))
+  left = @round.id()
+  @saved.change(it => it.skip(left))
   begin(round_for(@so_far, layout))
 }
 
-pub fn practice(shortcut: Shortcut) { ask_for(shortcut) }
-
-pub fn proofread() { ask_for(none) }
-
-// Sets a single change for this shortcut, or else a proofread. It skips a job that she has seen,
-// and takes the place of one that she hasn't.
-fn ask_for(focus: Shortcut?) {
-  (number, was_proofread) = (@round.number, @round.work is :proofread(_))
-  was_shown = @shown_jobs.has(@round.id())
+// This skips a job that she has seen, and takes the place of one that she hasn't.
+pub fn ask_for(kind: Kind) {
+  left = @round.id()
+  was_shown = @shown_jobs.has(left)
   @saved.change(it => {
-    if was_shown { it.skip(number, was_proofread) }
-    it.ask_for(focus)
+    if was_shown { it.skip(left) }
+    it.ask_for(kind)
   })
 
   @screen = :practice

@@ -67,12 +67,12 @@ test "however long it waits, a shortcut has every text before it has one again" 
   for _ in 0..texts {
     for _ in 0..rng.below(50) {
       if progress.focus == shortcut { break }
-      progress.skip(progress.job_number, false)
+      progress.skip(progress.job_due())
     }
 
     progress.focus = shortcut
     targets.add(round_for(progress, :windows).job().target)
-    progress.skip(progress.job_number, false)
+    progress.skip(progress.job_due())
   }
 
   expect targets.size == texts

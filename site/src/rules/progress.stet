@@ -115,6 +115,18 @@ pub fn Progress.standing(self, shortcut: Shortcut) -> Standing {
 
 pub fn Progress.tally(self, shortcut: Shortcut) -> Tally { @tallies.get(shortcut) else Tally {} }
 
+// A job is a single change that's set for one shortcut, or else a proofread.
+pub type Kind = single_change(Shortcut) | proofread
+
+// A job that's started over on the other keyboard keeps its id, but one that's handed on doesn't.
+pub data JobId { number: Size, kind: Kind }
+
+// The job that she has yet to finish.
+pub fn Progress.job_due(self) -> JobId {
+  kind: Kind = if @is_proofread { :proofread } else { :single_change(@focus) }
+  JobId { number: @job_number, kind }
+}
+
 // The variant chooses the current job's words. Each shortcut steps through the variants by itself,
 // so that its jobs are new however long it waits between them.
 pub fn Progress.variant(self) -> Size {
@@ -179,22 +191,23 @@ fn Progress.previous_turn(self) -> Shortcut? {
   Shortcut.all.first_where(it => @tally(it).last_job is some(last) and last + 1 == @job_number)
 }
 
-// Makes the current job a single change for this shortcut, or else a proofread. Another tab may
-// just have set the shortcut aside, and then the job stays as it is.
-pub fn Progress.ask_for(edit self, focus: Shortcut?) {
+// Makes the current job one of this kind. Another tab may just have set its shortcut aside, and
+// then the job stays as it is.
+pub fn Progress.ask_for(edit self, kind: Kind) {
   // The job that it replaces gives up its number, and costs no shortcut its turn and no memo.
   claim identical(self, Progress { ..old self, focus: @focus, is_proofread: @is_proofread })
-  claim match focus {
-    some(shortcut) => @set_aside.has(shortcut) or (@focus == shortcut and not @is_proofread)
-    none => @is_proofread
+  claim match kind {
+    :single_change(shortcut) =>
+      @set_aside.has(shortcut) or (@focus == shortcut and not @is_proofread)
+    :proofread => @is_proofread
   }
 
-  if focus is some(shortcut) {
+  if kind is :single_change(shortcut) {
     if @set_aside.has(shortcut) { return }
     @focus = shortcut
   }
 
-  @is_proofread = focus is none
+  @is_proofread = kind == :proofread
 }
 
 // Returns false, and counts nothing, if that job has already been finished or skipped.
@@ -248,17 +261,17 @@ fn Progress.record(edit self, review: Review) {
   @recent_scores = @recent_scores.last_items(max_scores).list()
 }
 
-// Does nothing if that job has already been finished or skipped. `was_proofread` is about the job
-// on her screen, since another tab may have set the other kind under the same number.
-pub fn Progress.skip(edit self, job_number: Size, was_proofread: Bool) {
+// Does nothing if that job has already been finished or skipped. Another tab may have set the other
+// kind of job under the same number, and then it's this one that says whether it was a proofread.
+pub fn Progress.skip(edit self, job: JobId) {
   claim @counts_the_same_as(old self)
-  claim if job_number == old @job_number {
-    @job_number == job_number + 1 and @follows(old self, was_proofread)
+  claim if job.number == old @job_number {
+    @job_number == job.number + 1 and @follows(old self, job.kind == :proofread)
   } else {
     identical(self, old self)
   }
 
-  if job_number == @job_number { @advance(was_proofread) }
+  if job.number == @job_number { @advance(job.kind == :proofread) }
 }
 
 spec fn Progress.counts_the_same_as(self, earlier: Progress) -> Bool {

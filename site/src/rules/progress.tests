@@ -13,7 +13,7 @@ fn finish(edit progress: Progress, travel: [Keystroke]) {
   expect progress.finish(progress.job_number, review)
 }
 
-fn skip(edit progress: Progress) { progress.skip(progress.job_number, progress.is_proofread) }
+fn skip(edit progress: Progress) { progress.skip(progress.job_due()) }
 
 fn next_foci(take progress: Progress, count: Size) -> List<Shortcut> {
   var foci = List<Shortcut>()
@@ -196,7 +196,7 @@ test "a job that's handed on doesn't go to the shortcut that had the one before"
   expect progress.focus == :bottom and without([:bottom], progress).focus == :select_up
 
   // After a proofread, it may.
-  progress.ask_for(none)
+  progress.ask_for(:proofread)
   skip(edit progress)
   expect progress.focus == :bottom and without([:bottom], progress).focus == :top
 }
@@ -225,7 +225,7 @@ test "a shortcut that's set aside isn't in use, so it doesn't bring on a proofre
 
 test "a proofread that's been set stays one, and a shortcut that's set aside can't be asked for" {
   var progress = without([:erase_word_left], Progress { ..using(4), is_proofread: true })
-  progress.ask_for(:erase_word_left)
+  progress.ask_for(:single_change(:erase_word_left))
   expect progress.is_proofread and progress.focus == :word_right
 }
 
@@ -236,7 +236,7 @@ test "saved progress has nothing set aside unless it says so, and can't have too
   expect json.try_decode<Progress>(`{"set_aside":["erase_word_left"]}`) is none
 }
 
-type Choice = put_aside(Shortcut) | put_focus_aside | bring_back(Shortcut) | ask(Shortcut?) | skip
+type Choice = put_aside(Shortcut) | put_focus_aside | bring_back(Shortcut) | ask(Kind) | skip
 
 test "whatever she sets aside, no job is for it, and only asking gives two running" (
   choices: List<Choice>,
@@ -249,7 +249,7 @@ test "whatever she sets aside, no job is for it, and only asking gives two runni
       :put_aside(shortcut) => progress.put_aside(shortcut)
       :put_focus_aside => progress.put_aside(before.focus)
       :bring_back(shortcut) => progress.bring_back(shortcut)
-      :ask(focus) => progress.ask_for(focus)
+      :ask(kind) => progress.ask_for(kind)
       :skip => {
         previous = if before.is_proofread { none } else { some(before.focus) }
         skip(edit progress)

@@ -13,7 +13,7 @@ pub view Report() {
       <h1>
         "You’re using {trainer.so_far.known().size} of {trainer.so_far.kept().size} shortcuts."
       </h1>
-      <button on.click={trainer.proofread()}>"Proofread a memo"</button>
+      <button on.click={trainer.ask_for(:proofread)}>"Proofread a memo"</button>
     </header>
     <RecentJobs scores={trainer.so_far.recent_scores}/>
     <ShortcutTable/>
@@ -141,7 +141,10 @@ view Actions(shortcut: Shortcut, is_set_aside: Bool) {
 
   <div class="row-actions">
     if not is_set_aside {
-      <button aria-label="Practice: {shortcut.title}" on.click={trainer.practice(shortcut)}>
+      <button
+        aria-label="Practice: {shortcut.title}"
+        on.click={trainer.ask_for(:single_change(shortcut))}
+      >
         "Practice"
       </button>
     }
