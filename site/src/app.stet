@@ -11,7 +11,7 @@ const config = site.Config { wasm: ["site/src/rules/search", "site/src/rules/exh
 
 view Page() {
   fn hear_enter(event: KeyEvent) {
-    if trainer.screen != :practice or trainer.review is none or event.repeat { return }
+    if trainer.screen != :practice or trainer.verdict is none or event.repeat { return }
 
     // On a button, Enter presses that button.
     if Window.find("button:focus", "").is_empty() { trainer.next_job() }
@@ -37,9 +37,9 @@ view Page() {
     </header>
     <main>
       <tabs.Panel id="screens">
-        match (trainer.screen, trainer.review) {
+        match (trainer.screen, trainer.verdict) {
           (:report, _) => <Report/>
-          (:practice, some(review)) => <Verdict review={review}/>
+          (:practice, some(finish)) => <Verdict review={finish.review} outcome={finish.outcome}/>
           (:practice, none) => <Desk/>
         }
       </tabs.Panel>

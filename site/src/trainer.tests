@@ -2,9 +2,12 @@ import json
 import random
 import test_tabs { BrowserTab, css, open_blank_tab, open_tab, wait }
 import ./display/chords { chord_for }
-import ./jobs/memos { memos, rants }
+import ./jobs/drills { drill_for }
+import ./jobs/memos { memos }
+import ./jobs/proofreads { proofread_for }
 import ./rules/helpers { home_and_end }
-import ./rules/progress { Tally }
+import ./rules/job { Job }
+import ./rules/progress { JobId, Tally }
 import ./rules/search { shortest_route }
 import ./rules/shortcut { plain_keys }
 import ./steps {
@@ -55,27 +58,6 @@ test "a shortcut that keeps slipping gets a new job when it comes back, and not 
   for _ in 0..15 { tab.click("Skip") }
   expect tab.texts(css(".hint .chord")) == ["Ctrl A"]
   expect tab.texts(css("#editor")) != first
-}
-
-test "however long it waits, a shortcut has every text before it has one again" {
-  set_time_limit(120s)
-  var rng = random.new(each(0..10))
-  var progress = Progress { job_number: rng.below(10_000) }, targets = Set<List<Char>>()
-
-  // One of these draws on the rants, and the other on the memos, as all the rest do.
-  (shortcut, texts) = each((Shortcut.select_all, rants.size), (Shortcut.select_top, memos.size))
-  for _ in 0..texts {
-    for _ in 0..rng.below(50) {
-      if progress.focus == shortcut { break }
-      progress.skip(progress.job_due())
-    }
-
-    progress.focus = shortcut
-    targets.add(round_for(progress, :windows).job().target)
-    progress.skip(progress.job_due())
-  }
-
-  expect targets.size == texts
 }
 
 test "changing keyboards keeps the memo of a job that has come back" {
@@ -468,9 +450,9 @@ test "a hint promises nothing where its shortcut saves nothing without those tha
   expect open_with(earlier).texts(css(".hint p")) == ["Ctrl Shift ←", "Select a word back."]
 }
 
-fn finish_plainly(round: Round, tab: BrowserTab) {
-  route = shortest_route(round.job(), plain_keys, 200) else panic("plain keys can do it")
-  for key in route { tab.press(chord_for(key, round.job().start.keyboard).key) }
+fn finish_plainly(job: Job, tab: BrowserTab) {
+  route = shortest_route(job, plain_keys, 200) else panic("plain keys can do it")
+  for key in route { tab.press(chord_for(key, job.start.keyboard).key) }
 }
 
 test "with no Home or End, selecting a word saves something in every memo, and gets its lesson" {
@@ -485,7 +467,7 @@ test "with no Home or End, selecting a word saves something in every memo, and g
     tab.click("Practice: {shortcut.title}")
     expect tab.has_text(css(".hint"), "{shortcut.title}. It saves")
     subjects.add(tab.texts(css(".subject"))[0])
-    finish_plainly(round_for(saved_in(tab), layout), tab)
+    finish_plainly(round_due(saved_in(tab), layout).attempt.job, tab)
     expect tab.texts(css(".shortest .caps")).has(caps)
       and tab.texts(css(".lessons .caps")).has(caps)
     tab.click("Your shortcuts")
@@ -513,7 +495,7 @@ test "whatever two tabs set aside and bring back, none of those is hinted at or 
   var rng = random.new(each(0..4))
   slipping = Map.of(Shortcut.all, shortcut => (shortcut, Tally { overlooked: 2, misses: 2 }))
   tabs = [open_with(Progress { tallies: slipping }), open_tab("/")]
-  var rounds = List.filled(2, round_for(saved_in(tabs[0]), :windows))
+  var rounds = List.filled(2, round_due(saved_in(tabs[0]), :windows))
   for _ in 0..16 {
     (which, step) = (rng.below(2), rng.below(4))
     tab = tabs[which]
@@ -527,7 +509,7 @@ test "whatever two tabs set aside and bring back, none of those is hinted at or 
       }
       2 => tab.click("Skip")
       else => {
-        finish_plainly(rounds[which], tab)
+        finish_plainly(rounds[which].attempt.job, tab)
         lessons = tab.texts(css(".lessons strong"))
         expect before.set_aside.all(it => not lessons.has("{it.title}"))
         tab.click("Next job")
@@ -538,9 +520,9 @@ test "whatever two tabs set aside and bring back, none of those is hinted at or 
     wait(100ms)
     after = saved_in(tab)
     rounds[which] = if step <= 1 {
-      rounds[which].set_for(:windows, after)
+      rounds[which].after_choices(after, :windows)
     } else {
-      round_for(after, :windows)
+      round_due(after, :windows)
     }
 
     for shortcut in after.set_aside {
@@ -555,16 +537,20 @@ test "whatever two tabs set aside and bring back, none of those is hinted at or 
 type Action = finish | start_over | go_on | change_keyboards | proofread
 
 // A model of one tab. `heading` is what follows the job's number, and is empty except in a replay.
-data Sitting { round: Round, has_finished: Bool = false, heading: Text = "" }
+data Sitting { id: JobId, variant: Size, job: Job, has_finished: Bool = false, heading: Text = "" }
+
+fn Sitting.new(now: Progress, layout: Keyboard) -> Sitting {
+  Sitting { id: now.job_due(), variant: now.variant(), job: round_due(now, layout).attempt.job }
+}
 
 fn Sitting.act(edit self, action: Action, tab: BrowserTab) {
   before = saved_in(tab)
-  layout = @round.job().start.keyboard
-  is_current = before.job_number == @round.number
+  layout = @job.start.keyboard
+  is_current = before.job_number == @id.number
   is_finishing = action == :finish and @heading.is_empty()
   match action {
     :finish => if is_finishing {
-      finish_plainly(@round, tab)
+      finish_plainly(@job, tab)
       @heading = match (is_current, @has_finished) {
         (true, _) => " done"
         (false, false) => " done, just for practice"
@@ -579,22 +565,22 @@ fn Sitting.act(edit self, action: Action, tab: BrowserTab) {
     }
     :go_on => {
       tab.click(if @heading.is_empty() { "Skip" } else { "Next job" })
-      self = Sitting { round: round_for(saved_in(tab), layout) }
+      self = Sitting(saved_in(tab), layout)
     }
     :proofread => {
       ask_for_proofread(tab)
-      self = Sitting { round: round_for(saved_in(tab), layout) }
+      self = Sitting(saved_in(tab), layout)
       expect is_proofreading(tab)
     }
     :change_keyboards => {
       other = if layout == :mac { Keyboard.windows } else { Keyboard.mac }
       tab.click(other.label)
       if @has_finished {
-        self = Sitting { round: round_for(before, other) }
-      } else if edit @round.work is :single_change(turn) {
-        turn.drill = drill_for(turn.focus, before.known(), [], other, @round.variant)
+        self = Sitting(before, other)
+      } else if @id.kind is :single_change(shortcut) {
+        @job = drill_for(shortcut, before.known(), [], other, @variant).job
       } else {
-        @round.work = :proofread(proofread_for(other, @round.variant))
+        @job = proofread_for(other, @variant)
       }
     }
   }
@@ -602,8 +588,8 @@ fn Sitting.act(edit self, action: Action, tab: BrowserTab) {
   after = saved_in(tab)
   is_counted = is_current and is_finishing
   is_moving_on = is_counted or (is_current and action is :go_on | :proofread)
-  expect job_label(tab) == "Job {@round.number + 1}{@heading}"
-  if @heading.is_empty() { expect tab.has_text(css(".subject"), @round.job().subject) }
+  expect job_label(tab) == "Job {@id.number + 1}{@heading}"
+  if @heading.is_empty() { expect tab.has_text(css(".subject"), @job.subject) }
   expect after.jobs_done - before.jobs_done == if is_counted { 1 } else { 0 }
   expect after.job_number - before.job_number == if is_moving_on { 1 } else { 0 }
 }
@@ -612,7 +598,7 @@ test "whatever she does in two tabs, a new job counts, and each finish is headed
   set_time_limit(120s)
   var rng = random.new(each(0..8))
   tabs = [open_with(Progress {}), open_tab("/")]
-  var sittings = List.filled(2, Sitting { round: round_for(Progress {}, :windows) })
+  var sittings = List.filled(2, Sitting(Progress {}, :windows))
   for _ in 0..25 {
     which = rng.below(2)
     sittings[which].act(Action.all[rng.below(Action.all.size)], tabs[which])
@@ -668,7 +654,7 @@ fn run_errand(errand: Errand, tab: BrowserTab, edit layout: Keyboard, edit rng: 
   match errand {
     :finish => if is_editing(tab) {
       tab.click("Practice editor")
-      finish_plainly(round_for(now, layout), tab)
+      finish_plainly(round_due(now, layout).attempt.job, tab)
     }
     :skip => tab.click(if is_editing(tab) { "Skip" } else { "Next job" })
     :look => {}

@@ -1,9 +1,10 @@
 // The screen on which she does a job.
 import icons { Icon }
 import ../display/chords { Chord }
+import ../jobs/round { Hint }
 import ../rules/keys { Keystroke }
 import ../rules/places { text_of }
-import ../trainer { Turn }
+import ../trainer
 import ./board { Board }
 import ./caps { ShortcutCaps, Tape }
 import ./sheet { Sheet }
@@ -12,12 +13,12 @@ pub view Desk() {
   <section class="desk">
     <header>
       <hgroup>
-        <p class="eyebrow">"Job {trainer.round.number + 1}"</p>
-        <h1 id="instruction">{trainer.attempt.job.instruction}</h1>
+        <p class="eyebrow">"Job {trainer.round.id.number + 1}"</p>
+        <h1 id="instruction">{trainer.round.attempt.job.instruction}</h1>
       </hgroup>
       <button
         class="ghost"
-        disabled={trainer.attempt.keys.is_empty()}
+        disabled={trainer.round.attempt.keys.is_empty()}
         on.click={trainer.start_over()}
       >
         <Icon name={icons.rotate_ccw}/>"Start over"<kbd aria-hidden="true">"Esc"</kbd>
@@ -27,28 +28,30 @@ pub view Desk() {
       </button>
     </header>
     <div class="paper draft">
-      <p class="subject"><span class="eyebrow">"Subject"</span>{trainer.attempt.job.subject}</p>
+      <p class="subject">
+        <span class="eyebrow">"Subject"</span>{trainer.round.attempt.job.subject}
+      </p>
       <PracticeEditor/>
-      if trainer.attempt.job.is_proofread() { <Corrected/> }
+      if trainer.round.attempt.job.is_proofread() { <Corrected/> }
       <Recorder/>
     </div>
     <aside>
       <h2 class="eyebrow">"Make it read"</h2>
-      <p class="target">{text_of(trainer.attempt.job.target)}</p>
+      <p class="target">{text_of(trainer.round.attempt.job.target)}</p>
       if trainer.crib is some(route) {
         <Crib route={route}/>
-      } else if trainer.hint is some(turn) {
-        <Hint turn={turn}/>
+      } else if trainer.hint is some(hint) {
+        <HintCard hint={hint}/>
       } else if trainer.so_far.jobs_done == 0 {
         <Welcome/>
       }
     </aside>
     <div class="keys">
       <Board
-        key={(trainer.round.number, trainer.keyboard)}
+        key={(trainer.round.id.number, trainer.keyboard)}
         keyboard={trainer.keyboard}
-        hinted={trainer.hinted_key}
-        pressed={trainer.attempt.keys.last()}
+        hinted={trainer.lit_key}
+        pressed={trainer.round.attempt.keys.last()}
         on.press={trainer.press(value)}
       />
     </div>
@@ -71,22 +74,22 @@ view Crib(route: [Keystroke]) {
   </div>
 }
 
-view Hint(turn: Turn) {
+view HintCard(hint: Hint) {
   // With other shortcuts set aside, it may save nothing, and then the hint promises nothing.
-  (focus, saving) = (turn.focus, turn.drill.saving)
+  Hint { shortcut, saving, partners } = hint
 
   <div class="hint">
     <h2 class="eyebrow">"Here’s that shortcut again"</h2>
     <p class="chord">
-      <ShortcutCaps shortcut={focus} keyboard={trainer.keyboard}/>
+      <ShortcutCaps shortcut={shortcut} keyboard={trainer.keyboard}/>
     </p>
     <p>
-      <strong>"{focus.title}."</strong>
+      <strong>"{shortcut.title}."</strong>
       if saving > 0 {
         " It saves {saving.with_noun("keystroke", "keystrokes")} in this job."
       }
     </p>
-    for partner in turn.drill.partners {
+    for partner in partners {
       if saving == 0 { continue }
       <p>
         "You’ll also need "<ShortcutCaps shortcut={partner} keyboard={trainer.keyboard}/>
@@ -113,7 +116,7 @@ view PracticeEditor() {
     event.stop_propagation()
 
     // The Enter that opened this job may still be down.
-    if event.repeat and trainer.attempt.keys.is_empty() { return }
+    if event.repeat and trainer.round.attempt.keys.is_empty() { return }
     trainer.press(key)
   }
 
@@ -127,12 +130,13 @@ view PracticeEditor() {
     autofocus
     on.keydown={hear(event)}
   >
-    <Sheet job={trainer.attempt.job} buffer={trainer.attempt.editor.buffer}/>
+    <Sheet job={trainer.round.attempt.job} buffer={trainer.round.attempt.editor.buffer}/>
   </div>
 }
 
 view Corrected() {
-  (made, wanted) = (trainer.attempt.corrections_made(), trainer.attempt.job.corrections.size)
+  (made, wanted) =
+    (trainer.round.attempt.corrections_made(), trainer.round.attempt.job.corrections.size)
 
   <p class="corrected" role="status">
     <b>"{made} of {wanted} corrected"</b>
@@ -141,7 +145,7 @@ view Corrected() {
 }
 
 view Recorder() {
-  pressed = trainer.attempt.keys
+  pressed = trainer.round.attempt.keys
 
   <footer>
     <p class="count">{pressed.size.with_noun("keystroke", "keystrokes")}</p>

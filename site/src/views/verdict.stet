@@ -1,5 +1,6 @@
 // The screen that follows a finished job.
 import icons { Icon }
+import ../jobs/round { Outcome }
 import ../rules/advice { Lesson }
 import ../rules/keys { Keyboard }
 import ../rules/review { Review, Split }
@@ -8,7 +9,7 @@ import ./board { Board }
 import ./caps { ShortcutCaps }
 import ./race { Race }
 
-pub view Verdict(review: Review) {
+pub view Verdict(review: Review, outcome: Outcome) {
   // She may still be typing when the job ends, and a space shouldn't scroll this screen.
   <section
     class="verdict"
@@ -20,9 +21,9 @@ pub view Verdict(review: Review) {
     <header>
       <hgroup>
         <p class="eyebrow">
-          "Job {trainer.round.number + 1} done"
-          if trainer.last_finish == :repeated { " again" }
-          if trainer.last_finish != :counted { ", just for practice" }
+          "Job {trainer.round.id.number + 1} done"
+          if outcome == :repeated { " again" }
+          if outcome != :counted { ", just for practice" }
         </p>
         <h1 id="headline">
           <span class.long={review.advice is not none}>
