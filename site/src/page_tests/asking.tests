@@ -1,14 +1,15 @@
 // What "Practice" and "Proofread a memo" do to the job that they replace.
 import random
-import test_tabs { BrowserTab, css, open_tab }
+import test_tabs { css, open_tab }
 import ../jobs/round { round_due }
 import ../rules/keys { Keyboard }
 import ../rules/progress { Progress }
 import ../rules/shortcut { Shortcut }
 import ../steps {
-  ask_for_proofread, ask_to_practice, back_to_job, before_job_five, finish_plainly, job_heading,
-  job_label, open_with, press_times, put_aside_in, saved_in,
+  ask_for_proofread, ask_to_practice, back_to_job, before_job_five, job_heading, job_label,
+  open_with, press_times, put_aside_in, saved_in,
 }
+import ./walk { Step, is_editing, one_of, open_job, open_table, other_than, take_step }
 
 with test_tabs
 
@@ -74,36 +75,23 @@ test "a job that's started over is one that she has seen, but one that's handed 
   expect job_label(tab) == expected
 }
 
-type Errand = finish | skip | look | practice | proofread | put_aside | bring_back | switch | erase
-
-fn is_editing(tab: BrowserTab) -> Bool { tab.count(css("#editor")) == 1 }
-
-fn run_errand(errand: Errand, tab: BrowserTab, edit layout: Keyboard, edit rng: random.Rng) {
-  now = saved_in(tab)
-  any_kept = now.kept()[rng.below(now.kept().size)]
-  match errand {
-    :finish => if is_editing(tab) {
-      tab.click("Practice editor")
-      finish_plainly(round_due(now, layout).attempt.job, tab)
-    }
-    :skip => tab.click(if is_editing(tab) { "Skip" } else { "Next job" })
-    :look => {}
-    :practice => tab.click("Practice: {any_kept.title}")
-    :proofread => tab.click("Proofread a memo")
-    :put_aside => tab.click("Set aside: {[now.focus, any_kept][rng.below(2)].title}")
-    :bring_back => if now.set_aside.last() is some(it) { tab.click("Bring back: {it.title}") }
-    :switch => {
-      layout = if layout == :mac { :windows } else { :mac }
-      tab.click(layout.label)
-    }
-    :erase => {
-      tab.click("Erase my progress")
-      tab.click("Erase")
-    }
-  }
+fn drawn_step(now: Progress, layout: Keyboard, edit rng: random.Rng) -> Step {
+  any_kept = one_of(now.kept(), edit rng)
+  steps: List<Step> = [
+    :finish,
+    :go_on,
+    :open_job,
+    :practice(any_kept),
+    :proofread,
+    :set_aside(one_of([now.focus, any_kept], edit rng)),
+    if now.set_aside.last() is some(shortcut) { :bring_back(shortcut) } else { :open_table },
+    :choose(other_than(layout)),
+    :erase,
+  ]
+  one_of(steps, edit rng)
 }
 
-// A job's number, and the shortcut whose turn it is, unless it's a proofread.
+// The model's own name for a job: its number, and whose turn it is, unless it's a proofread.
 fn job_due(now: Progress) -> (Size, Shortcut?) {
   (now.job_number, if now.is_proofread { none } else { some(now.focus) })
 }
@@ -114,17 +102,19 @@ test "whatever she does, only a job that has been on the screen uses up a turn o
   tab = open_with(before_job_five(8))
   var shown = Set.of([job_due(saved_in(tab))])
   for _ in 0..30 {
-    (errand, before) = (Errand.all[rng.below(Errand.all.size)], saved_in(tab))
-    if errand is :finish | :skip | :look { back_to_job(tab) } else { tab.click("Your shortcuts") }
+    before = saved_in(tab)
+    step = drawn_step(before, layout, edit rng)
+    if step is :finish | :go_on | :open_job { open_job(tab) } else { open_table(tab) }
     if is_editing(tab) { shown.add(job_due(before)) }
-    run_errand(errand, tab, edit layout, edit rng)
+    take_step(tab, step, () => round_due(before, layout).attempt.job)
+    if step is :choose(chosen) { layout = chosen }
     after = saved_in(tab)
-    if errand == :erase {
+    if step == :erase {
       shown.clear()
       continue
     }
 
-    is_used_up = shown.has(job_due(before)) and errand is :finish | :skip | :practice | :proofread
+    is_used_up = shown.has(job_due(before)) and step is :finish | :go_on | :practice(_) | :proofread
     expect after.job_number == before.job_number + if is_used_up { 1 } else { 0 }
     expect after.proofreads
       == before.proofreads + if is_used_up and before.is_proofread { 1 } else { 0 }

@@ -10,9 +10,10 @@ import ../rules/keys { Keyboard }
 import ../rules/progress { JobId, Progress, Tally }
 import ../rules/shortcut { Shortcut }
 import ../steps {
-  ask_for_proofread, at_job_six, back_to_job, before_job_five, bring_back_in, finish_plainly,
-  is_proofreading, job_label, open_with, press_times, put_aside_in, saved_in,
+  ask_for_proofread, at_job_six, before_job_five, bring_back_in, is_proofreading, job_label,
+  open_with, press_times, put_aside_in, saved_in,
 }
+import ./walk { Step, go_on, one_of, open_job, other_than, take_step }
 
 with test_tabs
 
@@ -121,29 +122,19 @@ test "whatever two tabs set aside and bring back, none of those is hinted at or 
   tabs = [open_with(Progress { tallies: slipping }), open_tab("/")]
   var rounds = List.filled(2, round_due(saved_in(tabs[0]), :windows))
   for _ in 0..16 {
-    (which, step) = (rng.below(2), rng.below(4))
-    tab = tabs[which]
-    before = saved_in(tab)
-    match step {
-      0 => put_aside_in(tab, [before.focus])
-      1 => {
-        shortcut = before.set_aside.first() else continue
-        tab.click("Your shortcuts")
-        tab.click("Bring back: {shortcut.title}")
-      }
-      2 => tab.click("Skip")
-      else => {
-        finish_plainly(rounds[which].attempt.job, tab)
-        lessons = tab.texts(css(".lessons strong"))
-        expect before.set_aside.all(it => not lessons.has("{it.title}"))
-        tab.click("Next job")
-      }
-    }
+    which = rng.below(2)
+    (tab, before) = (tabs[which], saved_in(tabs[which]))
+    bring_back = before.set_aside.first().map(it => Step.bring_back(it))
+    steps: List<Step?> = [:set_aside(before.focus), bring_back, :go_on, :finish]
+    step = one_of(steps, edit rng) else continue
+    take_step(tab, step, () => rounds[which].attempt.job)
+    lessons = tab.texts(css(".lessons strong"))
+    expect before.set_aside.all(it => not lessons.has("{it.title}"))
+    if step == :finish { go_on(tab) } else { open_job(tab) }
 
-    if step <= 1 { back_to_job(tab) }
     wait(100ms)
     after = saved_in(tab)
-    rounds[which] = if step <= 1 {
+    rounds[which] = if step is :set_aside(_) | :bring_back(_) {
       rounds[which].after_choices(after, :windows)
     } else {
       round_due(after, :windows)
@@ -158,8 +149,6 @@ test "whatever two tabs set aside and bring back, none of those is hinted at or 
   }
 }
 
-type Action = finish | start_over | go_on | change_keyboards | proofread
-
 // A model of one tab. `heading` is what follows the job's number, and is empty except in a replay.
 data Sitting { id: JobId, variant: Size, job: Job, has_finished: Bool = false, heading: Text = "" }
 
@@ -167,14 +156,15 @@ fn Sitting.new(now: Progress, layout: Keyboard) -> Sitting {
   Sitting { id: now.job_due(), variant: now.variant(), job: round_due(now, layout).attempt.job }
 }
 
-fn Sitting.act(edit self, action: Action, tab: BrowserTab) {
+fn Sitting.check(edit self, step: Step, tab: BrowserTab) {
   before = saved_in(tab)
-  layout = @job.start.keyboard
+  take_step(tab, step, () => @job)
+  after = saved_in(tab)
+
   is_current = before.job_number == @id.number
-  is_finishing = action == :finish and @heading.is_empty()
-  match action {
+  is_finishing = step == :finish and @heading.is_empty()
+  match step {
     :finish => if is_finishing {
-      finish_plainly(@job, tab)
       @heading = match (is_current, @has_finished) {
         (true, _) => " done"
         (false, false) => " done, just for practice"
@@ -183,35 +173,19 @@ fn Sitting.act(edit self, action: Action, tab: BrowserTab) {
 
       @has_finished = true
     }
-    :start_over => {
-      tab.press("escape")
-      @heading = ""
+    :start_over => @heading = ""
+    :go_on | :proofread => self = Sitting(after, @job.start.keyboard)
+    :choose(layout) if @has_finished => self = Sitting(before, layout)
+    :choose(layout) => @job = match @id.kind {
+      :single_change(shortcut) => drill_for(shortcut, before.known(), [], layout, @variant).job
+      :proofread => proofread_for(layout, @variant)
     }
-    :go_on => {
-      tab.click(if @heading.is_empty() { "Skip" } else { "Next job" })
-      self = Sitting(saved_in(tab), layout)
-    }
-    :proofread => {
-      ask_for_proofread(tab)
-      self = Sitting(saved_in(tab), layout)
-      expect is_proofreading(tab)
-    }
-    :change_keyboards => {
-      other = if layout == :mac { Keyboard.windows } else { Keyboard.mac }
-      tab.click(other.label)
-      if @has_finished {
-        self = Sitting(before, other)
-      } else if @id.kind is :single_change(shortcut) {
-        @job = drill_for(shortcut, before.known(), [], other, @variant).job
-      } else {
-        @job = proofread_for(other, @variant)
-      }
-    }
+    else => panic("this walk has no such step")
   }
 
-  after = saved_in(tab)
+  if step == :proofread { expect is_proofreading(tab) }
   is_counted = is_current and is_finishing
-  is_moving_on = is_counted or (is_current and action is :go_on | :proofread)
+  is_moving_on = is_counted or (is_current and step is :go_on | :proofread)
   expect job_label(tab) == "Job {@id.number + 1}{@heading}"
   if @heading.is_empty() { expect tab.has_text(css(".subject"), @job.subject) }
   expect after.jobs_done - before.jobs_done == if is_counted { 1 } else { 0 }
@@ -225,7 +199,9 @@ test "whatever she does in two tabs, a new job counts, and each finish is headed
   var sittings = List.filled(2, Sitting(Progress {}, :windows))
   for _ in 0..25 {
     which = rng.below(2)
-    sittings[which].act(Action.all[rng.below(Action.all.size)], tabs[which])
+    other = other_than(sittings[which].job.start.keyboard)
+    steps: List<Step> = [:finish, :start_over, :go_on, :choose(other), :proofread]
+    sittings[which].check(one_of(steps, edit rng), tabs[which])
     wait(100ms)
   }
 }
