@@ -6,6 +6,7 @@ import ../rules/progress { JobId, Progress }
 import ../rules/review { Review }
 import ../rules/shortcut { Shortcut }
 import ./drills { drill_for }
+import ./goal { Goal }
 import ./proofreads { proofread_for }
 
 pub type Round {
@@ -51,7 +52,7 @@ fn Round.new(id: JobId, variant: Size, has_hint: Bool, now: Progress, keyboard: 
       attempt: Attempt(proofread_for(keyboard, variant)),
     }
     :single_change(shortcut) => {
-      drill = drill_for(shortcut, now.known(), now.set_aside, keyboard, variant)
+      drill = drill_for(Goal(shortcut, now.known(), now.set_aside), keyboard, variant)
       hint = Hint { shortcut, saving: drill.saving, partners: drill.partners }
       Round { id, variant, hint: if has_hint { hint } else { none }, attempt: Attempt(drill.job) }
     }

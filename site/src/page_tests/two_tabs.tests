@@ -3,6 +3,7 @@ import random
 import test_tabs { BrowserTab, css, open_tab, wait }
 import ../display/chords { chord_for }
 import ../jobs/drills { drill_for }
+import ../jobs/goal { Goal }
 import ../jobs/proofreads { proofread_for }
 import ../jobs/round { round_due }
 import ../rules/job { Job }
@@ -177,7 +178,8 @@ fn Sitting.check(edit self, step: Step, tab: BrowserTab) {
     :go_on | :proofread => self = Sitting(after, @job.start.keyboard)
     :choose(layout) if @has_finished => self = Sitting(before, layout)
     :choose(layout) => @job = match @id.kind {
-      :single_change(shortcut) => drill_for(shortcut, before.known(), [], layout, @variant).job
+      :single_change(shortcut) =>
+        drill_for(Goal(shortcut, before.known(), []), layout, @variant).job
       :proofread => proofread_for(layout, @variant)
     }
     else => panic("this walk has no such step")

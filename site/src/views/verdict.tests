@@ -1,6 +1,7 @@
 import test_tabs { BrowserTab, css, open_tab, wait }
 import ../display/chords { chord_for }
 import ../jobs/drills { drill_for }
+import ../jobs/goal { Goal }
 import ../rules/progress { Progress }
 import ../rules/search { shortest_route }
 import ../rules/shortcut { Shortcut, plain_keys }
@@ -164,7 +165,7 @@ table key_name(cap: Str) -> Text? {
 test "for every shortcut, the short way as it's printed does the job in as few keys as it says" {
   focus = each(Shortcut.all)
   tab = open_with(Progress { focus, job_number: Int(focus) })
-  job = drill_for(focus, [], [], :windows, Int(focus)).job
+  job = drill_for(Goal(focus, [], []), :windows, Int(focus)).job
   for key in shortest_route(job, plain_keys, 100) else panic("plain keys can do any job") {
     tab.press(chord_for(key, :windows).key)
   }
