@@ -1,7 +1,7 @@
 import random
 import test_tabs { BrowserTab, css, open_tab, wait }
 import ./rules/progress { Progress }
-import ./steps { open_with, press_times }
+import ./steps { back_to_job, open_with, press_times }
 
 with test_tabs
 
@@ -127,7 +127,7 @@ test "Enter and Esc leave a job alone while she looks at the table" {
   tab.click("Your shortcuts")
   wander(tab, 0)
   tab.press(each("enter", "escape"))
-  tab.click(css("[role=tab]", text: "Practice"))
+  back_to_job(tab)
   expect tab.texts(css("hgroup, .count")) == before
 }
 

@@ -2,10 +2,10 @@
 import json
 import test_tabs { BrowserTab, css, open_blank_tab }
 import ./display/chords { chord_for }
+import ./rules/helpers { plain_route }
 import ./rules/job { Job }
 import ./rules/progress { Progress, Tally }
-import ./rules/search { shortest_route }
-import ./rules/shortcut { Shortcut, plain_keys }
+import ./rules/shortcut { Shortcut }
 
 pub fn open_with(saved: Progress) -> BrowserTab {
   tab = open_blank_tab()
@@ -38,8 +38,7 @@ pub fn press_times(tab: BrowserTab, key: Str, times: Int) {
 }
 
 pub fn finish_plainly(job: Job, tab: BrowserTab) {
-  route = shortest_route(job, plain_keys, 200) else panic("plain keys can do it")
-  for key in route { tab.press(chord_for(key, job.start.keyboard).key) }
+  for key in plain_route(job) { tab.press(chord_for(key, job.start.keyboard).key) }
 }
 
 pub fn back_to_job(tab: BrowserTab) { tab.click(css("[role=tab]", text: "Practice")) }

@@ -1,8 +1,7 @@
 import random
 import ../rules/advice { Advice, advise }
-import ../rules/brute_force { can_be_done }
-import ../rules/helpers { attempted, held, home_and_end, job_of, marked }
-import ../rules/review { Review }
+import ../rules/brute_force { brute_force_finds_route }
+import ../rules/helpers { held, home_and_end, job_of, marked, plain_route, reviewed }
 import ../rules/search { shortest_route }
 import ../rules/shortcut { keystrokes_of }
 import ../rules/toolkit { all_but }
@@ -31,16 +30,16 @@ test "every shortcut gets a job where it saves something, however many others sh
 test "doing a drill with plain keys overlooks its shortcut" {
   (shortcut, keyboard) = (each(Shortcut.all), each(Keyboard.all))
   job = drill_for(Goal(shortcut, [], []), keyboard, Int(shortcut)).job
-  long_way = shortest_route(job, plain_keys, max_letters) else panic("plain keys can do any job")
-  review = Review.of(attempted(job, long_way), []) else panic("that route does the job")
+  review = reviewed(job, plain_route(job))
   expect review.lessons().any(lesson => lesson.shortcut == shortcut)
 }
 
 test "a shortcut isn't overlooked where an untaught key of her own does better" {
   job = drill_for(Goal(:select_line_start, [], []), :mac, 0).job
-  attempt =
-    attempted(job, [:move(:left), :move(:right), :move(:left), :move(:right), :erase(:line_start)])
-  expect Review.of(attempt, [])?.advice == Advice { route: [:erase(:line_start)], lessons: [] }
+  route: List<Keystroke> = [
+    :move(:left), :move(:right), :move(:left), :move(:right), :erase(:line_start),
+  ]
+  expect reviewed(job, route).advice == Advice { route: [:erase(:line_start)], lessons: [] }
 }
 
 fn for_select_all() -> Goal { Goal(:select_all, [], []) }
@@ -71,8 +70,8 @@ test "a candidate that starts far from the change is set when it saves the most"
 fn expect_no_way_around(job: Job, found: Advice) {
   for lesson in found.lessons {
     without = all_but(lesson.shortcut, [], found.route)
-    expect not can_be_done(job, without, found.route.size)
-    expect can_be_done(job, without + [lesson.shortcut.keystroke], found.route.size)
+    expect not brute_force_finds_route(job, without, found.route.size)
+    expect brute_force_finds_route(job, without + [lesson.shortcut.keystroke], found.route.size)
   }
 }
 
@@ -83,7 +82,7 @@ test "in real jobs, not even an indirect route is as short without an overlooked
   expect_no_way_around(job, advise(job, [], [], max_letters) else panic("every job has a route"))
 }
 
-test "nor is one when the caret starts anywhere" {
+test "no route is as short without an overlooked shortcut, even when the caret starts anywhere" {
   set_time_limit(120s)
   (shortcut, keyboard) = (each(Shortcut.all), each(Keyboard.all))
 
@@ -94,11 +93,10 @@ test "nor is one when the caret starts anywhere" {
   }
 }
 
-// She tries a few keys, then clears the whole text a letter at a time and types it afresh.
-fn reviewed_after(tried: [Keystroke], job: Job, set_aside: [Shortcut] = []) -> Review {
+// This clears the whole text a letter at a time and types it afresh, whatever she pressed before.
+fn retyping(job: Job) -> List<Keystroke> {
   clearing = held(:erase(:left), max_letters) + held(:erase(:right), max_letters)
-  route = tried + clearing + job.target.map(letter => Keystroke.letter(letter))
-  Review.of(attempted(job, route), set_aside) else panic("that route does any job")
+  clearing + job.target.map(letter => Keystroke.letter(letter))
 }
 
 fn drawn<T: Copy>(choices: [T], count: Size, edit rng: random.Rng) -> List<T> {
@@ -116,7 +114,7 @@ test "brute force agrees with the review of any real job, whichever keys she tri
   expect drill.saving > 0 and drill.job.start.keyboard == keyboard
 
   editing_keys = keystrokes_of(Shortcut.all) + [Keystroke.erase(:line_start), :erase(:line_end)]
-  review = reviewed_after(drawn(editing_keys, rng.below(5), edit rng), drill.job)
+  review = reviewed(drill.job, drawn(editing_keys, rng.below(5), edit rng) + retyping(drill.job))
   found = review.advice else return
   for lesson in found.lessons {
     without = Set.of(plain_keys + review.keys + found.route)
@@ -124,7 +122,7 @@ test "brute force agrees with the review of any real job, whichever keys she tri
       .filter(key => key != lesson.shortcut.keystroke and key is not :letter(_))
 
     // The proofs leave out pasting. Like the page, this tries routes of up to six keystrokes.
-    expect not can_be_done(
+    expect not brute_force_finds_route(
       drill.job,
       without + [Keystroke.cut_text, :copy_text, :paste],
       min(found.route.size, 6),
@@ -174,7 +172,7 @@ test "whatever is set aside, a job and its verdict do without it, even if she pr
     == drill.keystrokes
 
   tried = keystrokes_of(drawn(Shortcut.all, rng.below(5), edit rng))
-  review = reviewed_after(tried, drill.job, set_aside: set_aside)
+  review = reviewed(drill.job, tried + retyping(drill.job), set_aside: set_aside)
   found = review.advice else return
   expect found.route.size == drill.keystrokes and shortcuts_in(found.route).all(it => kept.has(it))
   expect found.lessons.all(lesson => kept.has(lesson.shortcut))

@@ -1,10 +1,9 @@
 import ../rules/advice { Lesson, advise }
 import ../rules/correction { lines_of }
 import ../rules/editor { frames_of }
-import ../rules/helpers { attempted, held }
+import ../rules/helpers { attempted, held, reviewed }
 import ../rules/keys { Keystroke }
 import ../rules/places { text_of }
-import ../rules/review { Review }
 import ../rules/shortcut { Shortcut }
 
 // Enough for each memo to go through all of its mixtures of slips twice.
@@ -88,7 +87,7 @@ fn drawn_route(job: Job, edit rng: random.Rng) -> List<Keystroke> {
   route
 }
 
-// A model of the ticket's words: each correction's row and keystrokes, in the order that they were
+// A model of the verdict's list: each correction's row and keystrokes, in the order that they were
 // made for good.
 fn modeled(job: Job, route: [Keystroke]) -> List<(Size, Int)> {
   texts = frames_of(job.start, route).map(frame => "\n{text_of(frame.text)}\n")
@@ -106,8 +105,7 @@ test "the verdict on a drawn proofread lists what a model does, for her and for 
   set_time_limit(120s)
   var rng = random.new(each(0..24))
   job = proofread_for(Keyboard.all[rng.below(2)], rng.below(10_000))
-  review =
-    Review.of(attempted(job, drawn_route(job, edit rng)), []) else panic("that route does it")
+  review = reviewed(job, drawn_route(job, edit rng))
   found = review.advice else panic("no shortest route retypes three lines")
   expect attempted(job, found.route).is_done() and found.lessons.all(lesson => lesson.saving >= 3)
   expect review.splits().map(it => (it.correction.row, it.hers)) == modeled(job, review.keys)

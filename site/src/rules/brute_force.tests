@@ -18,7 +18,7 @@ fn State.after(self, key: Keystroke) -> State {
 }
 
 // Besides `keys`, it may type whichever letter the target has at the caret.
-pub fn can_be_done(job: Job, keys: [Keystroke], budget: Int) -> Bool {
+pub fn brute_force_finds_route(job: Job, keys: [Keystroke], budget: Int) -> Bool {
   var seen = Set<State>(), layer: List<State> = [State { buffer: job.start }]
   for spent in 1..=budget {
     var next_layer = List<State>()
@@ -63,5 +63,5 @@ fn missing_letters(text: [Char], target: [Char]) -> Int {
 test "it finds a route that pastes" {
   job = job_of("hear, |", "hear, hear, ")
   keys: List<Keystroke> = [:select_all, :copy_text, :paste]
-  expect can_be_done(job, keys, 4) and not can_be_done(job, keys, 3)
+  expect brute_force_finds_route(job, keys, 4) and not brute_force_finds_route(job, keys, 3)
 }

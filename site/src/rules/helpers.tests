@@ -1,10 +1,12 @@
 // Tests write a buffer as text, with | for the caret and ^ for the other end of a selection.
-import ./buffer { Buffer }
+import ./buffer { Buffer, max_letters }
 import ./correction { Correction, lines_of }
 import ./job { Attempt, Job }
 import ./keys { Keyboard, Keystroke, typing }
 import ./places { letters_of, text_of }
-import ./shortcut { Shortcut }
+import ./review { Review }
+import ./search { shortest_route }
+import ./shortcut { Shortcut, plain_keys }
 
 // The eight shortcuts that need Home or End on Windows keys.
 pub const home_and_end: List<Shortcut> = [
@@ -48,6 +50,15 @@ pub fn attempted(job: Job, route: [Keystroke]) -> Attempt {
   attempt
 }
 
+pub fn reviewed(job: Job, route: [Keystroke], set_aside: [Shortcut] = []) -> Review {
+  Review.of(attempted(job, route), set_aside) else panic("those keys don't do the job")
+}
+
+// The shortest direct route that has no shortcut.
+pub fn plain_route(job: Job) -> List<Keystroke> {
+  shortest_route(job, plain_keys, max_letters) else panic("plain keys can do any job")
+}
+
 // It has a correction for each line that differs, and its caret begins at the top.
 pub fn proofread_of(start: Str, target: Str, keyboard: Keyboard = :windows) -> Job {
   job = job_of("|{start}", target, keyboard)
@@ -61,6 +72,13 @@ pub fn proofread_of(start: Str, target: Str, keyboard: Keyboard = :windows) -> J
   Job { ..job, corrections }
 }
 
+pub const printer_memo = """
+  The upstairs printer is working again.
+  Please avoid feeding it sticky labels.
+  The engineer says it has suffered enough.
+  Spare paper is stacked behind reception.
+  """
+
 pub fn printer_proofread() -> Job {
   proofread_of(
     """
@@ -69,12 +87,7 @@ pub fn printer_proofread() -> Job {
       The engineer says it has suffered enough. I know, I know.
       Spare paper is stacked behind reception
       """,
-    """
-      The upstairs printer is working again.
-      Please avoid feeding it sticky labels.
-      The engineer says it has suffered enough.
-      Spare paper is stacked behind reception.
-      """,
+    printer_memo,
   )
 }
 

@@ -1,15 +1,15 @@
 import json
 import random
 import ./editor { frames_of }
-import ./helpers { attempted, held, home_and_end, job_of, keys_for, printer_proofread }
+import ./helpers {
+  attempted, held, home_and_end, job_of, keys_for, plain_route, printer_proofread, reviewed,
+}
 import ./job { Job }
 import ./keys { Keyboard, Keystroke, typing }
-import ./search { shortest_route }
-import ./shortcut { plain_keys, shortcuts_in }
+import ./shortcut { shortcuts_in }
 
 fn finish(edit progress: Progress, travel: [Keystroke]) {
-  attempt = attempted(job_of("|see you soon", "see you soon."), travel + typing("."))
-  review = Review.of(attempt, []) else panic("those keys don't do the job")
+  review = reviewed(job_of("|see you soon", "see you soon."), travel + typing("."))
   expect progress.finish(progress.job_number, review)
 }
 
@@ -110,8 +110,7 @@ test "a proofread is no shortcut's turn, and the one before it may come straight
 
 test "a proofread counts as one job, with one miss at most for each shortcut" {
   var progress = Progress { is_proofread: true }
-  review = Review.of(attempted(printer_proofread(), keys_for(:upward)), [])
-    else panic("those keys don't do the job")
+  review = reviewed(printer_proofread(), keys_for(:upward))
   expect progress.finish(0, review)
   expect progress.jobs_done == 1 and progress.recent_scores == [Score { used: 42, needed: 9 }]
   expect progress.tally(:erase_word_left) == Tally { overlooked: 1, misses: 1, keystrokes_lost: 9 }
@@ -150,8 +149,7 @@ fn fumbled(job: Job, edit rng: random.Rng) -> Review {
   choices = shortcuts + shortcuts + others
   fumbles = List.filled_by(rng.below(12), _ => choices[rng.below(choices.size)])
   left_to_do = Job { ..job, start: attempted(job, fumbles).editor.buffer }
-  rest = shortest_route(left_to_do, plain_keys, 100) else panic("plain keys can do any job")
-  Review.of(attempted(job, fumbles + rest), []) else panic("those keys don't do the job")
+  reviewed(job, fumbles + plain_route(left_to_do))
 }
 
 test "whatever she presses, only a shortcut that made a difference changes its counts" (seed: u32) {

@@ -92,7 +92,7 @@ test "a look at the table doesn't disturb a job that's half done" {
   press_times(tab, "backspace", 4)
   tab.click("Your shortcuts")
   tab.press("backspace")
-  tab.click(css("[role=tab]", text: "Practice"))
+  back_to_job(tab)
   expect tab.texts(css(".count")) == ["4 keystrokes"] and tab.is_focused("Practice editor")
 }
 
@@ -104,7 +104,7 @@ test "progress is erased only when she confirms it" {
   tab.click("Erase my progress")
   tab.click("Erase")
   expect tab.count(css("tbody tr"), showing: "Not met yet") == 17
-  tab.click(css("[role=tab]", text: "Practice"))
+  back_to_job(tab)
   expect tab.texts(css("hgroup")) == ["Job 1 Take out “basically”."]
 }
 

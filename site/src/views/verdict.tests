@@ -1,11 +1,9 @@
 import test_tabs { BrowserTab, css, open_tab, wait }
-import ../display/chords { chord_for }
 import ../jobs/drills { drill_for }
 import ../jobs/goal { Goal }
 import ../rules/progress { Progress }
-import ../rules/search { shortest_route }
-import ../rules/shortcut { Shortcut, plain_keys }
-import ../steps { open_with, press_times }
+import ../rules/shortcut { Shortcut }
+import ../steps { finish_plainly, open_with, press_times }
 
 with test_tabs
 
@@ -165,11 +163,7 @@ table key_name(cap: Str) -> Text? {
 test "for every shortcut, the short way as it's printed does the job in as few keys as it says" {
   focus = each(Shortcut.all)
   tab = open_with(Progress { focus, job_number: Int(focus) })
-  job = drill_for(Goal(focus, [], []), :windows, Int(focus)).job
-  for key in shortest_route(job, plain_keys, 100) else panic("plain keys can do any job") {
-    tab.press(chord_for(key, :windows).key)
-  }
-
+  finish_plainly(drill_for(Goal(focus, [], []), :windows, Int(focus)).job, tab)
   promised =
     tab.texts(css("h1 .short"))[0].strip_prefix("It can be done in ") else panic("no route")
   tab.click("Try it again")
