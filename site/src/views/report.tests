@@ -43,12 +43,6 @@ test "the table and the chart add up what she did" {
   expect heights == [9.0, 1.0, 4.0, 10.0, 1.0]
 }
 
-test "the chart prints what each job took and what it needed, in a window of any width" {
-  tab = after_three_jobs()
-  tab.resize(each(1280, 390), 800)
-  expect tab.texts(css(".bars small")) == ["10", "1", "4", "4", "11", "1"]
-}
-
 test "one job can put a shortcut in use and have another overlooked" {
   tab = open_tab("/")
   for key in ["ctrl+shift+left", "ctrl+x"] { tab.press(key) }
@@ -143,33 +137,25 @@ test "the last two can't be set aside, they take turns, and erasing brings the r
   expect tab.texts(css("h1")) == ["You’re using 0 of 17 shortcuts."]
 }
 
-test "a row's buttons are in sight at any width, and leave room for its name" {
-  set_time_limit(120s)
-  tab = open_tab("/")
-  tab.resize(each(320, 390, 844, 900, 1280), 800)
-  put_aside_in(tab, [:select_line_start])
-  paper = tab.bounding_box(css(".shortcut-table"))
-  expect tab.bounding_boxes(css("tbody button"))
-    .all(box => paper.x <= box.x and box.x + box.width <= paper.x + paper.width)
-  expect tab.bounding_boxes(css("tbody td:first-child")).all(box => box.width >= 90.0)
-  expect not tab.overflows_horizontally(css("html"))
-}
-
 fn is_inside(inner: BoundingBox, outer: BoundingBox) -> Bool {
   outer.x <= inner.x and inner.x + inner.width <= outer.x + outer.width + 0.01
 }
 
-test "no button is cut off by its cell" {
+test "at any width, a row's buttons fit their cell and the paper, and leave room for its name" {
   set_time_limit(120s)
   tab = open_tab("/")
-  tab.resize(each(320, 390, 800, 1199, 1200, 1280, 1920), 800)
+  tab.resize(each(320, 390, 800, 844, 900, 1199, 1200, 1280, 1920), 800)
   put_aside_in(tab, [:select_line_start])
   (buttons, cells) =
     (tab.bounding_boxes(css("tbody button")), tab.bounding_boxes(css("tbody td:has(button)")))
+  paper = tab.bounding_box(css(".shortcut-table"))
   expect buttons.size == 33 and not tab.overflows_horizontally(css("html"))
   for button in buttons {
     expect cells.any(cell => cell.overlaps(button) and is_inside(button, cell))
+    expect paper.x <= button.x and button.x + button.width <= paper.x + paper.width
   }
+
+  expect tab.bounding_boxes(css("tbody td:first-child")).all(box => box.width >= 90.0)
 }
 
 test "on a laptop, the middle of a Practice button takes a click" {
@@ -187,14 +173,11 @@ test "on a laptop, the middle of a Practice button takes a click" {
   expect tab.texts(css("hgroup")) == ["Job 2 Fix the typo in “unlabeledd”."]
 }
 
-test "the chart's 60 numbers keep apart, and the page doesn't scroll sideways" {
+test "at any width, the chart's numbers all show and keep apart, with no scrolling sideways" {
   set_time_limit(120s)
-  recent_scores = List.filled_by(30, at => if at % 5 == 4 {
-    Score { used: 140, needed: 12 }
-  } else {
-    Score { used: 24, needed: 2 }
-  })
-
+  few = [(10, 1), (4, 4), (11, 1)].list()
+  many = List.filled_by(30, at => if at % 5 == 4 { (140, 12) } else { (24, 2) })
+  recent_scores = each(few, many).map(((used, needed)) => Score { used, needed })
   tab = open_with(Progress { recent_scores })
   tab.resize(each(320, 390, 700, 1280), 800)
   tab.click("Your shortcuts")
