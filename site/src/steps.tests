@@ -44,7 +44,7 @@ pub fn finish_plainly(job: Job, tab: BrowserTab) {
 pub fn back_to_job(tab: BrowserTab) { tab.click(css("[role=tab]", text: "Practice")) }
 
 // She stays on the table.
-pub fn put_aside_in(tab: BrowserTab, shortcuts: [Shortcut]) {
+pub fn set_aside_in(tab: BrowserTab, shortcuts: [Shortcut]) {
   tab.click("Your shortcuts")
   for shortcut in shortcuts { tab.click("Set aside: {shortcut.title}") }
 }

@@ -84,8 +84,8 @@ pub fn erase_progress() {
   replace_round(round_due(@so_far, @keyboard))
 }
 
-pub fn put_aside(shortcut: Shortcut) {
-  @saved.change(it => it.put_aside(shortcut))
+pub fn set_aside(shortcut: Shortcut) {
+  @saved.change(it => it.set_shortcut_aside(shortcut))
   if @so_far.set_aside.has(shortcut) { apply_choices(@keyboard) }
 }
 

@@ -7,7 +7,7 @@ import ../rules/progress { Progress }
 import ../rules/shortcut { Shortcut }
 import ../steps {
   ask_for_proofread, ask_to_practice, back_to_job, before_job_five, job_heading, job_label,
-  open_with, press_times, put_aside_in, saved_in,
+  open_with, press_times, saved_in, set_aside_in,
 }
 import ./walk { Step, is_editing, one_of, open_job, open_table, other_than, take_step }
 
@@ -16,7 +16,7 @@ with test_tabs
 test "Practice takes the number of a job that she never saw, whose shortcut keeps its turn" {
   tab = open_tab("/")
   press_times(tab, "backspace", 10)
-  put_aside_in(tab, [:select_all])
+  set_aside_in(tab, [:select_all])
   tab.click("Practice: Jump a word back")
   expect job_heading(tab) == "Job 2 Fix the typo in “unlabeledd”."
   tab.click("Skip")
@@ -29,7 +29,7 @@ test "Practice takes the number of a job that she never saw, whose shortcut keep
 test "once she has seen that job, Practice skips it" {
   tab = open_tab("/")
   press_times(tab, "backspace", 10)
-  put_aside_in(tab, [:select_all])
+  set_aside_in(tab, [:select_all])
   back_to_job(tab)
   expect job_heading(tab) == "Job 2 Give “collect” its first letter back."
   tab.click("Your shortcuts")

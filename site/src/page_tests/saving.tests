@@ -2,7 +2,7 @@
 import test_tabs { css, open_blank_tab, open_tab }
 import ../rules/progress { Tally }
 import ../rules/shortcut { Shortcut }
-import ../steps { erase_progress_in, job_heading, job_label, press_times, put_aside_in, saved_in }
+import ../steps { erase_progress_in, job_heading, job_label, press_times, saved_in, set_aside_in }
 
 with test_tabs
 
@@ -42,7 +42,7 @@ test "erasing her progress keeps her keyboard, and job 1 counts again" {
   tab = open_tab("/")
   tab.click("Mac")
   press_times(tab, "backspace", 10)
-  put_aside_in(tab, [:top])
+  set_aside_in(tab, [:top])
   erase_progress_in(tab)
   expect tab.texts(css("h1")) == ["You’re using 0 of 17 shortcuts."]
   tab.reload()

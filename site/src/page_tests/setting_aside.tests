@@ -9,7 +9,7 @@ import ../rules/progress { Progress, Tally }
 import ../rules/shortcut { Shortcut }
 import ../steps {
   ask_to_practice, at_job_six, back_to_job, before_job_five, bring_back_in, finish_plainly,
-  is_proofreading, job_heading, job_label, open_with, press_times, put_aside_in, saved_in,
+  is_proofreading, job_heading, job_label, open_with, press_times, saved_in, set_aside_in,
 }
 
 with test_tabs
@@ -17,7 +17,7 @@ with test_tabs
 test "job 1 goes to the next shortcut, and the one that's set aside waits until it's back" {
   set_time_limit(120s)
   tab = open_tab("/")
-  put_aside_in(tab, [:erase_word_left])
+  set_aside_in(tab, [:erase_word_left])
   expect tab.texts(css("h1")) == ["You’re using 0 of 16 shortcuts."]
   back_to_job(tab)
   handed_on = tab.texts(css("hgroup, #editor"))
@@ -39,7 +39,7 @@ test "job 1 goes to the next shortcut, and the one that's set aside waits until 
 
 test "a job that's handed on stays so when its shortcut is brought straight back" {
   tab = open_tab("/")
-  put_aside_in(tab, [:erase_word_left])
+  set_aside_in(tab, [:erase_word_left])
   bring_back_in(tab, :erase_word_left)
   back_to_job(tab)
   expect job_heading(tab) == "Job 1 Fix the typo in “feedingg”."
@@ -51,7 +51,7 @@ test "after a finish it goes on to the next job, and hands that on if it's due t
   tab = open_tab("/")
   press_times(tab, "backspace", 10)
   if each(false, true) { tab.press("escape") }
-  put_aside_in(tab, [:word_right])
+  set_aside_in(tab, [:word_right])
   expect tab.texts(css("h1")) == ["You’re using 0 of 16 shortcuts."]
   back_to_job(tab)
 
@@ -64,7 +64,7 @@ test "either button starts an unfinished job over, with a hint that goes by what
   tab = open_with(at_job_six())
   expect tab.texts(css(".hint .caps")) == ["Shift Home", "Ctrl ←"]
   press_times(tab, "left", 2)
-  put_aside_in(tab, [:word_left])
+  set_aside_in(tab, [:word_left])
   back_to_job(tab)
   expect tab.texts(css("hgroup p, .count, .hint .caps")) == ["Job 6", "0 keystrokes", "Shift Home"]
 
@@ -80,7 +80,7 @@ test "a proofread starts over with the same slips, and the choice holds for both
   tab = open_with(Progress { is_proofread: true })
   memo = tab.texts(css("hgroup, #editor, .count"))
   tab.press("delete")
-  put_aside_in(tab, [:erase_word_left])
+  set_aside_in(tab, [:erase_word_left])
   tab.click("Mac")
   expect tab.texts(css("h1")) == ["You’re using 0 of 16 shortcuts."]
   back_to_job(tab)
@@ -89,7 +89,7 @@ test "a proofread starts over with the same slips, and the choice holds for both
 
 test "with one of four set aside, job 5 is a single change" {
   tab = open_with(before_job_five(4))
-  put_aside_in(tab, [:word_right])
+  set_aside_in(tab, [:word_right])
   expect tab.texts(css("h1")) == ["You’re using 3 of 16 shortcuts."]
   back_to_job(tab)
   expect job_label(tab) == "Job 4"
@@ -105,7 +105,7 @@ test "a hint promises nothing where its shortcut saves nothing without those tha
 
 test "an interruption takes a mumble's place only while she keeps the shortcut that goes with it" {
   tab = open_tab("/")
-  put_aside_in(tab, [:select_line_start, :select_line_end])
+  set_aside_in(tab, [:select_line_start, :select_line_end])
   ask_to_practice(tab, :select_word_left)
   expect job_heading(tab) == "Job 2 Cut the interruption."
   expect tab.has_text(css(".subject"), "Friday's fridge clean")
@@ -114,7 +114,7 @@ test "an interruption takes a mumble's place only while she keeps the shortcut t
     "You’ll also need Shift ↓ to select a line down.",
   ]
 
-  put_aside_in(tab, [:select_down])
+  set_aside_in(tab, [:select_down])
   back_to_job(tab)
   expect job_heading(tab) == "Job 2 Cut the mumbling."
   expect tab.has_text(css(".subject"), "Friday's fridge clean")
@@ -129,7 +129,7 @@ test "with no Home or End, selecting a word saves something in every memo, and g
   (shortcut, layout) = (each(Shortcut.select_word_left, :select_word_right), each(Keyboard.all))
   tab = open_tab("/")
   tab.click(layout.label)
-  put_aside_in(tab, home_and_end)
+  set_aside_in(tab, home_and_end)
   caps = chord_for(shortcut.keystroke, layout).caps(layout).join(" ")
   var subjects = Set<Text>()
   for _ in memos {

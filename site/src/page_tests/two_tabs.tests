@@ -12,7 +12,7 @@ import ../rules/progress { JobId, Progress, Tally }
 import ../rules/shortcut { Shortcut }
 import ../steps {
   ask_for_proofread, at_job_six, before_job_five, bring_back_in, is_proofreading, job_label,
-  open_with, press_times, put_aside_in, saved_in,
+  open_with, press_times, saved_in, set_aside_in,
 }
 import ./walk { Step, go_on, one_of, open_job, other_than, take_step }
 
@@ -63,7 +63,7 @@ test "a proofread that one tab ends doesn't come back, though the other had aske
 test "a verdict goes by what's set aside when the job ends, though another tab has just chosen it" {
   (first, second) = (open_tab("/"), open_tab("/"))
   press_times(first, "backspace", 9)
-  put_aside_in(second, [:erase_word_left, :erase_word_right])
+  set_aside_in(second, [:erase_word_left, :erase_word_right])
   if each(false, true) { wait(1s) }
   first.press("backspace")
   expect first.texts(css("h1")) == ["10 keystrokes. It can be done in 2."]
@@ -74,7 +74,7 @@ test "a verdict goes by what's set aside when the job ends, though another tab h
 
 test "changing keyboards doesn't set a job afresh for a shortcut that another tab has set aside" {
   (first, second) = (open_tab("/"), open_tab("/"))
-  put_aside_in(second, [:erase_word_left])
+  set_aside_in(second, [:erase_word_left])
   wait(1s)
   first.click("Mac")
   expect first.texts(css("hgroup")) == ["Job 1 Fix the typo in “feedingg”."]
@@ -85,7 +85,7 @@ test "a hint goes when another tab sets aside a shortcut that it names, and her 
   press_times(first, "left", 2)
   (shortcut, is_named) =
     each((Shortcut.select_line_start, true), (Shortcut.word_left, true), (Shortcut.line_end, false))
-  put_aside_in(open_tab("/"), [shortcut])
+  set_aside_in(open_tab("/"), [shortcut])
   wait(1s)
   expect (first.count(css(".hint, .hinted")) == 0) == is_named
   expect first.texts(css("hgroup p, .count")) == ["Job 6", "2 keystrokes"]
@@ -94,7 +94,7 @@ test "a hint goes when another tab sets aside a shortcut that it names, and her 
 test "a shortcut that another tab sets aside isn't said to be coming back, or shown on a second go" {
   first = open_tab("/")
   press_times(first, "backspace", 10)
-  put_aside_in(open_tab("/"), [:erase_word_left])
+  set_aside_in(open_tab("/"), [:erase_word_left])
   wait(1s)
   expect first.count(css(".lessons li")) == 1 and first.count(css(".lessons .badge")) == 0
   first.press("escape")
@@ -107,7 +107,7 @@ test "the short way goes while another tab has its shortcut set aside, and then 
   first.press("escape")
   expect first.texts(css(".hint")) == ["The short way Ctrl Backspace"]
   second = open_tab("/")
-  put_aside_in(second, [:erase_word_left])
+  set_aside_in(second, [:erase_word_left])
   wait(1s)
   expect first.count(css(".hint")) == 0
   bring_back_in(second, :erase_word_left)

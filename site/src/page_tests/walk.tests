@@ -7,7 +7,7 @@ import ../rules/keys { Keyboard }
 import ../rules/shortcut { Shortcut }
 import ../steps {
   ask_for_proofread, ask_to_practice, back_to_job, bring_back_in, erase_progress_in, finish_plainly,
-  put_aside_in,
+  set_aside_in,
 }
 
 pub type Step =
@@ -36,7 +36,7 @@ pub fn take_step(tab: BrowserTab, step: Step, job: fn() -> Job) {
     :open_table => open_table(tab)
     :practice(shortcut) => ask_to_practice(tab, shortcut)
     :proofread => ask_for_proofread(tab)
-    :set_aside(shortcut) => put_aside_in(tab, [shortcut])
+    :set_aside(shortcut) => set_aside_in(tab, [shortcut])
     :bring_back(shortcut) => bring_back_in(tab, shortcut)
     :choose(keyboard) => tab.click(keyboard.label)
     :erase => erase_progress_in(tab)

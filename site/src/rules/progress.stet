@@ -29,14 +29,6 @@ pub table Standing | label: Str {
   set_aside        | "Set aside"
 }
 
-fn Tally.standing(self) -> Standing {
-  match @misses {
-    0 => if @used > 0 { :in_use } else { :unmet }
-    1 => :overlooked
-    else => :keeps_slipping
-  }
-}
-
 // A shortcut is counted as overlooked once if the review has a lesson on it, and otherwise never.
 // It gains a use and loses its misses just if it made a difference.
 spec fn is_tallied(earlier: Tally, now: Tally, review: Review, shortcut: Shortcut) -> Bool {
@@ -102,7 +94,13 @@ fn kept_of(set_aside: [Shortcut]) -> List<Shortcut> {
 pub fn Progress.kept(self) -> List<Shortcut> { kept_of(@set_aside) }
 
 pub fn Progress.standing(self, shortcut: Shortcut) -> Standing {
-  if @set_aside.has(shortcut) { :set_aside } else { @tally(shortcut).standing() }
+  if @set_aside.has(shortcut) { return :set_aside }
+  tally = @tally(shortcut)
+  match tally.misses {
+    0 => if tally.used > 0 { :in_use } else { :unmet }
+    1 => :overlooked
+    else => :keeps_slipping
+  }
 }
 
 pub fn Progress.tally(self, shortcut: Shortcut) -> Tally { @tallies.get(shortcut) else Tally {} }

@@ -13,11 +13,11 @@ fn finish(edit progress: Progress, travel: [Keystroke]) {
 
 test "a shortcut's standing follows what she does with it" {
   var progress = Progress {}
-  expect progress.tally(:line_end).standing() == :unmet
+  expect progress.standing(:line_end) == :unmet
   finish(edit progress, held(:move(:right), 12))
-  expect progress.tally(:line_end).standing() == :overlooked
+  expect progress.standing(:line_end) == :overlooked
   finish(edit progress, held(:move(:right), 20))
-  expect progress.tally(:line_end).standing() == :keeps_slipping
+  expect progress.standing(:line_end) == :keeps_slipping
   finish(edit progress, [:move(:line_end)])
   expect progress.known() == [:line_end]
   expect progress.tally(:line_end)

@@ -9,6 +9,10 @@ const variant_step = 13
 const shortcuts_to_proofread = 4
 const jobs_per_proofread = 5
 
+// The tour goes round all the shortcuts that she keeps, so that one which she can't or won't use
+// doesn't stop her meeting the rest. One job in this many is a stop on it.
+const jobs_per_tour_stop = 3
+
 // With fewer, some shortcut would have to get two jobs running.
 const fewest_kept = 2
 
@@ -66,13 +70,13 @@ pub fn Progress.skip(edit self, job: JobId) {
   if job.number == @job_number { @advance(job.kind == :proofread) }
 }
 
-pub fn Progress.can_put_aside(self, shortcut: Shortcut) -> Bool {
+pub fn Progress.can_set_aside(self, shortcut: Shortcut) -> Bool {
   not @set_aside.has(shortcut) and @kept().size > fewest_kept
 }
 
 // Does nothing if it's one of her last two. If the current job was for it, that goes to the next
 // shortcut in turn, under the same number.
-pub fn Progress.put_aside(edit self, shortcut: Shortcut) {
+pub fn Progress.set_shortcut_aside(edit self, shortcut: Shortcut) {
   claim identical(self, Progress { ..old self, set_aside: @set_aside, focus: @focus })
   claim if (old @kept()).size > 2 {
     every other: Shortcut {
@@ -88,10 +92,9 @@ pub fn Progress.put_aside(edit self, shortcut: Shortcut) {
     @focus == old @focus
   }
 
-  if not @can_put_aside(shortcut) { return }
-  set_aside = @set_aside + [shortcut]
-  focus = if @focus == shortcut { @next_focus(set_aside, @previous_turn()) } else { @focus }
-  self = Progress { ..self, set_aside, focus }
+  if not @can_set_aside(shortcut) { return }
+  if @focus == shortcut { @focus = @next_focus(@previous_turn(), leaving: shortcut) }
+  @set_aside.push(shortcut)
 }
 
 pub fn Progress.bring_back(edit self, shortcut: Shortcut) {
@@ -123,32 +126,36 @@ fn Progress.advance(edit self, was_proofread: Bool) {
   // She has seen its memo, whichever tab had it.
   if was_proofread or @is_proofread { @proofreads += 1 }
   @job_number += 1
-  @focus = @next_focus(@set_aside, turn)
+  @focus = @next_focus(turn)
   @is_proofread = not was_proofread
     and (@job_number + 1) % jobs_per_proofread == 0
     and @known().size >= shortcuts_to_proofread
 }
 
-fn Progress.next_focus(self, set_aside: [Shortcut], previous: Shortcut?) -> Shortcut {
-  claim result != previous and not set_aside.has(result) and every other: Shortcut {
+// `leaving` is a shortcut that she's about to set aside.
+fn Progress.next_focus(self, previous: Shortcut?, leaving: Shortcut? = none) -> Shortcut {
+  claim result != previous and result != leaving and not @set_aside.has(result)
+  claim every other: Shortcut {
     other == previous
-      or set_aside.has(other)
+      or other == leaving
+      or @set_aside.has(other)
       or goes_before(@tally(result), @tally(other), @job_number)
   }
 
-  @most_due(kept_of(set_aside).filter(shortcut => shortcut != previous))
+  @most_due(@kept().filter(shortcut => shortcut != previous and shortcut != leaving))
 }
 
-// Two jobs in every three bring back what she has overlooked. The third goes round all the
-// shortcuts, so that one which she can't or won't use doesn't keep her from meeting the rest.
+// A job brings back what she has overlooked, unless there's nothing or it's a stop on the tour.
 fn Progress.most_due(self, others: [Shortcut]) -> Shortcut {
+  proved require every other in others { not @set_aside.has(other) }
   claim others.has(result)
   claim every other in others { goes_before(@tally(result), @tally(other), @job_number) }
 
-  slipping = others.filter(shortcut => @tally(shortcut).standing() == :keeps_slipping)
-  overlooked = others.filter(shortcut => @tally(shortcut).standing() == :overlooked)
+  slipping = others.filter(shortcut => @standing(shortcut) == :keeps_slipping)
+  overlooked = others.filter(shortcut => @standing(shortcut) == :overlooked)
   missed = if slipping.is_empty() { overlooked } else { slipping }
-  @longest_waiting(if missed.is_empty() or @job_number % 3 == 0 { others } else { missed })
+  is_touring = missed.is_empty() or @job_number % jobs_per_tour_stop == 0
+  @longest_waiting(if is_touring { others } else { missed })
 }
 
 fn Progress.longest_waiting(self, shortcuts: [Shortcut]) -> Shortcut {

@@ -72,7 +72,7 @@ test "a proofread is no shortcut's turn, and the one before it may come straight
 }
 
 fn without(shortcuts: [Shortcut], take progress: Progress) -> Progress {
-  for shortcut in shortcuts { progress.put_aside(shortcut) }
+  for shortcut in shortcuts { progress.set_shortcut_aside(shortcut) }
   progress
 }
 
@@ -126,7 +126,7 @@ test "a proofread that's been set stays one, and a shortcut that's set aside can
   expect progress.is_proofread and progress.focus == :word_right
 }
 
-type Choice = put_aside(Shortcut) | put_focus_aside | bring_back(Shortcut) | ask(Kind) | skip
+type Choice = set_aside(Shortcut) | set_focus_aside | bring_back(Shortcut) | ask(Kind) | skip
 
 test "whatever she sets aside, no job is for it, and only asking gives two running" (
   choices: List<Choice>,
@@ -136,8 +136,8 @@ test "whatever she sets aside, no job is for it, and only asking gives two runni
   for choice in choices {
     before = progress
     match choice {
-      :put_aside(shortcut) => progress.put_aside(shortcut)
-      :put_focus_aside => progress.put_aside(before.focus)
+      :set_aside(shortcut) => progress.set_shortcut_aside(shortcut)
+      :set_focus_aside => progress.set_shortcut_aside(before.focus)
       :bring_back(shortcut) => progress.bring_back(shortcut)
       :ask(kind) => progress.ask_for(kind)
       :skip => {

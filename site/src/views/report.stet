@@ -150,9 +150,9 @@ view Actions(shortcut: Shortcut, is_set_aside: Bool) {
     }
     <button
       aria-label="{label}: {shortcut.title}"
-      disabled={not is_set_aside and not trainer.so_far.can_put_aside(shortcut)}
+      disabled={not is_set_aside and not trainer.so_far.can_set_aside(shortcut)}
       on.click={
-        if is_set_aside { trainer.bring_back(shortcut) } else { trainer.put_aside(shortcut) }
+        if is_set_aside { trainer.bring_back(shortcut) } else { trainer.set_aside(shortcut) }
       }
     >
       {label}

@@ -1,6 +1,6 @@
 import test_tabs { BoundingBox, BrowserTab, css, open_tab }
 import ../rules/progress { Tally }
-import ../steps { back_to_job, open_with, press_times, put_aside_in }
+import ../steps { back_to_job, open_with, press_times, set_aside_in }
 
 with test_tabs
 
@@ -106,7 +106,7 @@ test "a row that's set aside keeps its counts, and has its standing again when i
   var earlier = Progress {}
   earlier.tallies[:select_line_start] = Tally { overlooked: 2, misses: 2, keystrokes_lost: 30 }
   tab = open_with(earlier)
-  put_aside_in(tab, [:select_line_start])
+  set_aside_in(tab, [:select_line_start])
   expect tab.texts(css("tbody tr"))[16]
     == "Select to the start of the line Shift Home Set aside 0 2 30 Bring back"
   expect tab.is_focused("Bring back: Select to the start of the line")
@@ -119,7 +119,7 @@ test "a row that's set aside keeps its counts, and has its standing again when i
 test "the last two can't be set aside, they take turns, and erasing brings the rest back" {
   set_time_limit(120s)
   tab = open_tab("/")
-  put_aside_in(tab, Shortcut.all.filter(it => it is not :line_start | :line_end))
+  set_aside_in(tab, Shortcut.all.filter(it => it is not :line_start | :line_end))
   expect tab.texts(css("h1")) == ["You’re using 0 of 2 shortcuts."]
   expect tab.is_disabled("Set aside: Jump to the start of the line")
   expect tab.is_disabled("Set aside: Jump to the end of the line")
@@ -145,7 +145,7 @@ test "at any width, a row's buttons fit their cell and the paper, and leave room
   set_time_limit(120s)
   tab = open_tab("/")
   tab.resize(each(320, 390, 800, 844, 900, 1199, 1200, 1280, 1920), 800)
-  put_aside_in(tab, [:select_line_start])
+  set_aside_in(tab, [:select_line_start])
   (buttons, cells) =
     (tab.bounding_boxes(css("tbody button")), tab.bounding_boxes(css("tbody td:has(button)")))
   paper = tab.bounding_box(css(".shortcut-table"))
