@@ -1,6 +1,6 @@
 // Sets a job for a shortcut. It measures what the shortcut would save her in each candidate, and
 // keeps the one where it saves the most.
-import ../rules/advice { Lesson, confirmed, estimate, is_fair, is_in_full, suggest }
+import ../rules/advice { Lesson, estimate, is_confirmed, is_fair, is_in_full, suggest }
 import ../rules/buffer { max_letters }
 import ../rules/direct { needs_at_least }
 import ../rules/job { Job }
@@ -45,7 +45,6 @@ spec fn is_short(job: Job, goal: Goal) -> Bool {
 // the hint shows is held to the same rules as a lesson's. Neither has a shortcut that's set aside.
 spec fn is_as_promised(drill: Drill, goal: Goal) -> Bool {
   opaque
-  lesson = Lesson { shortcut: goal.shortcut, saving: drill.saving }
   any route: List<Keystroke> {
     drill.job.is_done_by(route)
       and route.size == drill.keystrokes
@@ -55,6 +54,7 @@ spec fn is_as_promised(drill: Drill, goal: Goal) -> Bool {
         not route.has(other.keystroke) and not drill.partners.has(other)
       })
       and if drill.saving > 0 {
+        lesson = Lesson { shortcut: goal.shortcut, saving: drill.saving }
         is_fair(lesson, drill.job, goal.other_keys, route)
           and is_in_full(lesson, drill.job, goal.other_keys, route, max_letters)
       }
@@ -106,9 +106,8 @@ fn best_of(jobs: [Job], goal: Goal) -> Drill? {
       }
     }
 
-    Prospect { job, route, estimated } = prospect
-    if best is some(drill) and drill.rank() <= rank_of(estimated.saving, route.size) { continue }
-    saving = confirmed(estimated, job, goal.other_keys, route).saving
+    if best is some(drill) and drill.rank() <= prospect.best_rank() { continue }
+    (job, route, saving) = (prospect.job, prospect.route, prospect.confirmed_saving(goal))
     if best is some(drill) and drill.rank() <= rank_of(saving, route.size) { continue }
     best = Drill { job, keystrokes: route.size, saving, partners: partners_in(route, goal) }
   }
@@ -132,7 +131,15 @@ fn rank_of(saving: Size, keystrokes: Size) -> (Int, Bool) {
 fn Drill.rank(self) -> (Int, Bool) { rank_of(@saving, @keystrokes) }
 
 // A candidate, with the route that would be suggested and what the shortcut seems to save in it.
-type Prospect { job: Job, route: List<Keystroke>, estimated: Lesson }
+type Prospect { job: Job, route: List<Keystroke>, estimated: Lesson? }
+
+// Its rank if the estimate stands.
+fn Prospect.best_rank(self) -> (Int, Bool) { rank_of(@estimated?.saving else 0, @route.size) }
+
+fn Prospect.confirmed_saving(self, goal: Goal) -> Size {
+  lesson = @estimated else return 0
+  if is_confirmed(lesson, @job, goal.other_keys, @route) { lesson.saving } else { 0 }
+}
 
 fn prospect_of(job: Job, goal: Goal) -> Prospect? {
   route = try suggest(job, goal.other_keys, goal.set_aside, max_letters)
@@ -162,7 +169,7 @@ fn ranked_prospects(jobs: [Job], goal: Goal) -> List<Prospect> {
     if prospect_of(job, goal) is some(prospect) { prospects.push(prospect) }
   }
 
-  prospects.sort_by(prospect => rank_of(prospect.estimated.saving, prospect.route.size))
+  prospects.sort_by(prospect => prospect.best_rank())
   prospects
 }
 
@@ -170,5 +177,5 @@ fn ranked_prospects(jobs: [Job], goal: Goal) -> List<Prospect> {
 // and none if there's no route to suggest.
 fn saving_in(job: Job, goal: Goal) -> Size? {
   prospect = try prospect_of(job, goal)
-  confirmed(prospect.estimated, job, goal.other_keys, prospect.route).saving
+  prospect.confirmed_saving(goal)
 }

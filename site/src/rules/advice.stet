@@ -16,7 +16,7 @@ pub fn least_saving(job: Job) -> Size {
   if job.is_proofread() { 3 } else { 1 }
 }
 
-pub data Lesson { key shortcut: Shortcut, saving: Size }
+pub data Lesson { key shortcut: Shortcut, saving: Size } where saving > 0
 pub data Advice { route: List<Keystroke>, lessons: List<Lesson> }
 
 // A lesson is fair if its shortcut really earns its saving. With every other key that she pressed
@@ -92,8 +92,8 @@ pub fn advise(job: Job, pressed: [Keystroke], set_aside: [Shortcut], to_beat: Si
       is_settled(done, job, pressed, route, to_beat, lessons)
     }
 
-    lesson = confirmed(estimate(shortcut, job, pressed, route, to_beat), job, pressed, route)
-    if lesson.saving > 0 { lessons.push(lesson) }
+    lesson = estimate(shortcut, job, pressed, route, to_beat) else continue
+    if is_confirmed(lesson, job, pressed, route) { lessons.push(lesson) }
   }
 
   lessons.sort_by(lesson => -lesson.saving)
@@ -149,34 +149,29 @@ fn simplified(
   simplest
 }
 
-// What a shortcut in the route saves over any direct route that does without it. That may be 0.
+// What a shortcut in the route saves over any direct route that does without it, if anything.
 pub fn estimate(
   shortcut: Shortcut,
   job: Job,
   pressed: [Keystroke],
   route: [Keystroke],
   to_beat: Size,
-) -> Lesson {
+) -> Lesson? {
   require route.size < to_beat
 
-  if pressed.has(shortcut.keystroke) or not route.has(shortcut.keystroke) {
-    return Lesson { shortcut, saving: 0 }
-  }
-
+  if pressed.has(shortcut.keystroke) or not route.has(shortcut.keystroke) { return none }
   without = shortest_route(job, all_but(shortcut, pressed, route), to_beat)?.size else to_beat
-  Lesson { shortcut, saving: max(without - route.size, 0) }
+  if without > route.size { Lesson { shortcut, saving: without - route.size } } else { none }
 }
 
 // An estimate stands, unless it's too small, or an indirect route does nearly as well without its
 // shortcut. In a single change, that route has to be no longer.
-pub fn confirmed(estimated: Lesson, job: Job, pressed: [Keystroke], route: [Keystroke]) -> Lesson {
+pub fn is_confirmed(estimated: Lesson, job: Job, pressed: [Keystroke], route: [Keystroke]) -> Bool {
   spec toolkit = all_but(estimated.shortcut, pressed, route)
   spec reach = min(route.size + least_saving(job) - 1, exhaustive_reach)
-  spec stands = estimated.saving >= least_saving(job) and not has_solution(job, toolkit, reach)
-  claim result == Lesson { ..estimated, saving: if stands { estimated.saving } else { 0 } }
+  claim result == (estimated.saving >= least_saving(job) and not has_solution(job, toolkit, reach))
 
   others = all_but(estimated.shortcut, pressed, route)
   budget = u8(min(route.size + least_saving(job) - 1, exhaustive_reach))
-  is_needless = estimated.saving < least_saving(job) or can_be_done(job, others, budget)
-  if is_needless { Lesson { ..estimated, saving: 0 } } else { estimated }
+  estimated.saving >= least_saving(job) and not can_be_done(job, others, budget)
 }
