@@ -20,19 +20,15 @@ pub type Review {
   pub readonly advice: Advice?,
   pub readonly used: List<Shortcut>,
 }
-  claim @job.is_done_by(@keys) and keeps_order(@job, @keys)
-  // A shortcut counts as used just if she pressed it and it made a difference.
-  claim every shortcut: Shortcut {
-    @used.has(shortcut) == made_a_difference(shortcut, @job, @keys)
-  }
+  // The brief's three promises come first. Only keys that produce exactly the target text complete
+  // the job, and Review.of claims that any such keys do.
+  claim @job.is_done_by(@keys)
   // A suggested route always produces that same text, in fewer keystrokes than she used.
   claim if @advice is some(advice) {
     @job.is_done_by(advice.route) and advice.route.size < @keys.size
   }
-  // It makes a proofread's corrections in her order.
-  claim if @advice is some(advice) { keeps_order(@job, advice.route) }
   // A shortcut is never counted as overlooked where it would have saved nothing. Beyond six
-  // keystrokes, only direct routes and her own are ruled out, by the claims on savings below.
+  // keystrokes, only direct routes and her own are ruled out, by has_exact_savings.
   claim if @advice is some(advice) {
     every lesson in advice.lessons {
       every rival: List<Keystroke> {
@@ -43,70 +39,63 @@ pub type Review {
       }
     }
   }
-  // In a proofread, doing without it has to cost three keystrokes or more, within the same limit.
-  claim if @job.is_proofread() and @advice is some(advice) {
-    every lesson in advice.lessons {
-      lesson.saving >= 3 and every rival: List<Keystroke> {
-        if does_without(rival, lesson.shortcut, @job, @keys, advice.route)
-            and not rival.has(:paste) {
-          rival.size > 6 or rival.size >= advice.route.size + 3
-        }
-      }
-    }
-  }
-  // A shortcut that she didn't press always gets its lesson, unless it would have saved nothing, or
-  // less than three in a proofread.
-  claim if @advice is some(advice) {
-    every shortcut: Shortcut {
-      @keys.has(shortcut.keystroke)
-        or (any lesson in advice.lessons { lesson.shortcut == shortcut })
-        or any rival: List<Keystroke> {
-          does_without(rival, shortcut, @job, @keys, advice.route)
-            and rival.size <= advice.route.size + if @job.is_proofread() { 2 } else { 0 }
-        }
-    }
-  }
-  // No saving is too small.
-  claim if @advice is some(advice) {
-    every lesson in advice.lessons {
-      any rival: List<Keystroke> {
-        does_without(rival, lesson.shortcut, @job, @keys, advice.route)
-          and rival.size <= advice.route.size + lesson.saving
-      }
-    }
-  }
-  // A saving is exactly how much longer the best way without the shortcut is, among direct routes
-  // and her own.
-  claim if @advice is some(advice) {
-    every lesson in advice.lessons {
-      is_best_way(
-        advice.route.size + lesson.saving,
-        @job,
-        all_but(lesson.shortcut, @keys, advice.route),
-        @keys,
-      )
-    }
-  }
-  // A lesson is on a shortcut that the suggestion uses, and that saves something.
-  claim if @advice is some(advice) {
-    every lesson in advice.lessons { is_fair(lesson, @job, @keys, advice.route) }
-  }
-  // She's never blamed for a shortcut that she pressed, or for more keystrokes than she lost.
-  claim if @advice is some(advice) {
-    every lesson in advice.lessons {
-      not @keys.has(lesson.shortcut.keystroke) and lesson.saving <= @keys.size - advice.route.size
-    }
-  }
-  // A shortcut that's set aside is never suggested or overlooked.
-  claim if @advice is some(advice) {
-    every shortcut in @set_aside {
-      not advice.route.has(shortcut.keystroke)
-        and every lesson in advice.lessons { lesson.shortcut != shortcut }
-    }
-  }
-  // No direct route without those beats the one that's suggested, or her own if there's no
-  // suggestion.
+  // The rest are the page's own rules. No direct route beats the suggestion, or her own if there's
+  // none, without a shortcut that's set aside.
   claim needs_at_least(@job, full_toolkit(@keys, @set_aside), @advice?.route.size else @keys.size)
+  // A shortcut counts as used just if she pressed it and it made a difference.
+  claim every shortcut: Shortcut {
+    @used.has(shortcut) == made_a_difference(shortcut, @job, @keys)
+  }
+  // A proofread's corrections are listed in her order, and the suggestion makes them in it.
+  claim keeps_order(@job, @keys) and if @advice is some(advice) { keeps_order(@job, advice.route) }
+  // Each of these is defined below.
+  claim if @advice is some(advice) { has_exact_savings(advice, @job, @keys) }
+  claim if @advice is some(advice) { misses_no_lesson(advice, @job, @keys) }
+  claim if @advice is some(advice) and @job.is_proofread() { saves_three_each(advice, @job, @keys) }
+  claim if @advice is some(advice) { leaves_out(advice, @set_aside) }
+
+// Each lesson is on a shortcut that the suggestion uses and she didn't press. Its saving is exactly
+// how much longer the best way without it is, among direct routes and her own.
+spec fn has_exact_savings(advice: Advice, job: Job, hers: [Keystroke]) -> Bool {
+  every lesson in advice.lessons {
+    others = all_but(lesson.shortcut, hers, advice.route)
+    is_fair(lesson, job, hers, advice.route)
+      and is_best_way(advice.route.size + lesson.saving, job, others, hers)
+  }
+}
+
+// A shortcut that she didn't press always gets its lesson, unless it would have saved nothing, or
+// less than three in a proofread.
+spec fn misses_no_lesson(advice: Advice, job: Job, hers: [Keystroke]) -> Bool {
+  every shortcut: Shortcut {
+    hers.has(shortcut.keystroke)
+      or (any lesson in advice.lessons { lesson.shortcut == shortcut })
+      or any rival: List<Keystroke> {
+        does_without(rival, shortcut, job, hers, advice.route)
+          and rival.size <= advice.route.size + if job.is_proofread() { 2 } else { 0 }
+      }
+  }
+}
+
+// Doing without a lesson's shortcut costs three keystrokes or more, even by a roundabout route of
+// up to six.
+spec fn saves_three_each(advice: Advice, job: Job, hers: [Keystroke]) -> Bool {
+  every lesson in advice.lessons {
+    lesson.saving >= 3 and every rival: List<Keystroke> {
+      if does_without(rival, lesson.shortcut, job, hers, advice.route) and not rival.has(:paste) {
+        rival.size > 6 or rival.size >= advice.route.size + 3
+      }
+    }
+  }
+}
+
+// A shortcut that's set aside is never suggested or overlooked.
+spec fn leaves_out(advice: Advice, set_aside: [Shortcut]) -> Bool {
+  every shortcut in set_aside {
+    not advice.route.has(shortcut.keystroke)
+      and every lesson in advice.lessons { lesson.shortcut != shortcut }
+  }
+}
 
 // Whether a rival route does the job without this shortcut. It may go any way at all, and has
 // letters, plain keys, her own keys and the suggestion's other keys to do it with.
@@ -147,6 +136,15 @@ pub fn Review.of(attempt: Attempt, set_aside: [Shortcut]) -> Review? {
   if not attempt.is_done() { return none }
   job = in_order_of(attempt.job, attempt.keys)
   advice = advise(job, attempt.keys, set_aside, attempt.keys.size)
+
+  // A shortcut that isn't in the suggestion needs no lesson, since the suggestion does without it.
+  prove if advice is some(found) {
+    every shortcut: Shortcut {
+      found.route.has(shortcut.keystroke)
+        or does_without(found.route, shortcut, job, attempt.keys, found.route)
+    }
+  }
+
   used = Shortcut.all.filter(shortcut => made_a_difference(shortcut, job, attempt.keys))
   Review { job, keys: attempt.keys, set_aside, advice, used }
 }
