@@ -109,6 +109,15 @@ fn best_of(jobs: [Job], goal: Goal) -> Drill? {
     if best is some(drill) and drill.rank() <= prospect.best_rank() { continue }
     (job, route, saving) = (prospect.job, prospect.route, prospect.confirmed_saving(goal))
     if best is some(drill) and drill.rank() <= rank_of(saving, route.size) { continue }
+    prove if saving > 0 {
+      prospect.estimated == Lesson { shortcut: goal.shortcut, saving }
+    }
+
+    prove if saving > 0 and prospect.estimated is some(lesson) {
+      is_fair(lesson, job, goal.other_keys, route)
+        and is_in_full(lesson, job, goal.other_keys, route, max_letters)
+    }
+
     best = Drill { job, keystrokes: route.size, saving, partners: partners_in(route, goal) }
   }
 
