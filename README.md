@@ -1,177 +1,175 @@
 # Shortcuts for Real Edits
 
-A keyboard shortcut trainer. It gives you a few lines of an office memo and a small change to make, records your keys, and then races them against the shortest route that it can find. Shortcuts that you overlook come back in new jobs.
+This web page teaches keyboard shortcuts to someone who holds down an arrow key to get anywhere. It gives you a few lines of an office memo and a small change to make, records your keys, and races them against the shortest route that it can find. Shortcuts that you overlook come back in new jobs.
 
-It's a web page with no server, written in Stet. Stet's pages are experimental, and this one has only been tried in Chromium on Linux.
+It's written in Stet, and has no server. Stet's pages are experimental, and this one has only been tried in Chromium on Linux.
 
-    stet run --watch       # serves it at http://127.0.0.1:8080
-    stet prove             # proves its claims
-    stet test --scripts    # runs its tests, which need Node 22.15 or later, and Chromium
-    stet release           # writes the site to site/dist
+## Your first job
 
-## Using it
+You need Stet, and Node 22.15 or later. Run this in the project's folder, and open http://127.0.0.1:8080.
 
-Make the change with the keyboard. Red text has to go, and a green flag shows what's missing. The job ends as soon as the text is right, and both routes replay. Then Enter gives you the next job, and Esc lets you try this one again with the short way beside it.
+    stet run
 
-**Your shortcuts** shows how you're doing with each of the 17, and sets a job for any that you choose, or a proofread. You can also set shortcuts aside there. There are Windows and Mac keys, and the keyboard on the screen can be tapped. Progress is kept in your browser.
+Job 1 says "Take out “basically”." Red text has to go, and a green flag would show anything that's missing. The caret is where the bar is:
 
-"Practice" and "Proofread a memo" skip a job that has been on the screen. If it hasn't been, the new job takes its number, and no shortcut loses its turn and no proofread its memo.
+    The upstairs printer is basically |working again.
+
+Press Backspace ten times. The job ends as soon as the text is right, and the verdict says:
+
+    Job 1 done
+    10 keystrokes. It can be done in 1.
+
+Both routes replay, and a *lesson* shows the shortcut that you overlooked, which is Ctrl+Backspace, or Option+⌫ on a Mac. Press Esc to try again with the short way beside you, or Enter for the next job.
+
+"Your shortcuts" has a table of how you're doing with all 17, and a chart of your recent jobs.
+
+## What's proved, and what's only tested
+
+A rule that's **in bold** below is proved, for every job and every sequence of keystrokes. The others are only tested. The page's three promises are proved:
+
+- **Any keys that produce exactly the target text complete the job, and no others do.**
+- **A suggested route produces that same text, in fewer keystrokes than you used.**
+- **A shortcut is never counted as overlooked where it would have saved nothing,** within the [limit](#limits) on roundabout routes.
+
+The proofs take the editor as it is, so what each key does is only tested, and never against a real word processor. So is all that the page draws and saves. The proofs know a job only by its number, and take it to be the job that's saved. None says how long a search takes, or covers a call that panics.
+
+Most tests are examples. These go further:
+
+- A brute-force search looks for short routes, even ones that paste, that do as well without an overlooked shortcut. It tries drawn single changes, with drawn keys pressed.
+- Models check which press an Undo took back, what a proofread's verdict lists, which finishes count in two tabs, and which jobs use up a turn or a memo in one. Their keys and steps are drawn at random.
+- Scripts in Chromium check that every control shows whole, that the chart's numbers keep apart, and that marks show in a contrast theme, which it only emulates.
+
+The page also checks three things as it runs. A job's text has neither U+0000 nor U+FFFF, which a search types in place of real letters. A proofread's target has all of its corrections, and making them in turn makes none too soon and undoes none. Saved progress keeps two shortcuts and has its job for one that it keeps, or else it's treated as damaged.
+
+## The rules
+
+### Keys
+
+- You choose Windows or Mac keys, and can tap the keyboard on the screen. The mouse doesn't move the caret.
+- A chord such as Ctrl+Shift+End is one keystroke. So is each repeat of a held key, and an editing key that has no effect.
+- The arrows, Backspace, Delete, Shift+← and Shift+→ are *plain keys*, and not shortcuts. A Mac's ⌘+⌫ and ⌘+fn ⌫ aren't among the 17 either.
+- Cut, copy, paste, Undo and Redo work, and are counted. The editor has its own clipboard, and holds up to 1,000 characters.
+- ↑ on the first line and ↓ on the last do nothing. Apart from ← and →, a move leaves a selection from its caret. Shift+Delete deletes without cutting.
+- Insert, Page Up, Page Down, Ctrl+↑, Ctrl+↓ and a Mac's Ctrl keys aren't editing keys.
+
+### The suggestion
+
+The page suggests only a *direct route*. That travels to the change, by any moves and selections, and makes all of it there, without the clipboard or Undo. [direct.stet](site/src/rules/direct.stet) defines it exactly.
+
+- **No direct route is shorter than the suggestion, or than yours when nothing is suggested,** among the keys that may be suggested. A Mac's ⌘+⌫ and ⌘+fn ⌫ may be only if you pressed them in that job.
+- In a tie, the suggestion prefers plain keys and your own.
+
+### Overlooked shortcuts
+
+To *do without* a shortcut is to finish with letters, plain keys, any keys that you pressed, and the suggestion's other keys.
+
+- **A shortcut is overlooked, and gets a lesson, just if the suggestion has it, you didn't press it, and doing without it takes more keystrokes.** The most valuable lesson comes first.
+- **Its *saving* is exactly how much longer the best way of doing without it is, among direct routes and your own.** So a roundabout trick, such as spoiling the text and mending it, lowers a saving only if you used it. But one that's as short as the suggestion means that there's no lesson.
+- Each is valued with the help of the others in the suggestion. So one that only helps along with another is still overlooked, and the savings needn't add up to the difference between the routes.
+
+### Used shortcuts
+
+**A shortcut counts as used just if you pressed it and it made a difference.** It made none if your same keys would also have finished the job, perhaps early, with every press of it left out. Any Undo that took one of those presses back is left out too, and every Redo stays in.
+
+- One that made no difference gets no tick, and the verdict lists it apart. For the suggestion and for other lessons, it's still one of your own keys.
+- It needn't have saved anything. A jump the wrong way is used, if the arrows that brought you back would overshoot without it.
+- Each shortcut is judged by itself. If either of two would have done, as with End and then Ctrl+End on the last line, neither is used. Two that cancel out can both be.
+
+### What counts
+
+- Only your first finish of a job counts, and starting over before then is free. Changing keyboards starts the job over, or goes on to the next if you've finished it, even during a second go.
+- **Only the current job can be finished or skipped, and either moves on to the next. Skipping counts nothing.**
+- **A finish adds one miss, and the lesson's saving, to each shortcut that was overlooked. Each one that was used gains a use and loses its misses. No other's counts change.** Nothing else changes them, apart from erasing.
+- A shortcut with two misses or more *keeps slipping*. One that you've used, and not overlooked since, is *in use*.
+- Progress is kept in your browser. Erasing it brings back all that's set aside, and keeps your choice of keyboard.
+
+### Single changes
+
+Most jobs are a *single change*, which is one shortcut's *turn*.
+
+- **Two jobs in three go to the shortcuts that keep slipping, or else to those that were overlooked once. The rest go round all that you keep. Whichever has waited longest goes first, and none gets two jobs running,** unless you ask.
+- Each shortcut goes through all 16 memos before it has one again. "Select everything" has 5 replies of its own instead.
+- The page makes several *candidates* for the job, and measures what the shortcut saves in each. **You get the one with the greatest measured saving, whatever its length. In a tie, one of up to six keystrokes goes first.** That none is measured too low is only tested.
+- With nothing set aside, or just the eight that have Home or End in them, every job saves something with its shortcut. That's tested for every memo and slip with all the others in use, and for drawn jobs with fewer.
+- With Shift+Home and Shift+End both set aside, the two that select a word get an interruption to cut in place of a mumble. It takes in a line break, so selecting a word back goes with Shift+↓, and a word forward with Shift+↑. If that one is set aside too, the job is a mumble.
+
+### Hints
+
+- A job gives its shortcut away only if you've overlooked it or asked for it. A hint that you asked for doesn't outlast a reload, though its job does.
+- **A hint's saving keeps the rules for a lesson's, with the shortcuts in use in place of the keys that you pressed. The hint names any other shortcut that the saving needs, unless it's in use.** Its search stops at 1,000 keystrokes.
+
+### Proofreads
+
+A *proofread* is a memo with three slips, of different kinds and on different lines, and no hint. The caret begins at the top, and you may go in any order. It counts as one job.
+
+- **Jobs 5, 10, 15 and so on are proofreads just if four or more shortcuts are in use when the job before ends, unless that was a proofread too. A proofread is no shortcut's turn, so any that you keep may have the job after it.**
+- Proofreads go through all 16 memos before one comes back, and it then has none of the kinds of slip that it had the time before. An early mumble and a late one are one kind. A skipped proofread has had its memo's turn, but a reload or a change of keyboards keeps the memo and its slips.
+- A correction is *made* while its right line stands whole as one of the text's lines. *Your order* is the order in which they were made for good, and in a tie the upper line goes first.
+- **The suggestion keeps your order,** and is shortest as a whole. Here a direct route goes from each correction to the next, and never makes two with one edit, though you may. It leaves a corrected line whole, except that it may retype some of the last one on its way to a line below.
+- **A shortcut is overlooked only if doing without it costs three keystrokes or more** in the whole proofread. So a trick that comes within two of the suggestion means that there's no lesson.
+- The verdict lists the corrections in your order, with your keystrokes and the suggestion's. Each has those from just after the one before was made for good until it was, and the last also has any that follow. So the lower of two that you make at once has 0, unless it's the last and more keys follow. **The counts add up to each route's total, and none is negative.**
+
+### Asking for a job
+
+In the table, "Practice" sets a single change for that row's shortcut, and "Proofread a memo" sets a proofread, whatever job was due.
+
+- Either one first skips the current job, if that has been on the screen. **Putting the new job in another's place changes no number, count or wait, and uses up no memo.**
+- A job that you've seen is still seen when the table starts it over, even if a change of keyboards gives it another slip. One that's handed on to another shortcut is new, and so is job 1 after you erase your progress.
+
+### Setting a shortcut aside
+
+If your keyboard lacks a key, or you don't want a shortcut, press "Set aside" in its row, and "Bring back" when you do. The choice is saved with your progress, for both keyboards. Either button acts on the job as changing keyboards does, but you stay on the table.
+
+- **You can set aside any shortcut but your last two, and can always bring one back. Neither changes a count, a wait or the job's number.**
+- **It's never suggested or overlooked, even if you pressed it.** It still works, and can count as used. If you pressed it, it's one of your own keys when another's saving is worked out.
+- **It gets no job, no other job is measured with it, and no hint names it. It goes on waiting while the rest take their turns.**
+- **A single change that was set for it, or was due next, is handed on to the next shortcut in turn.** That passes over the one that had the job before, and bringing the shortcut back doesn't undo it.
+- It isn't in use, though a proofread that's already due stays one. The table's heading leaves it out of both numbers, and it comes last when the table is sorted by standing.
+
+### Two tabs
+
+- A job that another tab has moved past doesn't count, and its first finish is headed "done, just for practice".
+- If two tabs have different kinds of job under one number, the one that ends first decides whether it was a proofread.
+- Changing keyboards or setting a shortcut aside leaves another tab's job, keystrokes and verdict alone. But a hint or a short way there is hidden while a shortcut that it names is set aside, and a new verdict goes by what's set aside when the job ends.
+
+### The window
 
 The page fits a window from 320 to 1920 pixels wide, and the chart's bars go on to more rows when their numbers need the room. In a high-contrast theme, a selection and the lit keys have the theme's highlight color. A bar is then solid for the keystrokes that were needed, and hollow for the rest.
 
-## Proofreads
-
-A *proofread* is a memo with three slips, of different kinds and on different lines, and no hint. The caret begins at the top, and you may go in any order.
-
-- **When.** Jobs 5, 10, 15 and so on are proofreads if four or more shortcuts are in use when the job before ends, unless that was a proofread too. "Proofread a memo" sets one at any time, and "Practice" always sets a single change. A proofread is no shortcut's turn, and any that isn't set aside may have the job after it.
-- **Which.** Proofreads go through all 16 memos before one comes back, with different slips. A reload or a change of keyboards keeps the memo and its slips.
-- **A correction is *made*** while its right line stands whole as one of the text's lines. The job ends only when the whole text is right.
-- ***Your order*** is the order in which the corrections were made for good. In a tie, the upper line goes first.
-- **The suggestion keeps your order.** Here a direct route makes each correction in turn, by a direct route from where the last left the caret. The suggestion is a shortest one, taken as a whole.
-- **A shortcut is overlooked only if it saves three keystrokes or more** in the whole proofread.
-- **The verdict lists the corrections in your order.** Each has the keystrokes from just after the one before was made for good until it was, and the last also has any that follow.
-
-A proofread counts as one job, and the other rules below apply to it too.
-
-## Setting a shortcut aside
-
-If your keyboard lacks a key, or you just don't want a shortcut, press "Set aside" in its row of **Your shortcuts**, and "Bring back" when you do. Neither changes any counts. You must keep at least two. The choice is saved with your progress, for both keyboards, and erasing progress brings everything back.
-
-While a shortcut is set aside:
-
-- **It's in no suggestion,** even if you pressed it. The suggestion is a shortest direct route without it, and the other shortcuts get their lessons from that route.
-- **It's never overlooked, and no hint names it.** Other shortcuts' jobs are chosen and measured without it.
-- **It gets no job,** and goes on waiting while the rest take their turns. A single change that was set for it, or was due next, goes to the next shortcut in turn, under the same number.
-- **It isn't in use,** so it doesn't count toward a proofread, and the heading leaves it out of both numbers.
-
-Either button acts on the job as changing keyboards does, but you stay on the table. A verdict goes by what's set aside when the job ends, in whichever tab you chose that.
-
-With nothing set aside, or just the eight that have Home or End in them, every single change saves something with the shortcut that it's set for.
-
 ## Limits
 
-- **Other choices of what to set aside** can leave a shortcut with a job where it saves nothing. It still gets its turn, and its hint gives no saving and names no other.
-- **Two tabs can upset the turns, or let a second go count.** If another tab has changed or erased the job that you're on, the wrong shortcut may lose its turn, or a job may come back. [REVIEWS.md](REVIEWS.md) has examples.
-- **Roundabout routes are checked only up to six keystrokes.** So a longer trick may do as well without a shortcut that's counted as overlooked.
-- **An overlooked shortcut may only stand in for another,** as Ctrl+A can for Ctrl+End.
-- **With shortcuts set aside, a rare proofread's verdict takes a few seconds,** and the page is frozen meanwhile.
-- **The page is blank without WebAssembly,** and doesn't say why.
-
-## The rules that it keeps
-
-A *direct route* travels to the change, by any moves and selections, and makes all of it there, without the clipboard or Undo. In a proofread it does that for each correction, in your order. The page suggests only those, and [direct.stet](site/src/rules/direct.stet) defines them exactly. To *do without* a shortcut is to finish with letters, plain keys, any keys that you pressed, and the suggestion's other keys.
-
-A shortcut that you pressed *made no difference* if your same keys would also have finished the job with every press of it left out, along with any Undo that took one of those presses back. It's then neither used nor overlooked: it gets no tick and no lesson, none of its counts change, and the verdict lists it apart. For the suggestion and for other lessons, it's still one of your own keys. Any other that you pressed is used. That rule has limits:
-
-- It asks whether your keys needed the shortcut, and not whether it saved any. A jump the wrong way is used, if the arrows that brought you back would overshoot without it.
-- Each shortcut is judged by itself. If either of two would have done, as with End and then Ctrl+End on the last line, neither is used. Two that cancel out can both be.
-- All of a shortcut's presses are judged together. The keys that are left may finish the job early, and every Redo is among them.
-
-### Proved
-
-Four gaps are shared by several rules:
-
-- **Long roundabout routes.** An overlooked shortcut is checked against direct routes, your own route, and every route of up to six keystrokes that doesn't paste. So a longer trick, a route that pastes, or another order in a proofread may do as well without it.
-- **Two tabs.** The proofs know a job only by its number, and take it to be the job that's saved. [Limits](#limits) says what can happen when it isn't.
-- **The editor.** The proofs take it as it is. What each key does is only tested, and so is telling whether a correction has been made.
-- **The page.** What it draws and saves is only tested. No proof says how long a search takes, or covers a call that panics.
-
-The rules for a verdict hold for every job and every sequence of keystrokes. Their claims are in [review.stet](site/src/rules/review.stet).
-
-| Rule | Where else the proof stops |
-|-|-|
-| **Any keys that produce exactly the target text complete the job,** and no others do. | |
-| **A suggested route produces that same text, in fewer keystrokes than you used.** | |
-| **A shortcut is never counted as overlooked where it would have saved nothing.** You didn't press it, the suggestion does, and doing without it takes more keystrokes. | A shortcut that's in neither your route nor the suggestion may have done as well. |
-| **A proofread's suggestion makes the corrections in your order.** | |
-| **In a proofread, a shortcut is overlooked only if doing without it costs three keystrokes or more.** | |
-| **The keystrokes listed for the corrections add up to the total,** both yours and the suggestion's, and none is negative. | That each correction is listed with its own count is only tested. |
-| **A shortcut that's set aside is never suggested or overlooked.** | That a change in another tab is seen in time is only tested. |
-| A shortcut counts as used if you pressed it and it made a difference, and not otherwise. | Which Undos are left out along with its presses is only tested. |
-| Each shortcut in the suggestion that you didn't press gets a lesson, unless doing without it costs nothing, or less than three keystrokes in a proofread. | |
-| A saving is exactly how much longer the best way of doing without the shortcut is, among direct routes and your own. | |
-| No direct route is shorter than the suggestion, or than yours when nothing is suggested. | One may be shorter if it uses a shortcut that's set aside, or a Mac's ⌘+⌫ or ⌘+fn ⌫ that you didn't press. |
-
-The rules for your progress and your jobs have their claims in [progress.stet](site/src/rules/progress.stet), [drills.stet](site/src/jobs/drills.stet) and [trainer.stet](site/src/trainer.stet). To set a single change, the page makes several *drafts* of it, and measures what the shortcut saves in each.
-
-| Rule | Where else the proof stops |
-|-|-|
-| Finishing a job adds one miss, and the lesson's saving, to each shortcut that was overlooked. Each one that was used gains a use and loses its misses. No other's counts change. | That nothing else changes the counts, apart from erasing them, is only tested. |
-| Only the current job can be finished or skipped, and either moves on to the next. Skipping counts nothing. | That the page passes in the right job is only tested. |
-| Two jobs in three go to the shortcuts that keep slipping, or else to those that were overlooked once. The rest go round all that you keep. Whichever has waited longest goes first, and none gets two jobs running. | That a shortcut's next job is a new one is only tested. A job that you ask for is outside this rule. |
-| **No job is set for a shortcut that's set aside,** no other job is measured with it, and no hint names it. | |
-| You can set aside any shortcut but your last two, and can always bring one back. Neither changes a count, a wait or the job's number. A job that was for it goes to the next shortcut in turn. | Finding which shortcut had the job before, so as to pass it over, is only tested. So is what the buttons do to the job on the screen. |
-| The next job is a proofread exactly when [Proofreads](#proofreads) says so, and a proofread is no shortcut's turn. | |
-| Putting the job that you ask for in another's place changes no number, count or wait, and uses up no memo. | That the page first skips a job that you've seen, and no other, is only tested. |
-| You get the draft with the greatest measured saving, whatever its length. In a tie, one of up to six keystrokes goes first. | Making the drafts is only tested, and so is that none is measured too low. So the proof doesn't say that your job saves anything. |
-| A hint's saving keeps the rules for a lesson's, with the shortcuts that you already use in place of the keys that you pressed. The hint names any other shortcut that the saving needs, unless you already use it. | It says nothing of a hint that gives no saving. A hint's search stops at 1,000 keystrokes. |
-
-### Only tested
-
-- That no route which pastes does as well without an overlooked shortcut. A brute-force search checks that up to six keystrokes, on drawn single changes, with drawn keys pressed.
-- What each of the editor's keys does, by examples, and that each chord is read as the right keystroke. No test compares it with a real word processor.
-- Which press an Undo took back, against a model, with drawn keys.
-- That the most valuable lesson comes first, and that a suggestion prefers plain keys and your own.
-- Which finishes count and how they're headed, against a model, with drawn steps in two tabs.
-- That some draft saves something, with nothing set aside or no Home or End. That's tried for every memo and slip with all the other shortcuts in use, and for drawn jobs with fewer.
-- That only a job that has been on the screen uses up a turn or a memo, with drawn steps in one tab.
-- That every control shows whole, that the chart's numbers keep apart, and that marks can be seen with forced colors. The scripts in test/ check those in Chromium, which only emulates a contrast theme.
-- Which memo and slips a proofread has, how they're marked, and that each stage of a direct route through it mends just its own line.
-- The recent scores, and all that the page draws and saves.
-
-### Checked as it runs
-
-- That a job's text has neither U+0000 nor U+FFFF, which the search of every route types in place of real letters.
-- That you keep at least two shortcuts, and that the saved job is for one of them. Saved progress that breaks this is treated as damaged.
-- That a proofread's target has all of its corrections, and that making them in turn makes none too soon and undoes none.
-
-## Choices that the brief left open
-
-- A chord such as Ctrl+Shift+End is one keystroke. So is each repeat of a held key, and an editing key that has no effect.
-- A shortcut gets the drafted job where it saves the most, whatever its length. When savings tie, a job of up to six keystrokes goes before a longer one.
-- Where a suggestion has over six keystrokes, its lessons and a hint's saving are checked against direct routes, your own, and every route of up to six keystrokes. Trying longer ones would keep you waiting.
-- A Mac's ⌘+⌫ and ⌘+fn ⌫ aren't among the 17. They're suggested only if you pressed them in that job.
-- The editor copies no one program. ↑ on the first line and ↓ on the last do nothing. Apart from ← and →, a move leaves a selection from its caret. Shift+Delete deletes without cutting, and Insert, Page Up, Page Down, Ctrl+↑, Ctrl+↓ and a Mac's Ctrl keys aren't editing keys.
-- The mouse doesn't move the caret. Cut, copy, paste, Undo and Redo work and are counted, but are never suggested. The clipboard is the editor's own, and the editor holds up to 1,000 characters.
-- The arrows, Backspace, Delete, Shift+← and Shift+→ are plain keys, and not shortcuts.
-- A trick that spoils the text and mends it doesn't lower a saving, unless you used it. But one that's as short as the suggestion makes the saving 0, so the shortcut isn't overlooked, within the limit of six that's given above.
-- A shortcut that only helps along with another that you missed is overlooked, since it does save keystrokes in the route that you're shown.
-- Each overlooked shortcut is valued with the help of the others in its route, so their savings needn't add up to the difference between the routes.
-- Only your first finish of a job counts. Starting over before then is free, and changing keyboards starts the job over. After it, changing keyboards goes on to the next job, even during a second go.
-- A job that another tab has moved past doesn't count. Its first finish here is headed "done, just for practice".
-- Using a shortcut in a job that counts clears its misses. One that has two or more "keeps slipping".
-- Two jobs in three go to the shortcuts that keep slipping, or else to those that were overlooked once. The rest go round all that aren't set aside. Whichever has waited longest goes first, and none gets two jobs running unless you ask.
-- Each shortcut goes through all 16 memos before it has one again. "Select everything" has 5 replies of its own instead.
-- A job gives its shortcut away only if you've overlooked it or asked for it. That hint also names any other shortcut that its saving depends on, unless you already use it.
-- A hint that you asked for doesn't outlast a reload, though its job does.
-- In a proofread, a direct route never makes two corrections with one edit, though you may. It leaves a corrected line whole, except that it may retype some of the last one on its way to a line below, since the upper line goes first in a tie.
-- A proofread's suggestion has its keystrokes shared out by the same rule as yours. Of two corrections that you make at once, the lower is listed with 0, unless it's the last and more keys follow.
-- A trick of up to six keystrokes keeps a shortcut from being overlooked in a proofread if it comes within two of the suggestion.
-- A mumble early in a line and one late in it count as one kind, so no proofread has both. A memo that comes back has none of the kinds that it had the time before.
-- A proofread that you skip has had its memo's turn.
-- A job that you've seen is still one that you've seen when the table starts it over, even if a change of keyboards gives it another slip. One that's handed on to another shortcut is new, and so is job 1 after you erase your progress.
-- If two tabs have different kinds of job under one number, the one that ends first decides whether it was a proofread.
-- A shortcut that's set aside still works, and counts as used if it makes a difference. If you pressed it, it's one of your own keys when another's saving is worked out, so you aren't blamed for a shortcut that would have saved nothing over it.
-- With Shift+Home and Shift+End both set aside, the two that select a word get an interruption to cut in place of a mumble. It takes in a line break, so selecting a word back goes with Shift+↓, and a word forward with Shift+↑. If that one is set aside too, the job stays a mumble.
-- Like a change of keyboards, setting a shortcut aside leaves another tab's job and keystrokes alone, even if that job was for it. A hint or a short way there that names it is taken away. A verdict that's already showing stays.
-- A job that's handed on passes over the shortcut that had the job before. A proofread that's already due stays one, though fewer than four shortcuts may now be in use.
-- Shortcuts that are set aside come last when the table is sorted by standing.
+- Roundabout routes are checked only up to six keystrokes, since longer ones would keep you waiting, and only if they don't paste. Beyond that, a lesson or a hint is checked against direct routes and your own. So a longer trick, a paste, or another order in a proofread may do as well without its shortcut.
+- An overlooked shortcut may only stand in for one that's in neither route, as Ctrl+A can for Ctrl+End.
+- Some choices of what to set aside leave a shortcut with a job where it saves nothing. It still gets its turn, and its hint gives no saving and names no other.
+- If another tab has changed or erased the job that you're on, the wrong shortcut may lose its turn, a job may come back, or a second go may count. For example, finish job 1 with Backspace ×10, and erase your progress in a second tab. Back in the first, press Esc and then Ctrl+Backspace. That counts as "Job 1 done", though you were shown the answer.
+- With shortcuts set aside, a rare proofread's verdict takes a few seconds, and the page is frozen meanwhile.
+- The page is blank without WebAssembly, and doesn't say why.
 
 ## The code
 
-It's all in site/src, apart from the scripts in test/.
+    stet run --watch       # serves the page, and rebuilds it as you edit
+    stet prove             # proves its claims
+    stet test --scripts    # runs its tests, which need Chromium
+    stet release           # writes the site to site/dist
 
-| | |
+The code is in site/src, with each file's tests beside it. The scripts that drive Chromium are in test/.
+
+| Where | What it does |
 |-|-|
-| rules/ | The editor, the review and the tallies, with their claims. search.stet searches direct routes, and exhaustive.stet every route. Both run as Wasm. leg.stet splits a proofread's route by its corrections, outrun.stet keeps that search short, and order.stet finds your order. |
-| jobs/ | The memos, the slips that spoil them, the choice of a job for a shortcut, and the proofreads |
-| display/ | Plain functions behind the drawing: chords, proofreader's marks, trails and the keyboard's layout |
-| trainer.stet | The page's state |
-| app.stet, views/ | What it draws |
+| app.stet, views/ | These draw the page. |
+| trainer.stet | This holds the page's state, and everything that changes it. |
+| display/ | These are the plain functions behind the drawing: chords, marks, trails, runs of keys and the keyboard's layout. |
+| jobs/ | round.stet is the job on the screen. slips.stet spoils the memos in memos.stet. candidates.stet makes single changes for the shortcut that goal.stet describes, drills.stet picks the best, and proofreads.stet sets proofreads. |
+| rules/: editing | keys.stet and shortcut.stet name the keys. places.stet, buffer.stet and editor.stet say what they do. job.stet and correction.stet say when a job is done. |
+| rules/: searching | search.stet searches direct routes, with direct.stet, choices.stet, leg.stet, seen.stet and outrun.stet. exhaustive.stet searches every route, with blanks.stet. Both run as Wasm, and take their keys from toolkit.stet. The long proofs are in the files that end in _proof. |
+| rules/: the verdict | review.stet makes it, and has the three promises. advice.stet finds the lessons, credit.stet what you used, and order.stet your order. |
+| rules/: progress | progress.stet counts your results, and schedule.stet chooses your next job. |
+| page_tests/ | These test the whole page, a subject to a file. walk.tests has the steps of their drawn walks. |
+| steps.tests, rules/helpers.tests | These are the helpers that tests share. The slow search is in rules/brute_force.tests. |
 
 It uses Stet's look, icons, tabs, dialog and data table. Three parts that might have fitted were left, and the data table was left in one place:
 
-- **widgets/shortcuts** runs an app's commands, treats Ctrl and ⌘ as one key, and draws the caps of the device that it's on. Here the chords are editing keys, which differ between two keyboards that you choose from.
-- **extra/code_view's field** is a textarea, whose keys do different things in different browsers. The editor has to be the very one that's searched and replayed.
-- **extra/diff_view** compares two finished versions. The marks here are by the letter, and share their text with a caret and a selection.
-- **extra/data_table** isn't used for a proofread's corrections. They're three cards whose order is the point, with nothing to sort, search or page.
+- widgets/shortcuts runs an app's commands, treats Ctrl and ⌘ as one key, and draws the caps of the device that it's on. Here the chords are editing keys, which differ between two keyboards that you choose from.
+- extra/code_view's field is a textarea, whose keys do different things in different browsers. The editor has to be the very one that's searched and replayed.
+- extra/diff_view compares two finished versions. The marks here are by the letter, and share their text with a caret and a selection.
+- extra/data_table isn't used for a proofread's corrections. They're three cards whose order is the point, with nothing to sort, search or page.
