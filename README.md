@@ -10,7 +10,7 @@ You need Stet, and Node 22.15 or later. Run this in the project's folder, and op
 
     stet run
 
-Job 1 says "Take out “basically”." Red text has to go, and a green flag would show anything that's missing. The caret is where the bar is:
+Job 1 says "Take out “basically”." Red text has to go, and a green flag would show anything that's missing. The memo begins with this line, where the bar stands for the caret:
 
     The upstairs printer is basically |working again.
 
@@ -31,7 +31,7 @@ A rule that's **in bold** below is proved, for every job and every sequence of k
 - **A suggested route produces that same text, in fewer keystrokes than you used.**
 - **A shortcut is never counted as overlooked where it would have saved nothing,** within the [limit](#limits) on roundabout routes.
 
-The proofs take the editor as it is, so what each key does is only tested, and never against a real word processor. So is all that the page draws and saves. The proofs know a job only by its number, and take it to be the job that's saved. None says how long a search takes, or covers a call that panics.
+The proofs take the editor as it is, so what each key does is only tested, and never against a real word processor. So is telling whether a proofread's correction has been made, and all that the page draws and saves. The proofs know a job only by its number, and take it to be the job that's saved. None says how long a search takes, or covers a call that panics.
 
 Most tests are examples. These go further:
 
@@ -56,15 +56,15 @@ The page also checks three things as it runs. A job's text has neither U+0000 no
 
 The page suggests only a *direct route*. That travels to the change, by any moves and selections, and makes all of it there, without the clipboard or Undo. [direct.stet](site/src/rules/direct.stet) defines it exactly.
 
-- **No direct route is shorter than the suggestion, or than yours when nothing is suggested,** among the keys that may be suggested. A Mac's ⌘+⌫ and ⌘+fn ⌫ may be only if you pressed them in that job.
+- **No direct route is shorter than the suggestion, or than yours when nothing is suggested,** among the keys that can be suggested. Those include a Mac's ⌘+⌫ or ⌘+fn ⌫ only if you pressed it in that job.
 - In a tie, the suggestion prefers plain keys and your own.
 
 ### Overlooked shortcuts
 
 To *do without* a shortcut is to finish with letters, plain keys, any keys that you pressed, and the suggestion's other keys.
 
-- **A shortcut is overlooked, and gets a lesson, just if the suggestion has it, you didn't press it, and doing without it takes more keystrokes.** The most valuable lesson comes first.
-- **Its *saving* is exactly how much longer the best way of doing without it is, among direct routes and your own.** So a roundabout trick, such as spoiling the text and mending it, lowers a saving only if you used it. But one that's as short as the suggestion means that there's no lesson.
+- **A shortcut is overlooked, and gets a lesson, just if the suggestion has it, you didn't press it, and doing without it costs a keystroke or more, or three or more in a whole proofread.** The [limit](#limits) on roundabout routes applies. The most valuable lesson comes first.
+- **Its *saving* is exactly how much longer the best way of doing without it is, among direct routes and your own.** So a roundabout trick, such as spoiling the text and mending it, lowers a saving only if you used it. But one that's as short as the suggestion, or within two of it in a proofread, means that there's no lesson.
 - Each is valued with the help of the others in the suggestion. So one that only helps along with another is still overlooked, and the savings needn't add up to the difference between the routes.
 
 ### Used shortcuts
@@ -85,7 +85,7 @@ To *do without* a shortcut is to finish with letters, plain keys, any keys that 
 
 ### Single changes
 
-Most jobs are a *single change*, which is one shortcut's *turn*.
+Most jobs are a *single change*, which is one shortcut's *turn*. Its memo has one *slip* to put right, such as a doubled word or a mumble.
 
 - **Two jobs in three go to the shortcuts that keep slipping, or else to those that were overlooked once. The rest go round all that you keep. Whichever has waited longest goes first, and none gets two jobs running,** unless you ask.
 - Each shortcut goes through all 16 memos before it has one again. "Select everything" has 5 replies of its own instead.
@@ -106,7 +106,6 @@ A *proofread* is a memo with three slips, of different kinds and on different li
 - Proofreads go through all 16 memos before one comes back, and it then has none of the kinds of slip that it had the time before. An early mumble and a late one are one kind. A skipped proofread has had its memo's turn, but a reload or a change of keyboards keeps the memo and its slips.
 - A correction is *made* while its right line stands whole as one of the text's lines. *Your order* is the order in which they were made for good, and in a tie the upper line goes first.
 - **The suggestion keeps your order,** and is shortest as a whole. Here a direct route goes from each correction to the next, and never makes two with one edit, though you may. It leaves a corrected line whole, except that it may retype some of the last one on its way to a line below.
-- **A shortcut is overlooked only if doing without it costs three keystrokes or more** in the whole proofread. So a trick that comes within two of the suggestion means that there's no lesson.
 - The verdict lists the corrections in your order, with your keystrokes and the suggestion's. Each has those from just after the one before was made for good until it was, and the last also has any that follow. So the lower of two that you make at once has 0, unless it's the last and more keys follow. **The counts add up to each route's total, and none is negative.**
 
 ### Asking for a job
